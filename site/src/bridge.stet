@@ -1,0 +1,81 @@
+// One drawbridge, and what becomes of the riders and the barge that reach it during a move.
+import ./lanes { Lanes }
+import ./riders { Rider }
+
+pub type MovesAway = Int where 1 <= it
+
+// A barge that's `coming(2)` is under way for two more moves, and can pass on the third.
+pub type Barge = absent | coming(moves: MovesAway) | waiting | passed
+
+pub table Barge.is_clear(self) -> Bool {
+  :absent or :passed     => true
+  :coming(_) or :waiting => false
+}
+
+fn Barge.after_move(self, is_bridge_up: Bool) -> Barge {
+  // A barge never passes a bridge that's down, and never misses one that's up.
+  claim (result == :passed) == (self == :passed or (self == :waiting and is_bridge_up))
+  claim (result == :absent) == (self == :absent)
+
+  match self {
+    :coming(moves) => if moves > 1 { :coming(moves - 1) } else { :waiting }
+    :waiting if is_bridge_up => :passed
+    else => self
+  }
+}
+
+pub data Bridge { lanes: Lanes, is_up: Bool = false, barge: Barge = :absent }
+
+// What happened at a bridge during one move. Those who got past are listed in the order they went.
+pub data Passage { bridge: Bridge, over_deck: List<Rider> = [], by_side_path: List<Rider> = [] }
+
+pub fn Passage.onward(self) -> List<Rider> { @over_deck + @by_side_path }
+
+// Sets the bridge up or down, and then lets `arrivals` ride up to it, with their leader first.
+pub fn Bridge.meet(self, arrivals: [Rider], is_up: Bool) -> Passage {
+  spec after = result.bridge.lanes
+  claim result.bridge.is_up == is_up and result.bridge.barge == @barge.after_move(is_up)
+  claim after.queues.size == @lanes.queues.size and after.length == @lanes.length
+
+  // Nobody is lost or duplicated.
+  claim every rider: Rider {
+    after.count_of(rider) + result.onward().count_of(rider)
+      == @lanes.count_of(rider) + arrivals.count_of(rider)
+  }
+
+  // Nobody crosses a raised bridge, and those who were already waiting keep their places.
+  claim if is_up {
+    result.over_deck.is_empty()
+      and every lane, queue in @lanes.queues { after.queues[lane].starts_with(queue) }
+  }
+
+  // Impatient riders all take the side path. Others only do so when the lanes are full.
+  claim if is_up {
+    every rider in arrivals { not rider.is_impatient or result.by_side_path.has(rider) }
+  }
+
+  claim every rider in result.by_side_path { rider.is_impatient or not after.has_room() }
+
+  // A lowered bridge takes everyone: first the lanes, one after another, and then the arrivals.
+  claim if not is_up {
+    result.over_deck == @lanes.queues.flat_map(queue => queue) + arrivals
+      and result.by_side_path.is_empty()
+      and after.is_empty()
+  }
+
+  var lanes = @lanes, over_deck = List<Rider>(), by_side_path = List<Rider>()
+  if is_up {
+    for rider in arrivals {
+      if rider.is_impatient or not lanes.has_room() {
+        by_side_path.push(rider)
+      } else {
+        lanes.join(rider)
+      }
+    }
+  } else {
+    over_deck = lanes.release() + arrivals
+  }
+
+  bridge = Bridge { lanes, is_up, barge: @barge.after_move(is_up) }
+  Passage { bridge, over_deck, by_side_path }
+}

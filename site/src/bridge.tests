@@ -1,0 +1,32 @@
+import ./riders { from_letters, to_letters }
+
+fn lanes_of(passage: Passage) -> List<Text> {
+  passage.bridge.lanes.queues.map(queue => to_letters(queue))
+}
+
+test "a closure turns alternating riders into pairs" {
+  closed = Bridge { lanes: Lanes(2, 2) }.meet(from_letters("THTH"), true)
+  expect lanes_of(closed) == ["TT", "HH"] and closed.onward().is_empty()
+
+  opened = closed.bridge.meet(from_letters("C", first_id: 4), false)
+  expect to_letters(opened.over_deck) == "TTHHC" and lanes_of(opened) == ["", ""]
+}
+
+test "impatient riders and those who find no room take the side path, in order" {
+  closed = Bridge { lanes: Lanes(2, 1) }.meet(from_letters("TcHTh"), true)
+  expect lanes_of(closed) == ["T", "H"]
+  expect to_letters(closed.by_side_path) == "cTh" and closed.over_deck.is_empty()
+}
+
+test "a bridge that stays up sends newcomers to the shortest lane" {
+  first = Bridge { lanes: Lanes(3, 2) }.meet(from_letters("TH"), true)
+  second = first.bridge.meet(from_letters("CC", first_id: 2), true)
+  expect lanes_of(second) == ["TC", "H", "C"]
+}
+
+test "a barge has to arrive before it can pass" {
+  expect Barge.coming(2).after_move(true) == :coming(1)
+  expect Barge.coming(1).after_move(true) == :waiting
+  expect Barge.waiting.after_move(false) == :waiting
+  expect Barge.waiting.after_move(true) == :passed
+}
