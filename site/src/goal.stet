@@ -1,0 +1,90 @@
+// What the keeper is working toward: every club riding together, and every barge through.
+import ./circuit { Circuit }
+import ./riders { Club, Rider }
+
+pub fn is_won(circuit: Circuit) -> Bool {
+  claim result
+    == ((every club: Club { rides_together(circuit, club) })
+      and every bridge in circuit.bridges { bridge.barge == :absent or bridge.barge == :passed })
+
+  circuit.bridges.all(bridge => bridge.barge.is_clear())
+    and Club.all.all(club => is_together(circuit, club))
+}
+
+// None of the club is waiting, and any two of them share a stretch with no stranger in between.
+spec fn rides_together(circuit: Circuit, club: Club) -> Bool {
+  nobody_waits = every bridge in circuit.bridges {
+    every queue in bridge.lanes.queues {
+      every rider in queue { rider.club != club }
+    }
+  }
+
+  share_a_stretch = every i, one in circuit.stretches {
+    every j, other in circuit.stretches {
+      i == j
+        or (every rider in one { rider.club != club })
+        or (every rider in other { rider.club != club })
+    }
+  }
+
+  nobody_waits
+    and share_a_stretch
+    and every stretch in circuit.stretches { has_no_stranger_between(stretch, club) }
+}
+
+spec fn has_no_stranger_between(stretch: [Rider], club: Club) -> Bool {
+  every back in 0..stretch.size {
+    every middle in 0..back {
+      every front in 0..middle {
+        stretch[front].club != club or stretch[back].club != club or stretch[middle].club == club
+      }
+    }
+  }
+}
+
+pub fn is_together(circuit: Circuit, club: Club) -> Bool {
+  claim result == rides_together(circuit, club)
+
+  for bridge in circuit.bridges {
+    if bridge.lanes.queues.any(queue => has_member(queue, club)) { return false }
+  }
+
+  first = circuit.stretches.find_where(stretch => has_member(stretch, club))
+  last = circuit.stretches.find_last_where(stretch => has_member(stretch, club))
+  first == last and circuit.stretches.all(stretch => is_unbroken(stretch, club))
+}
+
+fn has_member(riders: [Rider], club: Club) -> Bool { riders.any(rider => rider.club == club) }
+
+fn is_unbroken(stretch: [Rider], club: Club) -> Bool {
+  claim result == has_no_stranger_between(stretch, club)
+
+  front = stretch.find_where(rider => rider.club == club) else return true
+  back = stretch.find_last_where(rider => rider.club == club) else return true
+  stretch[front..back + 1].all(rider => rider.club == club)
+}
+
+// A run of clubmates, from position `front` of a stretch to position `back`.
+pub data Bunch { club: Club, front: Int, back: Int }
+
+pub fn bunches(stretch: [Rider]) -> List<Bunch> {
+  var found = List<Bunch>()
+  for at, rider in stretch {
+    if at > 0 and stretch[at - 1].club == rider.club {
+      found[found.size - 1].back = at
+    } else {
+      found.push(Bunch { club: rider.club, front: at, back: at })
+    }
+  }
+
+  found
+}
+
+// How a club is doing, in a few words.
+pub fn standing(circuit: Circuit, club: Club) -> Text {
+  if is_together(circuit, club) { return "together" }
+  waiting = circuit.bridges.sum(it => it.lanes.leaving_order().count(rider => rider.club == club))
+  if waiting > 0 { return "{waiting} waiting" }
+  groups = circuit.stretches.sum(stretch => bunches(stretch).count(bunch => bunch.club == club))
+  "in {groups} groups"
+}
