@@ -1,0 +1,29 @@
+import ./layout { set_out }
+import ./levels
+
+// Tries every sequence of moves, and remembers nothing.
+fn can_win(circuit: Circuit, moves_left: Int) -> Bool {
+  goal.is_won(circuit)
+    or (moves_left > 0 and circuit.moves().any(it => can_win(circuit.after(it), moves_left - 1)))
+}
+
+test "each level can be won in its par, and no sooner" {
+  set_time_limit(120s)
+  for level in levels.tour {
+    var circuit = set_out(level.legs)
+    expect not can_win(circuit, level.par - 1)
+    moves = shortest_win(circuit, level.par) else panic("{level.title} can't be won")
+    for move in moves { circuit = circuit.after(move) }
+    expect moves.size == level.par and goal.is_won(circuit)
+  }
+}
+
+test "the search finds a win just when there is one" (level: u8, detour: [u8; 2]) {
+  var circuit = set_out(levels.tour[Int(level) % 7].legs)
+  for pick in detour {
+    moves = circuit.moves()
+    circuit = circuit.after(moves[Int(pick) % moves.size])
+  }
+
+  expect (shortest_win(circuit, 4) is not none) == can_win(circuit, 4)
+}
