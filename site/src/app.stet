@@ -1,3 +1,7 @@
+import ./board { Board }
+import ./layout
+import ./levels
+
 view Page() {
-  <main class="flow"><h1>"Bridge Up, Riders Wait"</h1></main>
+  <main><Board circuit={layout.set_out(levels.tour[9].legs)}/></main>
 }

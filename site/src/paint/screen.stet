@@ -1,0 +1,56 @@
+// Fits the map to a canvas of any shape. The parts that never move are painted once, on a second
+// canvas, and copied from there for each frame.
+import browser
+import math { pi }
+import ../circuit { Circuit }
+import ../track
+import ./brush { Brush }
+import ./ground
+
+pub type Screen { canvas: HTMLCanvasElement, backdrop: HTMLCanvasElement, is_stale: Bool = true }
+
+pub fn Screen.new(canvas: HTMLCanvasElement) -> Screen {
+  Screen { canvas, backdrop: document.create_element("canvas") }
+}
+
+// Gives a brush that paints on the map, over a fresh copy of the backdrop.
+pub fn Screen.begin_frame(edit self, circuit: Circuit) -> Brush? {
+  @follow_size()
+  if @canvas.width == 0 or @canvas.height == 0 { return none }
+  if @is_stale { paint_backdrop(try brush_for(@backdrop), circuit) }
+  @is_stale = false
+
+  pen = try @canvas.get_context("2d")
+  pen.reset_transform()
+  pen.draw_image(@backdrop, 0, 0)
+  brush_for(@canvas)
+}
+
+fn Screen.follow_size(edit self) {
+  sharpness = min(window.device_pixel_ratio, 2.5)
+  width = (F64(@canvas.client_width) * sharpness).to_int_clamped(0, 8192)
+  height = (F64(@canvas.client_height) * sharpness).to_int_clamped(0, 8192)
+  if width == @backdrop.width and height == @backdrop.height { return }
+  for canvas in [@canvas, @backdrop] {
+    canvas.width = width
+    canvas.height = height
+  }
+
+  @is_stale = true
+}
+
+// A tall canvas shows the map turned a quarter. board.css places the bridges' buttons to match.
+fn brush_for(canvas: HTMLCanvasElement) -> Brush? {
+  pen = try canvas.get_context("2d")
+  (width, height) = (F64(canvas.width), F64(canvas.height))
+  scale = min(max(width, height) / track.width, min(width, height) / track.height)
+  pen.set_transform(scale, 0, 0, scale, width / 2.0, height / 2.0)
+  if height >= width { pen.rotate(pi / 2.0) }
+  pen.line_join = :round
+  Brush { pen }
+}
+
+fn paint_backdrop(brush: Brush, circuit: Circuit) {
+  brush.box(ground.grass, 0.0, 0.0, 20000.0, 20000.0)
+  ground.paint(brush, circuit)
+}
