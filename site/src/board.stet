@@ -1,13 +1,16 @@
 // The map, which is a canvas.
 import browser
 import ./circuit { Circuit }
+import ./paint/picture
 import ./paint/screen { Screen }
+import ./scene
 
 fn animate(canvas: HTMLCanvasElement, circuit: Circuit) {
   var screen = Screen(canvas)
   loop {
-    _ = screen.begin_frame(circuit)
-    _ = await Window.next_frame()
+    seconds = await Window.next_frame() / 1000.0
+    brush = screen.begin_frame(circuit) else continue
+    picture.paint(brush, scene.at_rest(circuit), seconds)
   }
 }
 

@@ -65,6 +65,19 @@ pub fn Brush.trail(self, color: Str, width: F64, from: F64, to: F64, spot_at: fn
   @outline(color, width)
 }
 
+// A few characters on a white disc. They stay upright when the map is turned.
+pub fn Brush.label(self, text: Str, point: Point) {
+  map = @pen.get_transform()
+  @at(point, -map.b.atan2(map.a), () => {
+    @disc("#fff", 0.0, 0.0, 17.0)
+    @outline(ink, 2.0)
+    @pen.font = "bold 25px system-ui, sans-serif"
+    @pen.text_align = :center
+    @pen.fill_style = ink
+    @pen.fill_text(text, 0, 9)
+  })
+}
+
 // Draws round the shape that was painted last.
 pub fn Brush.outline(self, color: Str, width: F64) {
   @pen.stroke_style = color

@@ -1,0 +1,11 @@
+// Paints a scene over the backdrop, from the water up.
+import ../scene { Scene }
+import ./brush { Brush }
+import ./crossings
+import ./cyclists
+
+// `seconds` drives the small movements that go on while nobody is riding.
+pub fn paint(brush: Brush, scene: Scene, seconds: F64) {
+  for crossing in scene.crossings { crossings.paint(brush, crossing, seconds) }
+  for cyclist in scene.cyclists { cyclists.paint(brush, cyclist, seconds) }
+}

@@ -1,0 +1,49 @@
+// Where everything that can move is at one instant. This is all that the painters are told.
+import ./approach { Approach }
+import ./bridge { Barge }
+import ./circuit { Circuit }
+import ./riders { Rider }
+import ./track { Spot }
+
+// `turn` is the angle between the rider and the road, and `distance` drives the pedals.
+pub data Cyclist { rider: Rider, spot: Spot, turn: F64 = 0.0, distance: F64 = 0.0 }
+
+// `wake` goes from 0 for a barge that's still to 1 for one at full speed.
+pub data Boat { out: F64, moves_away: Int = 0, wake: F64 = 0.0 }
+
+// A bridge and its barge. `lift` goes from 0 for a flat deck to 1 for one that's fully raised.
+pub data Crossing { along: F64, lift: F64, boat: Boat? }
+
+pub data Scene { cyclists: List<Cyclist>, crossings: List<Crossing> }
+
+pub fn at_rest(circuit: Circuit) -> Scene {
+  var cyclists = List<Cyclist>(), crossings = List<Crossing>()
+  for at, bridge in circuit.bridges {
+    approach = Approach(circuit, at)
+    lift = if bridge.is_up { 1.0 } else { 0.0 }
+    crossings.push(Crossing { along: approach.bridge, lift, boat: moored(bridge.barge) })
+
+    for lane, queue in bridge.lanes.queues {
+      for place, rider in queue {
+        cyclists.push(Cyclist { rider, spot: approach.place_in_lane(lane, place) })
+      }
+    }
+
+    group = circuit.stretches[at]
+    for position, rider in group {
+      cyclists.push(Cyclist { rider, spot: approach.place_on_road(position, group.size) })
+    }
+  }
+
+  Scene { cyclists, crossings }
+}
+
+const barge_stop = -140.0
+
+fn moored(barge: Barge) -> Boat? {
+  match barge {
+    :waiting => Boat { out: barge_stop }
+    :coming(moves) => Boat { out: barge_stop - 30.0 - 10.0 * F64(moves), moves_away: moves }
+    :absent | :passed => none
+  }
+}
