@@ -1,25 +1,59 @@
-// The map, which is a canvas.
+// The map: a canvas, with a button laid over each bridge.
 import browser
-import ./circuit { Circuit }
+import icons { Icon }
+import ./approach { Approach }
+import ./keeper
 import ./paint/picture
 import ./paint/screen { Screen }
 import ./scene
+import ./track { Spot }
+import ./words { bridge_letter }
 
-fn animate(canvas: HTMLCanvasElement, circuit: Circuit) {
+fn animate(canvas: HTMLCanvasElement) {
   var screen = Screen(canvas)
   loop {
     seconds = await Window.next_frame() / 1000.0
-    brush = screen.begin_frame(circuit) else continue
-    picture.paint(brush, scene.at_rest(circuit), seconds)
+    brush = screen.begin_frame(keeper.game.circuit) else continue
+    picture.paint(brush, scene.at_rest(keeper.game.circuit), seconds)
   }
 }
 
-pub view Board(circuit: Circuit) {
+pub view Board() {
   <div class="board">
-    <canvas
-      role="img"
-      aria-label="The canal circuit"
-      on.mount={await animate(element, circuit)}
-    ></canvas>
+    <canvas role="img" aria-label="The canal circuit" on.mount={await animate(element)}></canvas>
+    for at in 0..keeper.game.circuit.bridges.size { <BridgeButton at={at}/> }
   </div>
+}
+
+view BridgeButton(at: Int) {
+  bridge = keeper.game.circuit.bridges.get(at) else return
+  point = Spot { along: Approach(keeper.game.circuit, at).bridge, out: 74.0 }.point()
+  letter = bridge_letter(at)
+  is_next = at == keeper.next_to_lower
+
+  <button
+    class="plain bridge"
+    class.up={bridge.is_up}
+    class.next={is_next}
+    style.--x={point.x}
+    style.--y={point.y}
+    aria-label={
+      if is_next {
+        "Bridge {letter} comes down next"
+      } else if bridge.is_up {
+        "Lower bridge {letter} next"
+      } else {
+        "Raise bridge {letter}"
+      }
+    }
+    aria-disabled={is_next or keeper.game.is_won()}
+    on.click={keeper.press(at)}
+  >
+    {letter}
+    <Icon
+      name={
+        if is_next { icons.arrow_down } else if bridge.is_up { icons.lock } else { icons.arrow_up }
+      }
+    />
+  </button>
 }

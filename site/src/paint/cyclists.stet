@@ -37,7 +37,7 @@ fn paint_bicycle(brush: Brush, pedal: F64) {
 }
 
 fn paint_body(brush: Brush, club: Club) {
-  brush.box(jersey(club), -4.0, 0.0, 22.0, 22.0, corner: 9.0)
+  brush.box(jersey(club), -4.0, 0.0, 24.0, 24.0, corner: 10.0)
   brush.outline(ink, 1.3)
   brush.oval(jersey(club), 8.5, 0.0, 6.2, 5.2)
   brush.outline(ink, 1.3)

@@ -1,0 +1,54 @@
+// One attempt at a level: the moves so far, and where they have led.
+import ./circuit { Circuit, Move }
+import ./goal
+import ./layout
+import ./levels { Level }
+
+pub type Game {
+  pub readonly level: Level,
+  pub readonly moves: List<Move>,
+  pub readonly circuit: Circuit,
+}
+
+// Starts `level` and plays `moves`, as far as the rules allow them.
+pub fn Game.new(take level: Level, moves: [Move] = []) -> Game {
+  circuit = layout.set_out(level.legs)
+  var game = Game { level, moves: [], circuit }
+  for move in moves {
+    if not game.play(move) { break }
+  }
+
+  game
+}
+
+pub fn Game.is_won(self) -> Bool { goal.is_won(@circuit) }
+
+// Returns false if the move isn't allowed, or the game is over.
+pub fn Game.play(edit self, move: Move) -> Bool {
+  claim result == (old @circuit.allows(move) and not old @is_won())
+  claim if result {
+    @moves == old @moves + [move] and @circuit == old @circuit.after(move)
+  }
+
+  claim result or identical(self, old self)
+
+  if @is_won() or not @circuit.allows(move) { return false }
+  @circuit = @circuit.after(move)
+  @moves.push(move)
+  true
+}
+
+// The same game as it stood after its first `count` moves.
+pub fn Game.rewound(self, count: Int) -> Game { Game(@level, moves: @moves[..count]) }
+
+// The bridge that has been up the longest, which comes down next unless the player says otherwise.
+pub fn Game.longest_up(self) -> Int {
+  raised = @circuit.moves().map(move => move.lower)
+  raised.min_by(at => @moves.find_last_where(move => move.raise == at) else -1)
+    else panic("a level always has one bridge up and one down")
+}
+
+// Three stars for par, two for up to two moves more, and one for any other win.
+pub fn stars(moves: Int, par: Int) -> Int {
+  if moves <= par { 3 } else if moves <= par + 2 { 2 } else { 1 }
+}
