@@ -5,6 +5,7 @@ import ./approach { Approach }
 import ./keeper
 import ./paint/picture
 import ./paint/screen { Screen }
+import ./playback
 import ./scene
 import ./track { Spot }
 import ./words { bridge_letter }
@@ -14,7 +15,7 @@ fn animate(canvas: HTMLCanvasElement) {
   loop {
     seconds = await Window.next_frame() / 1000.0
     brush = screen.begin_frame(keeper.game.circuit) else continue
-    picture.paint(brush, scene.at_rest(keeper.game.circuit), seconds)
+    picture.paint(brush, playback.scene else scene.at_rest(keeper.game.circuit), seconds)
   }
 }
 

@@ -2,6 +2,8 @@
 import ./circuit { Move }
 import ./game { Game }
 import ./levels
+import ./playback
+import ./ride { Ride }
 
 pub var game = Game(levels.tour[0])
 
@@ -14,16 +16,26 @@ pub live next_to_lower = @picked_to_lower else @game.longest_up()
 pub fn press(at: Int) {
   if @game.circuit.bridges[at].is_up {
     @picked_to_lower = at
-  } else if @game.play(Move { raise: at, lower: @next_to_lower }) {
-    @picked_to_lower = none
+    return
   }
+
+  before = @game.circuit
+  move = Move { raise: at, lower: @next_to_lower }
+  if not @game.play(move) { return }
+  @picked_to_lower = none
+  playback.forward(Ride(before, move))
 }
 
-pub fn undo() { show(@game.rewound(max(@game.moves.size - 1, 0))) }
+pub fn undo() {
+  move = @game.moves.last() else return
+  show(@game.rewound(@game.moves.size - 1))
+  playback.backward(Ride(@game.circuit, move))
+}
 
 pub fn restart() { show(@game.rewound(0)) }
 
 fn show(take other: Game) {
   @game = other
   @picked_to_lower = none
+  playback.stop()
 }

@@ -38,7 +38,9 @@ pub fn at_rest(circuit: Circuit) -> Scene {
   Scene { cyclists, crossings }
 }
 
+// A barge waits a little inside the footbridge, and is out of sight by the horizon.
 const barge_stop = -140.0
+pub const horizon = 380.0
 
 fn moored(barge: Barge) -> Boat? {
   match barge {

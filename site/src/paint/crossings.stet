@@ -62,7 +62,7 @@ fn paint_barrier(brush: Brush, lift: F64) {
 
 fn paint_boat(brush: Brush, along: F64, boat: Boat, seconds: F64) {
   spot = Spot { along, out: boat.out + 1.5 * (seconds * 1.3 + along).sin() }
-  brush.pen.global_alpha = 1.0 - ease(boat.out, 260.0, 380.0)
+  brush.pen.global_alpha = 1.0 - ease(boat.out, scene.horizon - 120.0, scene.horizon)
   brush.at_spot(spot, () => {
     for side in [-1.0, 1.0] {
       foam = "rgb(255 255 255 / {0.55 * boat.wake})"

@@ -1,0 +1,63 @@
+import ./approach { half_canal, road_width }
+import ./layout
+import ./levels
+
+// Half the length of a bicycle, and half the length of a barge.
+const half_bicycle = 20.0
+const half_barge = 50.0
+
+// Checks every frame of one move.
+fn watch(before: Circuit, move: Move) {
+  ride = Ride(before, move)
+  everyone = scene.at_rest(before).cyclists.map(it => it.rider)
+  var previous = scene.at_rest(before)
+  for frame in 0..=60 {
+    now = ride.scene_at(ride.duration() * F64(frame) / 60.0)
+    expect now.cyclists.map(it => it.rider) == everyone
+    for i, cyclist in now.cyclists {
+      point = cyclist.spot.point()
+      expect point.distance_to(previous.cyclists[i].spot.point()) < 75.0
+      expect now.cyclists[..i].all(other => other.spot.point().distance_to(point) > 20.0)
+      for crossing in now.crossings {
+        from_deck = point.distance_to(Spot { along: crossing.along }.point())
+        expect crossing.lift == 0.0 or from_deck > half_canal + half_bicycle
+      }
+    }
+
+    for crossing in now.crossings {
+      boat = crossing.boat else continue
+      expect crossing.lift == 1.0 or boat.out.abs() > half_barge + road_width / 2.0
+    }
+
+    previous = now
+  }
+
+  for cyclist in scene.at_rest(before.after(move)).cyclists {
+    expect spot_of(cyclist.rider, previous).point().distance_to(cyclist.spot.point()) < 0.01
+  }
+}
+
+test "nobody jumps, collides or rides over open water" (level: u8, picks: [u8; 10]) {
+  set_time_limit(120s)
+  var circuit = layout.set_out(levels.tour[Int(level) % levels.tour.size].legs)
+  for pick in picks {
+    moves = circuit.moves()
+    move = moves[Int(pick) % moves.size]
+    watch(circuit, move)
+    circuit = circuit.after(move)
+  }
+}
+
+test "the lanes are seen to leave one after another" {
+  waiting = layout.set_out(levels.tour[0].legs).after(Move { raise: 0, lower: 1 })
+  ride = Ride(waiting, Move { raise: 2, lower: 0 })
+  var crossed = List<Int>()
+  for frame in 0..300 {
+    for cyclist in ride.scene_at(F64(frame) / 60.0).cyclists {
+      is_over = cyclist.spot.along > Approach(waiting, 0).bridge
+      if is_over and not crossed.has(cyclist.rider.id) { crossed.push(cyclist.rider.id) }
+    }
+  }
+
+  expect crossed == [0, 3, 1, 4, 2, 5]
+}
