@@ -3,9 +3,12 @@ import ../scene { Scene }
 import ./brush { Brush }
 import ./crossings
 import ./cyclists
+import ./town
 
 // `seconds` drives the small movements that go on while nobody is riding.
 pub fn paint(brush: Brush, scene: Scene, seconds: F64) {
+  town.paint_ducks(brush, seconds)
+  town.paint_windmill(brush, seconds)
   for crossing in scene.crossings { crossings.paint(brush, crossing, seconds) }
   for cyclist in scene.cyclists { cyclists.paint(brush, cyclist, seconds) }
 }

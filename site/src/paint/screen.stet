@@ -6,6 +6,7 @@ import ../circuit { Circuit }
 import ../track
 import ./brush { Brush }
 import ./ground
+import ./town
 
 pub type Screen { canvas: HTMLCanvasElement, backdrop: HTMLCanvasElement, is_stale: Bool = true }
 
@@ -52,5 +53,7 @@ fn brush_for(canvas: HTMLCanvasElement) -> Brush? {
 
 fn paint_backdrop(brush: Brush, circuit: Circuit) {
   brush.box(ground.grass, 0.0, 0.0, 20000.0, 20000.0)
+  town.paint_fields(brush)
   ground.paint(brush, circuit)
+  town.paint_buildings(brush, circuit)
 }
