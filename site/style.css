@@ -58,6 +58,15 @@
 .controls button { padding-inline: 0.55rem; gap: 0.3rem; }
 .score { flex: 1; display: grid; line-height: 1.15; white-space: nowrap; }
 
+.details {
+  grid-area: details;
+  display: grid;
+  align-content: start;
+  gap: 0.75rem;
+  padding: 0.75rem 1rem;
+  overflow-y: auto;
+}
+
 /* A narrow one has the map in the middle of the column. */
 @media (max-width: 50rem) {
   .game {

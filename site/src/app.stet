@@ -1,7 +1,9 @@
 // The page's frame. The rules start in circuit.stet, and the state is in keeper.stet.
 import icons { Icon }
 import ./board { Board }
+import ./checklist { Checklist, WinCard }
 import ./keeper
+import ./playback
 
 view Page() {
   <main class="game light">
@@ -10,8 +12,12 @@ view Page() {
       <h2>{keeper.game.level.title}</h2>
       <p>{keeper.game.level.advice}</p>
     </section>
-    <div class="stage"><Board/></div>
+    <div class="stage">
+      <Board/>
+      if keeper.game.is_won() and not playback.is_playing { <WinCard/> }
+    </div>
     <Controls/>
+    <div class="details"><Checklist/></div>
   </main>
 }
 

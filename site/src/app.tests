@@ -1,5 +1,5 @@
-import test_tabs { css }
-import ./helpers { open_game, raised, score }
+import test_tabs { css, wait }
+import ./helpers { checklist, open_game, play, raised, score }
 
 with test_tabs
 
@@ -24,4 +24,42 @@ test "Undo takes back one move, and Restart takes back all" {
   expect (raised(tab), score(tab)) == ("A", "2 moves, par 2")
   tab.click("Restart")
   expect (raised(tab), score(tab)) == ("B", "0 moves, par 2")
+}
+
+test "the checklist follows the clubs and the barge" {
+  tab = open_game()
+  expect checklist(tab)
+    == ["Tulips in 2 groups", "Herons in 2 groups", "Canaries in 2 groups", "Barges 0 of 1 past"]
+  play(tab, "A")
+  expect checklist(tab)
+    == ["Tulips 2 waiting", "Herons 2 waiting", "Canaries 2 waiting", "Barges 0 of 1 past"]
+  play(tab, "B")
+  expect checklist(tab)
+    == ["Tulips together", "Herons together", "Canaries together", "Barges 0 of 1 past"]
+  expect tab.count(css(".done")) == 3 and not tab.is_visible("All together now!")
+  play(tab, "C")
+  expect checklist(tab)[3] == "Barges 1 of 1 past" and tab.count(css(".done")) == 4
+  expect tab.texts(css(".win p")) == ["3 moves. It can be done in 2."]
+  expect tab.attribute(css(".win .stars"), "aria-label") == "2 of 3 stars"
+}
+
+test "a win is announced when the riders stop, and Undo takes it back" {
+  tab = open_game()
+  tab.click("Raise bridge A")
+  tab.click("Raise bridge C")
+  expect not tab.is_visible("All together now!")
+  wait(4s)
+  expect tab.is_visible("All together now!") and tab.count(css(".win .earned")) == 3
+  expect tab.is_disabled("Raise bridge A")
+  tab.click("Undo")
+  wait(2s)
+  expect not tab.is_visible("All together now!") and raised(tab) == "A"
+}
+
+test "with reduced motion, a move takes no time" {
+  tab = open_game()
+  tab.set_reduced_motion(true)
+  tab.click("Raise bridge A")
+  tab.click("Raise bridge C")
+  expect tab.is_visible("All together now!")
 }

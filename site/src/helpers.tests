@@ -1,4 +1,4 @@
-import test_tabs { BrowserTab, css, open_tab }
+import test_tabs { BrowserTab, css, open_tab, wait }
 
 pub fn open_game() -> BrowserTab {
   tab = open_tab("/")
@@ -10,3 +10,11 @@ pub fn score(tab: BrowserTab) -> Text { tab.texts(css(".score > *")).join(", ") 
 
 // The letters of the bridges that are up.
 pub fn raised(tab: BrowserTab) -> Text { tab.texts(css(".bridge.up")).join("") }
+
+// Raises each bridge in turn, and lets the last ride finish.
+pub fn play(tab: BrowserTab, letters: Str) {
+  for letter in letters.chars { tab.click("Raise bridge {letter}") }
+  wait(4s)
+}
+
+pub fn checklist(tab: BrowserTab) -> List<Text> { tab.texts(css(".checklist li")) }

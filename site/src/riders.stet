@@ -1,9 +1,9 @@
 // The cyclists, and the clubs that they belong to.
 
-pub table Club | title: Str {
-  tulips       | "Tulips"
-  herons       | "Herons"
-  canaries     | "Canaries"
+pub table Club | title: Str | member: Str {
+  tulips       | "Tulips"   | "Tulip"
+  herons       | "Herons"   | "Heron"
+  canaries     | "Canaries" | "Canary"
 }
 
 // An impatient rider never queues at a raised bridge.

@@ -2,7 +2,8 @@
 import ./approach { Approach }
 import ./bridge { Barge }
 import ./circuit { Circuit }
-import ./riders { Rider }
+import ./goal
+import ./riders { Club, Rider }
 import ./track { Spot }
 
 // `turn` is the angle between the rider and the road, and `distance` drives the pedals.
@@ -14,7 +15,10 @@ pub data Boat { out: F64, moves_away: Int = 0, wake: F64 = 0.0 }
 // A bridge and its barge. `lift` goes from 0 for a flat deck to 1 for one that's fully raised.
 pub data Crossing { along: F64, lift: F64, boat: Boat? }
 
-pub data Scene { cyclists: List<Cyclist>, crossings: List<Crossing> }
+// A band of color on the road, under a club that's riding together.
+pub data Ribbon { club: Club, from: F64, to: F64 }
+
+pub data Scene { cyclists: List<Cyclist>, crossings: List<Crossing>, ribbons: List<Ribbon> = [] }
 
 pub fn at_rest(circuit: Circuit) -> Scene {
   var cyclists = List<Cyclist>(), crossings = List<Crossing>()
@@ -35,7 +39,22 @@ pub fn at_rest(circuit: Circuit) -> Scene {
     }
   }
 
-  Scene { cyclists, crossings }
+  Scene { cyclists, crossings, ribbons: ribbons(circuit) }
+}
+
+fn ribbons(circuit: Circuit) -> List<Ribbon> {
+  var found = List<Ribbon>()
+  for at, group in circuit.stretches {
+    approach = Approach(circuit, at)
+    for bunch in goal.bunches(group) {
+      if not goal.is_together(circuit, bunch.club) { continue }
+      from = approach.place_on_road(bunch.back, group.size).along
+      to = approach.place_on_road(bunch.front, group.size).along
+      found.push(Ribbon { club: bunch.club, from, to })
+    }
+  }
+
+  found
 }
 
 // A barge waits a little inside the footbridge, and is out of sight by the horizon.

@@ -13,3 +13,14 @@ test "riders are drawn in their lanes, with the first to arrive at the front" {
   expect scene.crossings.map(it => it.lift) == [1.0, 0.0, 0.0]
   expect scene.crossings.map(it => it.boat is not none) == [false, false, true]
 }
+
+test "only a whole club gets a ribbon" {
+  circuit = layout.set_out([
+    layout.Leg { riders: "HHTTH", lanes: (2, 2) },
+    layout.Leg { riders: "CTC", lanes: (2, 2), is_up: true },
+  ])
+
+  expect at_rest(circuit).ribbons.is_empty()
+  ribbons = at_rest(layout.set_out(levels.tour[2].legs)).ribbons
+  expect ribbons.map(it => (it.club, (it.to - it.from).round())) == [(:herons, 44.0)]
+}

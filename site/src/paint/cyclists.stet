@@ -1,7 +1,8 @@
 // The riders, seen from above. Each club has a shape as well as a color.
+import ../approach { road_width }
 import ../riders { Club }
-import ../scene { Cyclist }
-import ../track { Point }
+import ../scene { Cyclist, Ribbon }
+import ../track { Point, Spot }
 import ./brush { Brush, ink, shadow }
 
 pub table jersey(club: Club) -> Str {
@@ -53,4 +54,9 @@ fn paint_pennant(brush: Brush, seconds: F64) {
   brush.line(ink, 1.8, (0.0, 11.0), (6.0, 31.0))
   brush.polygon("#ff7a1a", [(6.0, 31.0), (1.0, 14.0), (-19.0, 25.0 + flutter)])
   brush.outline(ink, 1.3)
+}
+
+pub fn paint_ribbon(brush: Brush, ribbon: Ribbon) {
+  color = "{jersey(ribbon.club)}66"
+  brush.trail(color, road_width, ribbon.from - 21.0, ribbon.to + 21.0, along => Spot { along })
 }

@@ -1,0 +1,52 @@
+// What's done and what's left to do, and the card that's shown when it's all done.
+import icons { Icon }
+import ./chips { ClubChip }
+import ./game { stars }
+import ./goal
+import ./keeper
+import ./riders { Club }
+
+pub view Checklist() {
+  live circuit = keeper.game.circuit
+  live barges = @circuit.bridges.count(bridge => bridge.barge != :absent)
+  live passed = @circuit.bridges.count(bridge => bridge.barge == :passed)
+
+  <ul class="checklist" aria-label="Goals" aria-live="polite">
+    for club in Club.all {
+      <li class.done={goal.is_together(@circuit, club)}>
+        <ClubChip club={club}/>
+        <span><b>{club.title}</b>" {goal.standing(@circuit, club)}"</span>
+      </li>
+    }
+    <li class.done={@passed == @barges}>
+      <Icon name={icons.ship}/>
+      <span><b>"Barges"</b>" {@passed} of {@barges} past"</span>
+    </li>
+  </ul>
+}
+
+pub view Stars(count: Int) {
+  <span class="stars" role="img" aria-label="{count} of 3 stars">
+    for star in 1..=3 { <span class.earned={star <= count}>"★"</span> }
+  </span>
+}
+
+pub view WinCard() {
+  live moves = keeper.game.moves.size
+  live par = keeper.game.level.par
+
+  <section class="win" role="status">
+    <Stars count={stars(@moves, @par)}/>
+    <h2>"All together now!"</h2>
+    <p>
+      if @moves <= @par {
+        "{@moves} moves. It can't be done in fewer."
+      } else {
+        "{@moves} moves. It can be done in {@par}."
+      }
+    </p>
+    <div class="row">
+      <button on.click={keeper.restart()}>"Play again"</button>
+    </div>
+  </section>
+}

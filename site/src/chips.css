@@ -1,0 +1,34 @@
+.group { display: inline-flex; flex-direction: row-reverse; gap: 1px; vertical-align: middle; }
+
+.chip {
+  position: relative;
+  display: inline-grid;
+  place-items: center;
+  flex: none;
+  width: 18px;
+  height: 17px;
+  min-height: 0;
+  padding: 0 1px 0 0;
+  border: 1px solid var(--ink);
+  border-radius: 4px 9px 9px 4px;
+}
+
+.chip::before { content: ""; width: 7px; height: 7px; background: #fff; }
+.tulips { background: #e03a4e; }
+.tulips::before { scale: 1.25; clip-path: polygon(0 0, 100% 50%, 0 100%); }
+.herons { background: #2a5fd6; }
+.herons::before { border-radius: 50%; }
+.canaries { background: #ffc61a; }
+.canaries::before { scale: 0.9; background: var(--ink); }
+
+.impatient::after {
+  content: "";
+  position: absolute;
+  top: -9px;
+  right: 4px;
+  width: 12px;
+  height: 9px;
+  border-right: 2px solid var(--ink);
+  background: #ff7a1a;
+  clip-path: polygon(0 45%, 100% 0, 100% 100%);
+}
