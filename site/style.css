@@ -41,6 +41,10 @@
 
 .masthead h1 { flex: 1; font-size: 1.25rem; white-space: nowrap; color: inherit; }
 .masthead em { color: #ffc61a; }
+.masthead button { color: inherit; }
+.masthead button:hover { background: #3b4d59; }
+
+dialog { background: var(--paper); color: var(--ink); }
 
 .brief { grid-area: brief; display: grid; gap: 0.25rem; padding: 0.85rem 1rem 0.6rem; }
 .brief h2 { font-size: 1.55rem; }

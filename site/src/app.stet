@@ -1,23 +1,39 @@
 // The page's frame. The rules start in circuit.stet, and the state is in keeper.stet.
 import icons { Icon }
+import widgets/tooltips
 import ./board { Board }
 import ./checklist { Checklist, WinCard }
 import ./keeper
+import ./level_picker { LevelPicker }
 import ./playback
 
 view Page() {
+  var is_picking = false
+
   <main class="game light">
-    <header class="masthead"><h1>"Bridge Up, " <em>"Riders Wait"</em></h1></header>
+    <header class="masthead">
+      <h1>"Bridge Up, " <em>"Riders Wait"</em></h1>
+      <button
+        class="ghost icon"
+        aria-label="Levels"
+        data-tip="Levels"
+        on.click={@is_picking = true}
+      >
+        <Icon name={icons.layout_grid}/>
+      </button>
+    </header>
     <section class="brief">
       <h2>{keeper.game.level.title}</h2>
       <p>{keeper.game.level.advice}</p>
     </section>
     <div class="stage">
-      <Board/>
+      <Board key={keeper.game.level.title}/>
       if keeper.game.is_won() and not playback.is_playing { <WinCard/> }
     </div>
     <Controls/>
     <div class="details"><Checklist/></div>
+    if @is_picking { <LevelPicker on.close={@is_picking = false}/> }
+    <tooltips.Tooltips/>
   </main>
 }
 

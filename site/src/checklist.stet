@@ -47,6 +47,9 @@ pub view WinCard() {
     </p>
     <div class="row">
       <button on.click={keeper.restart()}>"Play again"</button>
+      if keeper.choice.next() is some(next) {
+        <button class="primary" autofocus on.click={keeper.open(next)}>"Next level"</button>
+      }
     </div>
   </section>
 }

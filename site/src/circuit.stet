@@ -1,8 +1,10 @@
 // The whole circuit, and the move that takes it from one position to the next.
+import json { Json }
 import ./bridge { Bridge, Passage }
 import ./riders { Rider }
 
 pub data Move { raise: Int, lower: Int }
+Move is Json
 
 // Stretch i leads up to bridge i, and the last bridge leads back to the first stretch. A stretch
 // lists its leader first. Once a circuit has been set out, only `after` makes another from it.

@@ -18,3 +18,11 @@ pub fn play(tab: BrowserTab, letters: Str) {
 }
 
 pub fn checklist(tab: BrowserTab) -> List<Text> { tab.texts(css(".checklist li")) }
+
+// Levels are numbered from 1, as they are on the page.
+pub fn open_level(number: Int) -> BrowserTab {
+  tab = open_game()
+  tab.click("Levels")
+  tab.click(css(".tiles > :nth-child({number})"))
+  tab
+}

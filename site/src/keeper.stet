@@ -1,11 +1,13 @@
 // The game in progress, and what the player can do to it.
 import ./circuit { Move }
 import ./game { Game }
-import ./levels
+import ./levels { Choice }
 import ./playback
 import ./ride { Ride }
+import ./saved { Bookmark }
 
-pub var game = Game(levels.tour[0])
+pub var choice = saved.bookmark().choice
+pub var game = Game(saved.bookmark().choice.level(), moves: saved.bookmark().moves)
 
 // The raised bridge that the player has picked to come down next, if they have.
 var picked_to_lower: Int? = none
@@ -22,7 +24,8 @@ pub fn press(at: Int) {
   before = @game.circuit
   move = Move { raise: at, lower: @next_to_lower }
   if not @game.play(move) { return }
-  @picked_to_lower = none
+  note_change()
+  if @game.is_won() { saved.record_win(@game.level.title, @game.moves.size) }
   playback.forward(Ride(before, move))
 }
 
@@ -34,8 +37,18 @@ pub fn undo() {
 
 pub fn restart() { show(@game.rewound(0)) }
 
+pub fn open(chosen: Choice) {
+  @choice = chosen
+  show(Game(chosen.level()))
+}
+
 fn show(take other: Game) {
   @game = other
-  @picked_to_lower = none
+  note_change()
   playback.stop()
+}
+
+fn note_change() {
+  @picked_to_lower = none
+  saved.set_bookmark(Bookmark { choice: @choice, moves: @game.moves })
 }

@@ -1,0 +1,26 @@
+.picker { width: 42rem; }
+h2 small { margin-left: 0.5rem; font: 400 0.875rem var(--font-sans); }
+
+.tiles {
+  display: grid;
+  grid-template-columns: repeat(auto-fill, minmax(8.5rem, 1fr));
+  gap: 0.5rem;
+  margin-block: 0.75rem;
+}
+
+.tile {
+  display: grid;
+  justify-content: start;
+  justify-items: start;
+  align-content: space-between;
+  gap: 0.25rem;
+  padding: 0.6rem 0.65rem;
+  border: 2px solid var(--rule);
+  border-radius: var(--radius);
+  background: #fff;
+  text-align: left;
+}
+
+.tile:hover { background: #fff3cf; }
+.tile[aria-current="true"] { border-color: var(--ink); }
+.tile :global(.stars) { font-size: 1.2rem; }

@@ -1,0 +1,46 @@
+// The dialog that lists the levels. All of them are open from the start.
+import widgets/dialog
+import ./checklist { Stars }
+import ./game { stars }
+import ./keeper
+import ./levels { Choice, Level }
+import ./saved
+
+fn stars_earned(level: Level) -> Int {
+  saved.best(level.title).map(it => stars(it, level.par)) else 0
+}
+
+pub view LevelPicker(on.close) {
+  live total = levels.tour.sum(level => stars_earned(level))
+
+  fn choose(choice: Choice) {
+    if choice != keeper.choice or keeper.game.is_won() { keeper.open(choice) }
+    on.close()
+  }
+
+  <dialog.Dialog class="picker" aria-label="Levels" on.close={on.close()}>
+    <h2>"The tour " <small>"{@total} of {3 * levels.tour.size} stars"</small></h2>
+    <div class="tiles">
+      for index, level in levels.tour key index {
+        is_current = keeper.choice == :tour(index)
+        <button
+          class="plain tile"
+          aria-current={is_current}
+          autofocus={is_current}
+          on.click={choose(:tour(index))}
+        >
+          <b>"{index + 1}. {level.title}"</b>
+          <small>
+            if saved.best(level.title) is some(best) {
+              "par {level.par}, best {best}"
+            } else {
+              "par {level.par}"
+            }
+          </small>
+          <Stars count={stars_earned(level)}/>
+        </button>
+      }
+    </div>
+    <footer><button on.click={on.close()}>"Close"</button></footer>
+  </dialog.Dialog>
+}

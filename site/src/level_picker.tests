@@ -1,0 +1,65 @@
+import test_tabs { css }
+import ./helpers { open_game, open_level, play, raised, score }
+
+with test_tabs
+
+test "a win leads on to the next level, and only the best one is remembered" {
+  tab = open_game()
+  play(tab, "ABC")
+  tab.click("Play again")
+  play(tab, "AC")
+  tab.click("Play again")
+  play(tab, "ABC")
+  tab.click("Next level")
+  expect tab.texts(css(".brief h2")) == ["Three Abreast"] and score(tab) == "0 moves, par 3"
+
+  tab.reload()
+  tab.click("Levels")
+  expect tab.texts(css(".tile small"))[..2] == ["par 2, best 2", "par 3"]
+  expect tab.texts(css(".picker h2 small")) == ["3 of 36 stars"]
+}
+
+test "a game carries on after a reload, and can still be undone" {
+  tab = open_level(2)
+  play(tab, "DB")
+  tab.reload()
+  expect (raised(tab), score(tab)) == ("B", "2 moves, par 3")
+  tab.click("Undo")
+  tab.reload()
+  expect (raised(tab), score(tab)) == ("D", "1 move, par 3")
+}
+
+test "choosing the level that's being played keeps its moves" {
+  tab = open_game()
+  play(tab, "A")
+  tab.click("Levels")
+  tab.click(css(".tile[aria-current=true]"))
+  expect score(tab) == "1 move, par 2"
+}
+
+test "a damaged bookmark does no harm" {
+  tab = open_game()
+  for text in [`{"choice": {"tour": 99}}`, `{"moves": [{"raise": -1, "lower": 7}]}`, "?"] {
+    tab.store(:local, "bridge-up.bookmark", text)
+    tab.reload()
+    expect (raised(tab), score(tab)) == ("B", "0 moves, par 2")
+  }
+}
+
+test "wins in two tabs are both kept" {
+  first = open_game()
+  second = open_level(2)
+  play(first, "AC")
+  play(second, "DBA")
+  first.click("Levels")
+  expect first.texts(css(".picker h2 small")) == ["6 of 36 stars"]
+}
+
+test "with two bridges up, the player can pick which comes down" {
+  tab = open_level(9)
+  expect raised(tab) == "CD" and tab.is_visible("Bridge C comes down next")
+  tab.click("Lower bridge D next")
+  expect score(tab) == "0 moves, par 4"
+  play(tab, "A")
+  expect raised(tab) == "AC" and tab.is_visible("Bridge C comes down next")
+}
