@@ -5,6 +5,7 @@ import ./board { Board }
 import ./checklist { Checklist, WinCard }
 import ./keeper
 import ./level_picker { LevelPicker }
+import ./logbook { Logbook }
 import ./playback
 
 view Page() {
@@ -31,7 +32,10 @@ view Page() {
       if keeper.game.is_won() and not playback.is_playing { <WinCard/> }
     </div>
     <Controls/>
-    <div class="details"><Checklist/></div>
+    <div class="details">
+      <Checklist/>
+      if not keeper.game.is_won() { <Logbook/> }
+    </div>
     if @is_picking { <LevelPicker on.close={@is_picking = false}/> }
     <tooltips.Tooltips/>
   </main>

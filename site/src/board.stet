@@ -6,16 +6,27 @@ import ./keeper
 import ./paint/picture
 import ./paint/screen { Screen }
 import ./playback
-import ./scene
+import ./scene { Scene }
 import ./track { Spot }
 import ./words { bridge_letter }
+
+live still_scene = at_rest_with_markers()
+
+fn at_rest_with_markers() -> Scene {
+  var still = scene.at_rest(keeper.game.circuit)
+  if keeper.watched is some(at) and not keeper.game.is_won() {
+    still.markers = scene.preview(keeper.game.circuit, at)
+  }
+
+  still
+}
 
 fn animate(canvas: HTMLCanvasElement) {
   var screen = Screen(canvas)
   loop {
     seconds = await Window.next_frame() / 1000.0
     brush = screen.begin_frame(keeper.game.circuit) else continue
-    picture.paint(brush, playback.scene else scene.at_rest(keeper.game.circuit), seconds)
+    picture.paint(brush, playback.scene else @still_scene, seconds)
   }
 }
 
@@ -49,6 +60,10 @@ view BridgeButton(at: Int) {
     }
     aria-disabled={is_next or keeper.game.is_won()}
     on.click={keeper.press(at)}
+    on.pointerenter={keeper.watch(at)}
+    on.pointerleave={keeper.watch(none)}
+    on.focus={keeper.watch(at)}
+    on.blur={keeper.watch(none)}
   >
     {letter}
     <Icon

@@ -24,10 +24,10 @@
 .impatient::after {
   content: "";
   position: absolute;
-  top: -9px;
+  top: -8px;
   right: 4px;
   width: 12px;
-  height: 9px;
+  height: 8px;
   border-right: 2px solid var(--ink);
   background: #ff7a1a;
   clip-path: polygon(0 45%, 100% 0, 100% 100%);

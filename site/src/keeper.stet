@@ -14,6 +14,11 @@ var picked_to_lower: Int? = none
 
 pub live next_to_lower = @picked_to_lower else @game.longest_up()
 
+// The bridge that the pointer or the keyboard's focus is on.
+pub var watched: Int? = none
+
+pub fn watch(at: Int?) { @watched = at }
+
 // Pressing a lowered bridge makes a move. Pressing a raised one picks it to come down next.
 pub fn press(at: Int) {
   if @game.circuit.bridges[at].is_up {
@@ -39,6 +44,7 @@ pub fn restart() { show(@game.rewound(0)) }
 
 pub fn open(chosen: Choice) {
   @choice = chosen
+  @watched = none
   show(Game(chosen.level()))
 }
 

@@ -18,7 +18,15 @@ pub data Crossing { along: F64, lift: F64, boat: Boat? }
 // A band of color on the road, under a club that's riding together.
 pub data Ribbon { club: Club, from: F64, to: F64 }
 
-pub data Scene { cyclists: List<Cyclist>, crossings: List<Crossing>, ribbons: List<Ribbon> = [] }
+// Marks where a rider would go, if a bridge were raised.
+pub data Marker { club: Club, spot: Spot }
+
+pub data Scene {
+  cyclists: List<Cyclist>,
+  crossings: List<Crossing>,
+  ribbons: List<Ribbon> = [],
+  markers: List<Marker> = [],
+}
 
 pub fn at_rest(circuit: Circuit) -> Scene {
   var cyclists = List<Cyclist>(), crossings = List<Crossing>()
@@ -52,6 +60,28 @@ fn ribbons(circuit: Circuit) -> List<Ribbon> {
       to = approach.place_on_road(bunch.front, group.size).along
       found.push(Ribbon { club: bunch.club, from, to })
     }
+  }
+
+  found
+}
+
+// There are none for a bridge that's already up.
+pub fn preview(circuit: Circuit, at: Int) -> List<Marker> {
+  var found = List<Marker>()
+  if circuit.bridges[at].is_up { return found }
+  approach = Approach(circuit, at)
+  closure = circuit.bridges[at].meet(circuit.stretches[at], true)
+  for lane, queue in closure.bridge.lanes.queues {
+    for place, rider in queue {
+      found.push(Marker { club: rider.club, spot: approach.place_in_lane(lane, place) })
+    }
+  }
+
+  front = approach.rejoin() - 50.0
+  gap = min(30.0, (front - approach.fork() - 30.0) / F64(max(closure.by_side_path.size, 1)))
+  for position, rider in closure.by_side_path {
+    spot = approach.on_route(:side_path, front - gap * F64(position))
+    found.push(Marker { club: rider.club, spot })
   }
 
   found

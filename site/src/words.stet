@@ -1,3 +1,21 @@
 // How the page names things.
+import ./bridge { Bridge }
 
 pub fn bridge_letter(at: Int) -> Str { "ABCDE"[at..at + 1] }
+
+pub fn about_bridge(bridge: Bridge, is_coming_down: Bool) -> Text {
+  lanes = "{bridge.lanes.queues.size.with_noun("lane", "lanes")} of {bridge.lanes.length}"
+  state: Text = if is_coming_down {
+    "Up, comes down next"
+  } else if bridge.is_up {
+    "Stays up, {lanes}"
+  } else {
+    lanes
+  }
+
+  match bridge.barge {
+    :coming(moves) => "{state} · barge {moves.with_noun("move", "moves")} away"
+    :waiting => "{state} · barge waiting"
+    :absent | :passed => state
+  }
+}

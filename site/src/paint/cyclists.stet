@@ -1,7 +1,7 @@
 // The riders, seen from above. Each club has a shape as well as a color.
 import ../approach { road_width }
 import ../riders { Club }
-import ../scene { Cyclist, Ribbon }
+import ../scene { Cyclist, Marker, Ribbon }
 import ../track { Point, Spot }
 import ./brush { Brush, ink, shadow }
 
@@ -42,10 +42,14 @@ fn paint_body(brush: Brush, club: Club) {
   brush.outline(ink, 1.3)
   brush.oval(jersey(club), 8.5, 0.0, 6.2, 5.2)
   brush.outline(ink, 1.3)
+  paint_emblem(brush, club, -6.0)
+}
+
+fn paint_emblem(brush: Brush, club: Club, x: F64) {
   match club {
-    :tulips => brush.polygon("#fff", [(0.5, 0.0), (-10.5, -6.0), (-10.5, 6.0)])
-    :herons => brush.disc("#fff", -5.5, 0.0, 4.8)
-    :canaries => brush.box(ink, -5.5, 0.0, 8.0, 8.0)
+    :tulips => brush.polygon("#fff", [(x + 6.5, 0.0), (x - 4.5, -6.0), (x - 4.5, 6.0)])
+    :herons => brush.disc("#fff", x, 0.0, 4.8)
+    :canaries => brush.box(ink, x, 0.0, 8.0, 8.0)
   }
 }
 
@@ -59,4 +63,12 @@ fn paint_pennant(brush: Brush, seconds: F64) {
 pub fn paint_ribbon(brush: Brush, ribbon: Ribbon) {
   color = "{jersey(ribbon.club)}66"
   brush.trail(color, road_width, ribbon.from - 21.0, ribbon.to + 21.0, along => Spot { along })
+}
+
+pub fn paint_marker(brush: Brush, marker: Marker) {
+  brush.at_spot(marker.spot, () => {
+    brush.disc("{jersey(marker.club)}b0", 0.0, 0.0, 11.0)
+    brush.outline("#fff", 2.0)
+    paint_emblem(brush, marker.club, 0.0)
+  })
 }
