@@ -27,7 +27,7 @@ expect tour.size == 12
 
 pub const tour: List<Level> = [
   Level {
-    title: "The First Closure",
+    title: "First Closure",
     advice: "Raise the bridge ahead of the riders, and watch the lanes sort them. Then raise "
       + "the one where the barge is waiting.",
     par: 2,
@@ -85,7 +85,7 @@ pub const tour: List<Level> = [
     ],
   },
   Level {
-    title: "The Slow Barge",
+    title: "Slow Barge",
     advice: "A barge with a number needs that many moves to reach its bridge. Only then can you"
       + " let it through.",
     par: 4,
@@ -157,7 +157,7 @@ pub const tour: List<Level> = [
     ],
   },
   Level {
-    title: "The Grand Tour",
+    title: "Grand Tour",
     advice: "Twelve riders, four barges and one keeper. The whole town has come to watch.",
     par: 7,
     legs: [
