@@ -55,5 +55,8 @@ view Controls() {
     <button disabled={@is_at_start} on.click={keeper.restart()}>
       <Icon name={icons.rotate_ccw}/>"Restart"
     </button>
+    <button disabled={keeper.game.is_won()} on.click={keeper.ask_for_hint()}>
+      <Icon name={icons.lightbulb}/>"Hint"
+    </button>
   </div>
 }

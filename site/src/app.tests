@@ -1,5 +1,5 @@
 import test_tabs { css, wait }
-import ./helpers { checklist, open_game, play, raised, score }
+import ./helpers { checklist, open_game, open_level, play, raised, score }
 
 with test_tabs
 
@@ -62,4 +62,29 @@ test "with reduced motion, a move takes no time" {
   tab.click("Raise bridge A")
   tab.click("Raise bridge C")
   expect tab.is_visible("All together now!")
+}
+
+test "a hint names the next move, and goes once it's been made" {
+  tab = open_game()
+  tab.click("Hint")
+  expect tab.texts(css(".hint")) == ["Raise A as B comes down. You can win in 2 more moves."]
+  expect tab.texts(css(".suggested")) == ["A"]
+  play(tab, "A")
+  expect tab.count(css(".hint, .suggested")) == 0
+}
+
+test "a hint picks the bridge to lower, even if the player had picked the other" {
+  tab = open_level(9)
+  tab.click("Lower bridge D next")
+  tab.click("Hint")
+  expect tab.texts(css(".hint")) == ["Raise A as C comes down. You can win in 4 more moves."]
+  expect tab.is_visible("Bridge C comes down next")
+}
+
+test "a hint says how far back a lost player went wrong" {
+  tab = open_level(8)
+  play(tab, "CAB")
+  tab.click("Hint")
+  expect tab.texts(css(".hint"))
+    == ["There's no quick way from here. Undo 2 moves to get back on par."]
 }

@@ -53,6 +53,33 @@ canvas {
 .bridge.next { background: var(--ink); color: #fff; box-shadow: none; }
 .bridge[aria-disabled="true"] { cursor: default; }
 
+.bridge.suggested { background: #ffc61a; animation: beckon 1.2s ease-out infinite; }
+
+@keyframes beckon {
+  from { box-shadow: 0 3px 0 var(--ink), 0 0 0 0 #fff; }
+  to { box-shadow: 0 3px 0 var(--ink), 0 0 0 22px transparent; }
+}
+
+@media (prefers-reduced-motion: reduce) {
+  .bridge.suggested { animation: none; }
+}
+
+/* It lies over the island, where it hides nothing that matters. */
+.hint {
+  position: absolute;
+  left: 50%;
+  top: 50%;
+  translate: -50% -50%;
+  width: max(9rem, 24cqw);
+  padding: 0.5rem 0.6rem;
+  border: 2px solid var(--ink);
+  border-radius: 12px;
+  background: #fff0c2;
+  line-height: 1.3;
+  text-align: center;
+  pointer-events: none;
+}
+
 @container (orientation: portrait) {
   .bridge {
     left: calc(50% - var(--y) * var(--unit));

@@ -34,6 +34,9 @@ pub view Board() {
   <div class="board">
     <canvas role="img" aria-label="The canal circuit" on.mount={await animate(element)}></canvas>
     for at in 0..keeper.game.circuit.bridges.size { <BridgeButton at={at}/> }
+    <div role="status">
+      if keeper.hint is some(hint) { <p class="hint">{words.about_hint(hint)}</p> }
+    </div>
   </div>
 }
 
@@ -42,11 +45,13 @@ view BridgeButton(at: Int) {
   point = Spot { along: Approach(keeper.game.circuit, at).bridge, out: 74.0 }.point()
   letter = bridge_letter(at)
   is_next = at == keeper.next_to_lower
+  is_suggested = keeper.hint is some(:play(move, _)) and move.raise == at
 
   <button
     class="plain bridge"
     class.up={bridge.is_up}
     class.next={is_next}
+    class.suggested={is_suggested}
     style.--x={point.x}
     style.--y={point.y}
     aria-label={

@@ -1,6 +1,7 @@
 // The game in progress, and what the player can do to it.
 import ./circuit { Move }
 import ./game { Game }
+import ./hints { Hint }
 import ./levels { Choice }
 import ./playback
 import ./ride { Ride }
@@ -18,6 +19,14 @@ pub live next_to_lower = @picked_to_lower else @game.longest_up()
 pub var watched: Int? = none
 
 pub fn watch(at: Int?) { @watched = at }
+
+// A hint stays until the position changes.
+pub var hint: Hint? = none
+
+pub fn ask_for_hint() {
+  if @hint is none { @hint = hints.hint_for(@game) }
+  if @hint is some(:play(move, _)) { @picked_to_lower = move.lower }
+}
 
 // Pressing a lowered bridge makes a move. Pressing a raised one picks it to come down next.
 pub fn press(at: Int) {
@@ -55,6 +64,7 @@ fn show(take other: Game) {
 }
 
 fn note_change() {
+  @hint = none
   @picked_to_lower = none
   saved.set_bookmark(Bookmark { choice: @choice, moves: @game.moves })
 }

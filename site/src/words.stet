@@ -1,5 +1,6 @@
 // How the page names things.
 import ./bridge { Bridge }
+import ./hints { Hint }
 
 pub fn bridge_letter(at: Int) -> Str { "ABCDE"[at..at + 1] }
 
@@ -17,5 +18,17 @@ pub fn about_bridge(bridge: Bridge, is_coming_down: Bool) -> Text {
     :coming(moves) => "{state} · barge {moves.with_noun("move", "moves")} away"
     :waiting => "{state} · barge waiting"
     :absent | :passed => state
+  }
+}
+
+pub fn about_hint(hint: Hint) -> Text {
+  match hint {
+    :play(move, moves_left) => {
+      "Raise {bridge_letter(move.raise)} as {bridge_letter(move.lower)} comes down. "
+        + "You can win in {moves_left.with_noun("more move", "more moves")}."
+    }
+    :undo(moves) => {
+      "There's no quick way from here. Undo {moves.with_noun("move", "moves")} to get back on par."
+    }
   }
 }
