@@ -1,6 +1,7 @@
 // What's done and what's left to do, and the card that's shown when it's all done.
 import icons { Icon }
 import ./chips { ClubChip }
+import ./choice { any_scramble }
 import ./game { stars }
 import ./goal
 import ./keeper
@@ -49,6 +50,10 @@ pub view WinCard() {
       <button on.click={keeper.restart()}>"Play again"</button>
       if keeper.choice.next() is some(next) {
         <button class="primary" autofocus on.click={keeper.open(next)}>"Next level"</button>
+      } else {
+        <button class="primary" autofocus on.click={keeper.open(any_scramble())}>
+          "New scramble"
+        </button>
       }
     </div>
   </section>

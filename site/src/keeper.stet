@@ -1,8 +1,8 @@
 // The game in progress, and what the player can do to it.
+import ./choice { Choice }
 import ./circuit { Move }
 import ./game { Game }
 import ./hints { Hint }
-import ./levels { Choice }
 import ./playback
 import ./ride { Ride }
 import ./saved { Bookmark }

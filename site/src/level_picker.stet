@@ -1,14 +1,20 @@
 // The dialog that lists the levels. All of them are open from the start.
+import icons { Icon }
+import locale
+import time
 import widgets/dialog
 import ./checklist { Stars }
+import ./choice { Choice, any_scramble }
 import ./game { stars }
 import ./keeper
-import ./levels { Choice, Level }
+import ./levels { Level }
 import ./saved
 
 fn stars_earned(level: Level) -> Int {
   saved.best(level.title).map(it => stars(it, level.par)) else 0
 }
+
+fn today() -> time.Date { locale.local_date(Clock.now()) else time.date(Clock.now()) }
 
 pub view LevelPicker(on.close) {
   live total = levels.tour.sum(level => stars_earned(level))
@@ -41,6 +47,12 @@ pub view LevelPicker(on.close) {
         </button>
       }
     </div>
-    <footer><button on.click={on.close()}>"Close"</button></footer>
+    <footer>
+      <button on.click={choose(:daily(today()))}>
+        <Icon name={icons.calendar}/>"Today's scramble"
+      </button>
+      <button on.click={choose(any_scramble())}><Icon name={icons.shuffle}/>"New scramble"</button>
+      <button class="end" on.click={on.close()}>"Close"</button>
+    </footer>
   </dialog.Dialog>
 }

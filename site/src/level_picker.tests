@@ -1,4 +1,4 @@
-import test_tabs { css }
+import test_tabs { css, open_tab }
 import ./helpers { open_game, open_level, play, raised, score }
 
 with test_tabs
@@ -62,4 +62,25 @@ test "with two bridges up, the player can pick which comes down" {
   expect score(tab) == "0 moves, par 4"
   play(tab, "A")
   expect raised(tab) == "AC" and tab.is_visible("Bridge C comes down next")
+}
+
+test "today's scramble is the same for everyone, and outlasts a reload" {
+  mine = open_game()
+  theirs = open_tab("/", browser: "friend")
+  for tab in [mine, theirs] {
+    tab.click("Levels")
+    tab.click("Today's scramble")
+  }
+
+  mine.reload()
+  expect mine.texts(css(".brief h2"))[0].starts_with("Daily, 20")
+  expect mine.screen() == theirs.screen()
+}
+
+test "the last level leads on to a scramble" {
+  tab = open_level(12)
+  play(tab, "BACBCDA")
+  expect tab.texts(css(".win p")) == ["7 moves. It can't be done in fewer."]
+  tab.click("New scramble")
+  expect tab.texts(css(".brief h2"))[0].starts_with("Scramble ") and score(tab).starts_with("0 ")
 }

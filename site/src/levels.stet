@@ -1,27 +1,10 @@
 // The twelve levels of the tour. The early ones each bring in one new idea.
-import json { Json }
 import ./layout { Leg }
 
 // `par` is the fewest moves that win.
 pub data Level { title: Text, advice: Text, par: Int, legs: List<Leg> }
 
 pub type TourIndex = Int where 0 <= it < 12
-
-// Which level to play.
-pub type Choice = tour(TourIndex)
-Choice is Json
-
-pub fn Choice.level(self) -> Level {
-  match self {
-    :tour(index) => tour[index]
-  }
-}
-
-pub fn Choice.next(self) -> Choice? {
-  match self {
-    :tour(index) => :tour(try TourIndex.of(index + 1))
-  }
-}
 
 expect tour.size == 12
 

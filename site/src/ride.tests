@@ -1,4 +1,5 @@
 import ./approach { half_canal, road_width }
+import ./choice { Choice }
 import ./layout
 import ./levels
 
@@ -37,9 +38,9 @@ fn watch(before: Circuit, move: Move) {
   }
 }
 
-test "nobody jumps, collides or rides over open water" (level: u8, picks: [u8; 10]) {
+test "nobody jumps, collides or rides over open water" (choice: Choice, picks: [u8; 10]) {
   set_time_limit(120s)
-  var circuit = layout.set_out(levels.tour[Int(level) % levels.tour.size].legs)
+  var circuit = layout.set_out(choice.level().legs)
   for pick in picks {
     moves = circuit.moves()
     move = moves[Int(pick) % moves.size]

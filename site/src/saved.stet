@@ -1,8 +1,8 @@
 // What the browser remembers between visits.
 import json { Json }
 import storage
+import ./choice { Choice }
 import ./circuit { Move }
-import ./levels { Choice }
 
 // Only the moves are kept. They're played again through the rules, so no saved text can put the
 // circuit in a position that it couldn't reach.

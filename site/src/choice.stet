@@ -1,0 +1,32 @@
+// Which level to play. A choice is all that's needed to make that level again.
+import json { Json }
+import time
+import ./levels { Level, TourIndex }
+import ./scramble
+
+pub type Choice = tour(TourIndex) | daily(time.Date) | scramble(u16)
+Choice is Json
+
+pub fn Choice.level(self) -> Level {
+  match self {
+    :tour(index) => levels.tour[index]
+    :daily(date) => scramble.level(
+      date.year * 10_000 + date.month * 100 + date.day,
+      "Daily, {date}",
+      "Everyone gets the same scramble on this date. See if a friend can match your score.",
+    )
+    :scramble(number) => scramble.level(
+      number,
+      "Scramble {number}",
+      "This one was dealt just for you. There's always a way to make par.",
+    )
+  }
+}
+
+// The level that follows this one in the tour.
+pub fn Choice.next(self) -> Choice? {
+  :tour(index) = self else return none
+  :tour(try TourIndex.of(index + 1))
+}
+
+pub fn any_scramble() -> Choice { :scramble(u16(1 + Random.below(65_535))) }

@@ -1,0 +1,91 @@
+// Makes a level from a seed. A random deal is hardly ever winnable in a few moves, so this works
+// backward: it plays some moves with riders who have no club yet, and then gives out the jerseys so
+// that those moves would have won.
+import random { Rng }
+import ./circuit { Circuit }
+import ./goal
+import ./lanes { LaneCount, LaneLength }
+import ./layout { Leg }
+import ./levels { Level }
+import ./riders { Club, Rider }
+import ./solver
+
+const bridge_count = 4
+const barge_count = 2
+const walk_length = 6
+const lowest_par = 4
+const lane_shapes: List<(LaneCount, LaneLength)> = [(2, 2), (2, 3), (3, 2), (3, 1), (1, 3), (2, 4)]
+
+pub fn level(seed: Int, title: Str, advice: Str) -> Level {
+  var rng = random.new(seed)
+  club_size = 3 + rng.below(2)
+  loop {
+    legs = try_deal(club_size, edit rng) else continue
+    start = layout.set_out(legs)
+    if not is_well_mixed(start, club_size * Club.all.size) { continue }
+
+    // There may be a shorter way than the one that was walked.
+    win = solver.shortest_win(start, walk_length) else panic("the walk itself wins")
+    if win.size >= lowest_par { return Level { title, advice, par: win.size, legs } }
+  }
+}
+
+fn is_well_mixed(circuit: Circuit, rider_count: Int) -> Bool {
+  bunch_count = circuit.stretches.sum(group => goal.bunches(group).size)
+  bunch_count * 3 > rider_count * 2 and not Club.all.any(club => goal.is_together(circuit, club))
+}
+
+// Returns none if the walk doesn't end in a position that could be a win.
+fn try_deal(club_size: Int, edit rng: Rng) -> List<Leg>? {
+  var legs = without_clubs(club_size * Club.all.size, edit rng)
+  start = layout.set_out(legs)
+  var end = copy start, raised = List<Int>()
+  for _ in 0..walk_length {
+    move = try rng.choice(end.moves())
+    end = end.after(move)
+    raised.push(move.raise)
+  }
+
+  if end.bridges.any(bridge => not bridge.lanes.is_empty()) { return none }
+  if end.stretches.any(group => group.size % club_size != 0) { return none }
+  give_jerseys(edit legs, start, end.stretches.flat_map(group => group), club_size, edit rng)
+
+  // Each barge arrives just in time for one of the closures.
+  for _ in 0..barge_count {
+    turn = rng.below(walk_length)
+    legs[raised[turn]].barge = if turn == 0 { :waiting } else { :coming(turn) }
+  }
+
+  legs
+}
+
+// Everyone starts as a Tulip, and about one in six is impatient.
+fn without_clubs(rider_count: Int, edit rng: Rng) -> List<Leg> {
+  var legs = rng.sample(lane_shapes, bridge_count).map(shape => Leg { lanes: shape })
+  empty = rng.below(bridge_count)
+  for _ in 0..rider_count {
+    at = (empty + 1 + rng.below(bridge_count - 1)) % bridge_count
+    legs[at].riders.add(if rng.below(6) == 0 { "t" } else { "T" })
+  }
+
+  legs[rng.below(bridge_count)].is_up = true
+  legs
+}
+
+fn give_jerseys(
+  edit legs: List<Leg>,
+  start: Circuit,
+  finish: [Rider],
+  club_size: Int,
+  edit rng: Rng,
+) {
+  clubs = rng.sample(Club.all, Club.all.size)
+  for at, group in start.stretches {
+    dressed = group.map(rider => {
+      position = finish.find(rider) else panic("no rider is ever lost")
+      Rider { ..rider, club: clubs[position / club_size] }
+    })
+
+    legs[at].riders = riders.to_letters(dressed)
+  }
+}
