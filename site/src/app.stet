@@ -1,28 +1,38 @@
 // The page's frame. The rules start in circuit.stet, and the state is in keeper.stet.
 import icons { Icon }
+import widgets/shortcuts
 import widgets/tooltips
 import ./board { Board }
 import ./checklist { Checklist, WinCard }
+import ./commands { Action }
+import ./help { Help }
 import ./keeper
 import ./level_picker { LevelPicker }
 import ./logbook { Logbook }
 import ./playback
 
-view Page() {
-  var is_picking = false
+type Overlay = levels | help
 
-  <main class="game light">
-    <header class="masthead">
-      <h1>"Bridge Up, " <em>"Riders Wait"</em></h1>
-      <button
-        class="ghost icon"
-        aria-label="Levels"
-        data-tip="Levels"
-        on.click={@is_picking = true}
-      >
-        <Icon name={icons.layout_grid}/>
-      </button>
-    </header>
+var overlay: Overlay? = none
+var listener = shortcuts.Listener()
+
+fn run(wanted: Action) {
+  match wanted {
+    :press(bridge) => keeper.press(bridge)
+    :undo => keeper.undo()
+    :restart => keeper.restart()
+    :hint => keeper.ask_for_hint()
+    :levels => @overlay = :levels
+    :help => @overlay = :help
+  }
+}
+
+view Page() {
+  <main
+    class="game light"
+    on.keydown={if @listener.press(event, commands.commands) is some(wanted) { run(wanted) }}
+  >
+    <Masthead/>
     <section class="brief">
       <h2>{keeper.game.level.title}</h2>
       <p>{keeper.game.level.advice}</p>
@@ -36,9 +46,27 @@ view Page() {
       <Checklist/>
       if not keeper.game.is_won() { <Logbook/> }
     </div>
-    if @is_picking { <LevelPicker on.close={@is_picking = false}/> }
+    if @overlay == :levels { <LevelPicker on.close={@overlay = none}/> }
+    if @overlay == :help { <Help on.close={@overlay = none}/> }
     <tooltips.Tooltips/>
   </main>
+}
+
+view Masthead() {
+  <header class="masthead">
+    <h1>"Bridge Up, " <em>"Riders Wait"</em></h1>
+    <button class="ghost icon" aria-label="Levels" data-tip="Levels" on.click={run(:levels)}>
+      <Icon name={icons.layout_grid}/>
+    </button>
+    <button
+      class="ghost icon"
+      aria-label="How to play"
+      data-tip="How to play"
+      on.click={run(:help)}
+    >
+      <Icon name={icons.circle_question_mark}/>
+    </button>
+  </header>
 }
 
 view Controls() {

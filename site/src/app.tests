@@ -88,3 +88,41 @@ test "a hint says how far back a lost player went wrong" {
   expect tab.texts(css(".hint"))
     == ["There's no quick way from here. Undo 2 moves to get back on par."]
 }
+
+test "a level can be played by keyboard" {
+  tab = open_game()
+  for key in ["u", "e", "c", "u", "c", "r", "h"] { tab.press(key) }
+  expect (raised(tab), score(tab)) == ("B", "0 moves, par 2") and tab.count(css(".hint")) == 1
+
+  // The last press comes after the win, so it does nothing.
+  for key in ["a", "c", "b"] { tab.press(key) }
+  wait(4s)
+  expect (raised(tab), score(tab)) == ("C", "2 moves, par 2")
+  tab.press("enter")
+  expect tab.is_visible("Three Abreast")
+}
+
+test "keys make no moves behind a dialog" {
+  tab = open_game()
+  tab.click("How to play")
+  tab.press("a")
+  expect tab.is_visible("Back to the bridges") and score(tab) == "0 moves, par 2"
+  tab.press("escape")
+  tab.press("a")
+  expect not tab.is_visible("Back to the bridges") and score(tab) == "1 move, par 2"
+}
+
+test "leaving a level in the middle of a ride leaves nothing of it behind" {
+  tab = open_level(10)
+  tab.click("Raise bridge E")
+  tab.press("h")
+  tab.press("l")
+  tab.click(css(".tiles > :first-child"))
+  wait(4s)
+  expect (raised(tab), score(tab)) == ("B", "0 moves, par 2") and tab.count(css(".hint")) == 0
+}
+
+test "no run of clicks and reloads breaks the page" {
+  set_time_limit(120s)
+  open_game().run_random_steps(60)
+}

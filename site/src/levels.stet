@@ -11,8 +11,8 @@ expect tour.size == 12
 pub const tour: List<Level> = [
   Level {
     title: "First Closure",
-    advice: "Raise the bridge ahead of the riders, and watch the lanes sort them. Then raise "
-      + "the one where the barge is waiting.",
+    advice: "Three clubs have got mixed up. Press A to raise that bridge, and its lanes will "
+      + "sort them out. Then raise C for the barge.",
     par: 2,
     legs: [
       Leg { riders: "THCTHC", lanes: (3, 2) },
