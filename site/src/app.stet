@@ -9,7 +9,7 @@ import ./help { Help }
 import ./keeper
 import ./level_picker { LevelPicker }
 import ./logbook { Logbook }
-import ./playback
+import ./sounds
 
 type Overlay = levels | help
 
@@ -39,7 +39,7 @@ view Page() {
     </section>
     <div class="stage">
       <Board key={keeper.game.level.title}/>
-      if keeper.game.is_won() and not playback.is_playing { <WinCard/> }
+      if keeper.is_celebrating { <WinCard/> }
     </div>
     <Controls/>
     <div class="details">
@@ -53,6 +53,8 @@ view Page() {
 }
 
 view Masthead() {
+  live sound_label = if sounds.is_muted { "Turn sound on" } else { "Turn sound off" }
+
   <header class="masthead">
     <h1>"Bridge Up, " <em>"Riders Wait"</em></h1>
     <button class="ghost icon" aria-label="Levels" data-tip="Levels" on.click={run(:levels)}>
@@ -65,6 +67,14 @@ view Masthead() {
       on.click={run(:help)}
     >
       <Icon name={icons.circle_question_mark}/>
+    </button>
+    <button
+      class="ghost icon"
+      aria-label={@sound_label}
+      data-tip={@sound_label}
+      on.click={sounds.toggle_mute()}
+    >
+      <Icon name={if sounds.is_muted { icons.volume_x } else { icons.volume_2 }}/>
     </button>
   </header>
 }

@@ -126,3 +126,11 @@ test "no run of clicks and reloads breaks the page" {
   set_time_limit(120s)
   open_game().run_random_steps(60)
 }
+
+test "sound stays off after a reload" {
+  tab = open_game()
+  tab.click("Turn sound off")
+  tab.reload()
+  play(tab, "AC")
+  expect tab.is_visible("Turn sound on") and tab.is_visible("All together now!")
+}

@@ -3,6 +3,7 @@ import browser
 import icons { Icon }
 import ./approach { Approach }
 import ./keeper
+import ./paint/confetti
 import ./paint/picture
 import ./paint/screen { Screen }
 import ./playback
@@ -23,10 +24,14 @@ fn at_rest_with_markers() -> Scene {
 
 fn animate(canvas: HTMLCanvasElement) {
   var screen = Screen(canvas)
+  var won_at: F64? = none
   loop {
-    seconds = await Window.next_frame() / 1000.0
+    now = await Window.next_frame() / 1000.0
+    won_at = if keeper.is_celebrating { won_at else now } else { none }
     brush = screen.begin_frame(keeper.game.circuit) else continue
-    picture.paint(brush, playback.scene else @still_scene, seconds)
+    is_calm = playback.prefers_reduced_motion()
+    picture.paint(brush, playback.scene else @still_scene, if is_calm { 0.0 } else { now })
+    if won_at is some(moment) and not is_calm { confetti.paint(brush, now - moment) }
   }
 }
 

@@ -6,11 +6,12 @@ import ./game { stars }
 import ./goal
 import ./keeper
 import ./riders { Club }
+import ./sounds
 
 pub view Checklist() {
   live circuit = keeper.game.circuit
   live barges = @circuit.bridges.count(bridge => bridge.barge != :absent)
-  live passed = @circuit.bridges.count(bridge => bridge.barge == :passed)
+  live passed = @circuit.barges_passed()
 
   <ul class="checklist" aria-label="Goals" aria-live="polite">
     for club in Club.all {
@@ -35,6 +36,8 @@ pub view Stars(count: Int) {
 pub view WinCard() {
   live moves = keeper.game.moves.size
   live par = keeper.game.level.par
+
+  task ring_bells { sounds.celebrate() }
 
   <section class="win" role="status">
     <Stars count={stars(@moves, @par)}/>

@@ -47,6 +47,8 @@ pub fn Circuit.moves(self) -> List<Move> {
   moves
 }
 
+pub fn Circuit.barges_passed(self) -> Int { @bridges.count(bridge => bridge.barge == :passed) }
+
 // What `move` would bring about at one bridge.
 pub fn Circuit.passage(self, at: Int, move: Move) -> Passage {
   require 0 <= at < @bridges.size

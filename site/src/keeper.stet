@@ -6,9 +6,13 @@ import ./hints { Hint }
 import ./playback
 import ./ride { Ride }
 import ./saved { Bookmark }
+import ./sounds
 
 pub var choice = saved.bookmark().choice
 pub var game = Game(saved.bookmark().choice.level(), moves: saved.bookmark().moves)
+
+// A win is only announced once the riders have come to a stop.
+pub live is_celebrating = @game.is_won() and not playback.is_playing
 
 // The raised bridge that the player has picked to come down next, if they have.
 var picked_to_lower: Int? = none
@@ -40,6 +44,7 @@ pub fn press(at: Int) {
   if not @game.play(move) { return }
   note_change()
   if @game.is_won() { saved.record_win(@game.level.title, @game.moves.size) }
+  sounds.announce_move(@game.circuit.barges_passed() > before.barges_passed())
   playback.forward(Ride(before, move))
 }
 

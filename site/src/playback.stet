@@ -9,6 +9,8 @@ pub var scene: Scene? = none
 
 pub live is_playing = play.running
 
+pub fn prefers_reduced_motion() -> Bool { Window.matches_media("(prefers-reduced-motion: reduce)") }
+
 pub fn forward(ride: Ride) { play(ride, 0.0, 1.0) }
 
 pub fn backward(ride: Ride) { play(ride, ride.duration(), rewind_pace) }
@@ -21,7 +23,7 @@ pub fn stop() {
 action play(ride: Ride, from: F64, pace: F64) {
   restart if running
 
-  if not Window.matches_media("(prefers-reduced-motion: reduce)") {
+  if not prefers_reduced_motion() {
     @scene = ride.scene_at(from)
     started = await Window.next_frame()
     var seconds = from
