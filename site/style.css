@@ -20,7 +20,6 @@
     "details stage" minmax(0, 1fr)
     / 22.5rem minmax(0, 1fr);
   height: 100dvh;
-  min-height: 32rem;
   background: var(--paper);
   color: var(--ink);
 }
@@ -46,20 +45,31 @@
 
 dialog { background: var(--paper); color: var(--ink); }
 
-.brief { grid-area: brief; display: grid; gap: 0.25rem; padding: 0.85rem 1rem 0.6rem; }
+.brief {
+  grid-area: brief;
+  display: grid;
+  grid-template-columns: 1fr auto;
+  align-items: baseline;
+  gap: 0.25rem;
+  padding: 0.85rem 1rem 0.6rem;
+}
+
 .brief h2 { font-size: 1.55rem; }
-.brief p { line-height: 1.4; }
+.brief p { grid-column: 1 / -1; line-height: 1.4; }
 
 .controls {
   grid-area: controls;
   display: flex;
   align-items: center;
-  gap: 0.3rem;
+  flex-wrap: wrap;
+  gap: 0 0.3rem;
   padding: 0.5rem 1rem;
   border-block: 1px solid var(--rule);
 }
 
 .controls button { padding-inline: 0.55rem; gap: 0.3rem; }
+.controls [role="status"] { flex-basis: 100%; }
+.controls .hint { margin-top: 0.5rem; padding: 0.4rem 0.6rem; border-radius: 8px; background: #ffe9a8; }
 .score { flex: 1; display: grid; line-height: 1.15; white-space: nowrap; }
 
 .details {
@@ -71,6 +81,12 @@ dialog { background: var(--paper); color: var(--ink); }
   overflow-y: auto;
 }
 
+/* In a short window the notes scroll past, while the map stays whole. */
+@media (max-height: 36rem) {
+  .game { height: auto; }
+  .stage { position: sticky; top: 0; height: 100dvh; }
+}
+
 /* A narrow one has the map in the middle of the column. */
 @media (max-width: 50rem) {
   .game {
@@ -78,7 +94,7 @@ dialog { background: var(--paper); color: var(--ink); }
     height: auto;
   }
 
-  .stage { height: clamp(20rem, 100svh - 14rem, 144vw); }
+  .stage { position: relative; height: clamp(20rem, 100svh - 14rem, 144vw); }
   .brief { padding-block: 0.5rem; }
   .brief h2 { font-size: 1.25rem; }
   .brief p { font-size: 0.875rem; }

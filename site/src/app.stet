@@ -8,8 +8,10 @@ import ./commands { Action }
 import ./help { Help }
 import ./keeper
 import ./level_picker { LevelPicker }
+import ./levels
 import ./logbook { Logbook }
 import ./sounds
+import ./words
 
 type Overlay = levels | help
 
@@ -35,6 +37,7 @@ view Page() {
     <Masthead/>
     <section class="brief">
       <h2>{keeper.game.level.title}</h2>
+      if keeper.choice is :tour(index) { <small>"{index + 1} of {levels.tour.size}"</small> }
       <p>{keeper.game.level.advice}</p>
     </section>
     <div class="stage">
@@ -96,5 +99,8 @@ view Controls() {
     <button disabled={keeper.game.is_won()} on.click={keeper.ask_for_hint()}>
       <Icon name={icons.lightbulb}/>"Hint"
     </button>
+    <div role="status">
+      if keeper.hint is some(hint) { <p class="hint">{words.about_hint(hint)}</p> }
+    </div>
   </div>
 }

@@ -64,22 +64,6 @@ canvas {
   .bridge.suggested { animation: none; }
 }
 
-/* It lies over the island, where it hides nothing that matters. */
-.hint {
-  position: absolute;
-  left: 50%;
-  top: 50%;
-  translate: -50% -50%;
-  width: max(9rem, 24cqw);
-  padding: 0.5rem 0.6rem;
-  border: 2px solid var(--ink);
-  border-radius: 12px;
-  background: #fff0c2;
-  line-height: 1.3;
-  text-align: center;
-  pointer-events: none;
-}
-
 @container (orientation: portrait) {
   .bridge {
     left: calc(50% - var(--y) * var(--unit));

@@ -39,9 +39,6 @@ pub view Board() {
   <div class="board">
     <canvas role="img" aria-label="The canal circuit" on.mount={await animate(element)}></canvas>
     for at in 0..keeper.game.circuit.bridges.size { <BridgeButton at={at}/> }
-    <div role="status">
-      if keeper.hint is some(hint) { <p class="hint">{words.about_hint(hint)}</p> }
-    </div>
   </div>
 }
 

@@ -71,3 +71,11 @@ test "on a phone the map is turned, and the buttons turn with it" {
     expect (Int(under.r), Int(under.g), Int(under.b)) == water
   }
 }
+
+test "a phone on its side shows the whole map" {
+  tab = open_game()
+  tab.resize(844, 390)
+  wait(500ms)
+  canvas = tab.bounding_box(css("canvas"))
+  expect canvas.y == 0.0 and canvas.height == 390.0
+}

@@ -43,7 +43,7 @@ pub view Help(on.close) {
         "once its number has counted down and gone."
       </li>
     </ul>
-    <shortcuts.Sheet class="wide-only" commands={commands.commands}/>
+    <div class="wide-only"><shortcuts.Sheet commands={commands.commands}/></div>
     <footer><button class="primary" on.click={on.close()}>"Back to the bridges"</button></footer>
   </dialog.Dialog>
 }

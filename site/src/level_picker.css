@@ -24,3 +24,8 @@ h2 small { margin-left: 0.5rem; font: 400 0.875rem var(--font-sans); }
 .tile:hover { background: #fff3cf; }
 .tile[aria-current="true"] { border-color: var(--ink); }
 .tile :global(.stars) { font-size: 1.2rem; }
+
+@media (max-width: 30rem) {
+  .tiles { grid-template-columns: 1fr 1fr; font-size: 0.8125rem; }
+  .tile { gap: 0.1rem; padding: 0.35rem 0.45rem; }
+}

@@ -12,6 +12,7 @@ test "a win leads on to the next level, and only the best one is remembered" {
   play(tab, "ABC")
   tab.click("Next level")
   expect tab.texts(css(".brief h2")) == ["Three Abreast"] and score(tab) == "0 moves, par 3"
+  expect tab.texts(css(".brief small")) == ["2 of 12"]
 
   tab.reload()
   tab.click("Levels")
