@@ -17,6 +17,13 @@ fn Barge.after_move(self, is_bridge_up: Bool) -> Barge {
   claim (result == :passed) == (self == :passed or (self == :waiting and is_bridge_up))
   claim (result == :absent) == (self == :absent)
 
+  // It comes one move nearer each time, and then waits for as long as it has to.
+  claim if self is :coming(moves) {
+    if result is :coming(left) { left == moves - 1 } else { moves == 1 and result == :waiting }
+  }
+
+  claim if self == :waiting and not is_bridge_up { result == :waiting }
+
   match self {
     :coming(moves) => if moves > 1 { :coming(moves - 1) } else { :waiting }
     :waiting if is_bridge_up => :passed
