@@ -7,6 +7,7 @@ with test_tabs
 const red = (224, 58, 78)
 const blue = (42, 95, 214)
 const yellow = (255, 198, 26)
+const orange = (255, 122, 26)
 const water = (79, 159, 176)
 const timber = (185, 133, 81)
 const cargo = (47, 109, 85)
@@ -38,6 +39,24 @@ test "the riders are painted in order on the road, and then in their lanes" {
   }
 
   expect color(tab, 100.0, -335.0) == water and helmet(tab, -100.0, -335.0) != red
+}
+
+test "an impatient rider flies a pennant, and others don't" {
+  tab = at_full_size(open_level(11))
+  play(tab, "D")
+  expect helmet(tab, -56.0, -335.0) == yellow and color(tab, -59.0, -312.0) == orange
+
+  other = at_full_size(open_level(10))
+  expect helmet(other, -56.0, -335.0) == yellow and color(other, -59.0, -312.0) != orange
+}
+
+test "Restart in the middle of a ride puts everyone straight back" {
+  tab = at_full_size(open_game())
+  tab.click("Raise bridge A")
+  wait(500ms)
+  tab.click("Restart")
+  wait(500ms)
+  expect helmet(tab, -100.0, -335.0) == red and color(tab, 100.0, -335.0) == timber
 }
 
 test "pointing at a bridge marks where its riders would wait" {

@@ -49,3 +49,15 @@ test "a bridge that stays up keeps its riders, until it's picked to come down" {
   tab.click("Lower bridge A next")
   expect notes(tab, 1) == ["Up, comes down next", "Will cross: HHH TTT"]
 }
+
+test "leaders are on the right, as the heading says" {
+  tab = open_level(1)
+  lanes = ".logbook li:first-child dd:last-of-type"
+  left_edges = [
+    "{lanes} .group:first-child .chip:first-child",
+    "{lanes} .group:first-child .chip:last-child",
+    "{lanes} .group:last-child .chip:first-child",
+  ].map(chip => tab.bounding_box(css(chip)).x)
+
+  expect left_edges[0] > left_edges[1] > left_edges[2]
+}

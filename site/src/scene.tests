@@ -24,3 +24,21 @@ test "only a whole club gets a ribbon" {
   ribbons = at_rest(layout.set_out(levels.tour[2].legs)).ribbons
   expect ribbons.map(it => (it.club, (it.to - it.from).round())) == [(:herons, 44.0)]
 }
+
+test "a barge shows how many moves away it is" {
+  crossings = at_rest(layout.set_out(levels.tour[11].legs)).crossings
+  expect crossings.filter_map(it => it.boat?.moves_away) == [6, 3, 4, 0]
+}
+
+test "a preview lines up those who'd go round on the side path, leader first" {
+  circuit = layout.set_out([
+    layout.Leg { riders: "TcH", lanes: (1, 1) },
+    layout.Leg { riders: "T", lanes: (1, 1), is_up: true },
+  ])
+
+  markers = preview(circuit, 0)
+  expect markers.map(it => (it.club, it.spot.along))
+    == [(:tulips, 16.0), (:canaries, 176.0), (:herons, 146.0)]
+  expect markers.map(it => it.spot.out < 0.0) == [false, true, true]
+  expect preview(circuit, 1).is_empty()
+}
