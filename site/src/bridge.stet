@@ -61,7 +61,7 @@ pub fn Bridge.meet(self, arrivals: [Rider], is_up: Bool) -> Passage {
     every rider in arrivals { not rider.is_impatient or result.by_side_path.has(rider) }
   }
 
-  claim every rider in result.by_side_path { rider.is_impatient or not after.has_room() }
+  claim every rider in result.by_side_path { rider.is_impatient or after.free_places() == 0 }
 
   // A lowered bridge takes everyone: first the lanes, one after another, and then the arrivals.
   claim if not is_up {

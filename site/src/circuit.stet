@@ -27,6 +27,11 @@ spec fn count_among(bridges: [Bridge], stretches: [List<Rider>], rider: Rider) -
 }
 
 pub fn Circuit.allows(self, move: Move) -> Bool {
+  // Any bridge that's down can be raised, and any that's up can be lowered.
+  claim result
+    == ((any at, bridge in @bridges { at == move.raise and not bridge.is_up })
+      and any at, bridge in @bridges { at == move.lower and bridge.is_up })
+
   0 <= move.raise < @bridges.size
     and not @bridges[move.raise].is_up
     and 0 <= move.lower < @bridges.size
@@ -35,10 +40,23 @@ pub fn Circuit.allows(self, move: Move) -> Bool {
 
 pub fn Circuit.moves(self) -> List<Move> {
   claim every move in result { @allows(move) }
+  claim every move: Move {
+    if @allows(move) { result.has(move) }
+  }
 
   var moves = List<Move>()
   for raise in 0..@bridges.size {
+    invariant every done: Move {
+      if @allows(done) and done.raise < raise { moves.has(done) }
+    }
+
     for lower in 0..@bridges.size {
+      invariant every done: Move {
+        if @allows(done) and (done.raise < raise or (done.raise == raise and done.lower < lower)) {
+          moves.has(done)
+        }
+      }
+
       move = Move { raise, lower }
       if @allows(move) { moves.push(move) }
     }

@@ -17,9 +17,20 @@ pub fn Lanes.new(count: LaneCount, length: LaneLength) -> Lanes {
   Lanes { queues: List.filled(count, List<Rider>()), length }
 }
 
-pub fn Lanes.is_empty(self) -> Bool { @queues.all(queue => queue.is_empty()) }
+pub fn Lanes.is_empty(self) -> Bool {
+  claim result == (@queues.sum(queue => queue.size) == 0)
 
-pub fn Lanes.has_room(self) -> Bool { @queues.any(queue => queue.size < @length) }
+  @queues.all(queue => queue.is_empty())
+}
+
+// How many more riders the lanes could hold.
+pub spec fn Lanes.free_places(self) -> Int { @queues.sum(queue => @length - queue.size) }
+
+pub fn Lanes.has_room(self) -> Bool {
+  claim result == (@free_places() > 0)
+
+  @queues.any(queue => queue.size < @length)
+}
 
 // How many times `rider` is to be found in the lanes.
 pub spec fn Lanes.count_of(self, rider: Rider) -> Int {
