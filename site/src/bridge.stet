@@ -1,5 +1,5 @@
 // One drawbridge, and what becomes of the riders and the barge that reach it during a move.
-import ./lanes { Lanes }
+import ./lanes { Lanes, lined_up }
 import ./riders { Rider }
 
 pub type MovesAway = Int where 1 <= it
@@ -38,6 +38,18 @@ pub data Passage { bridge: Bridge, over_deck: List<Rider> = [], by_side_path: Li
 
 pub fn Passage.onward(self) -> List<Rider> { @over_deck + @by_side_path }
 
+// Those who would rather wait than go round, leader first.
+spec fn patient(arrivals: [Rider]) -> [Rider] { arrivals.filter(rider => not rider.is_impatient) }
+
+// Those who go round a raised bridge, leader first: anyone who's impatient, and anyone who has
+// enough patient riders ahead of them to take all the free places.
+spec fn going_round(arrivals: [Rider], free_places: Int) -> [Rider] {
+  last = arrivals.last() else return []
+  ahead = arrivals[..arrivals.size - 1]
+  goes_round = last.is_impatient or patient(ahead).size >= free_places
+  going_round(ahead, free_places) + if goes_round { [last] } else { [] }
+}
+
 // Sets the bridge up or down, and then lets `arrivals` ride up to it, with their leader first.
 pub fn Bridge.meet(self, arrivals: [Rider], is_up: Bool) -> Passage {
   spec after = result.bridge.lanes
@@ -63,6 +75,20 @@ pub fn Bridge.meet(self, arrivals: [Rider], is_up: Bool) -> Passage {
 
   claim every rider in result.by_side_path { rider.is_impatient or after.free_places() == 0 }
 
+  // It's first come, first served. The free places go to the patient riders who are furthest ahead,
+  // and each takes the shortest lane in their turn. The rest go round, in the order that they came.
+  spec served = min(patient(arrivals).size, @lanes.free_places())
+  claim if is_up {
+    after.queues == lined_up(@lanes.queues, patient(arrivals)[..served])
+  }
+
+  claim if is_up {
+    result.by_side_path == going_round(arrivals, @lanes.free_places())
+  }
+
+  // So nobody loses a place to someone who was behind them.
+  claim if is_up { patient(result.by_side_path) == patient(arrivals)[served..] }
+
   // A lowered bridge takes everyone: first the lanes, one after another, and then the arrivals.
   claim if not is_up {
     result.over_deck == @lanes.queues.flat_map(queue => queue) + arrivals
@@ -72,7 +98,15 @@ pub fn Bridge.meet(self, arrivals: [Rider], is_up: Bool) -> Passage {
 
   var lanes = @lanes, over_deck = List<Rider>(), by_side_path = List<Rider>()
   if is_up {
-    for rider in arrivals {
+    for at, rider in arrivals {
+      spec so_far = patient(arrivals[..at])
+      spec placed = min(so_far.size, @lanes.free_places())
+
+      invariant lanes.free_places() == @lanes.free_places() - placed
+      invariant lanes.queues == lined_up(@lanes.queues, so_far[..placed])
+      invariant by_side_path == going_round(arrivals[..at], @lanes.free_places())
+      invariant patient(by_side_path) == so_far[placed..]
+
       if rider.is_impatient or not lanes.has_room() {
         by_side_path.push(rider)
       } else {

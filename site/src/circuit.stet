@@ -71,6 +71,9 @@ pub fn Circuit.barges_passed(self) -> Int { @bridges.count(bridge => bridge.barg
 pub fn Circuit.passage(self, at: Int, move: Move) -> Passage {
   require 0 <= at < @bridges.size
 
+  // The bridge meets the whole of its own stretch, leader first.
+  claim result == @bridges[at].meet(@stretches[at], result.bridge.is_up)
+
   is_up = at == move.raise or (@bridges[at].is_up and at != move.lower)
   @bridges[at].meet(@stretches[at], is_up)
 }
@@ -85,7 +88,15 @@ pub fn Circuit.after(self, move: Move) -> Circuit {
     at == move.raise or at == move.lower or result.bridges[at].is_up == bridge.is_up
   }
 
-  // Everybody rides one stretch, so each now holds just those who got past the bridge before it.
+  // Everybody rides one stretch. Each bridge meets the whole of its own, leader first, and the next
+  // then holds just those who got past, in the order that they went.
+  claim every at, bridge in @bridges {
+    met = bridge.meet(@stretches[at], result.bridges[at].is_up)
+    next = if at + 1 == @bridges.size { 0 } else { at + 1 }
+    result.bridges[at] == met.bridge and result.stretches[next] == met.over_deck + met.by_side_path
+  }
+
+  // The animation is drawn from `passage`, which tells the same story.
   claim every at in 0..@bridges.size {
     result.bridges[at] == @passage(at, move).bridge
       and result.stretches[if at + 1 == @bridges.size { 0 } else { at + 1 }]

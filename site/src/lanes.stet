@@ -37,6 +37,21 @@ pub spec fn Lanes.count_of(self, rider: Rider) -> Int {
   @queues.sum(queue => queue.count_of(rider))
 }
 
+// The lanes once `rider` has gone to the back of the first that no other is shorter than.
+pub spec fn joined(queues: [[Rider]], rider: Rider) -> [[Rider]] {
+  opaque
+
+  lane = queues.find_where(queue => every other in queues { queue.size <= other.size })
+    else return queues
+  queues[..lane] + [queues[lane] + [rider]] + queues[lane + 1..]
+}
+
+// The lanes once `riders` have joined them one at a time, leader first.
+pub spec fn lined_up(queues: [[Rider]], riders: [Rider]) -> [[Rider]] {
+  last = riders.last() else return queues
+  joined(lined_up(queues, riders[..riders.size - 1]), last)
+}
+
 // Returns the lane that the rider joined.
 pub fn Lanes.join(edit self, rider: Rider) -> ignorable Int {
   proved require @has_room()
@@ -50,6 +65,7 @@ pub fn Lanes.join(edit self, rider: Rider) -> ignorable Int {
   // The rider goes to the back, and nobody else moves.
   claim @queues[result] == before[result] + [rider]
   claim every lane, queue in before { lane == result or @queues[lane] == queue }
+  claim @queues == joined(before, rider) and @free_places() == old @free_places() - 1
   claim every other: Rider {
     @count_of(other) == old @count_of(other) + Int(other == rider)
   }
