@@ -9,12 +9,31 @@ pub type Game {
   pub readonly moves: List<Move>,
   pub readonly circuit: Circuit,
 }
+  // The position is always the one that the moves lead to, so the score can't part from the map.
+  claim layout.set_out(@level.legs) returns _
+  claim goal.played(layout.set_out(@level.legs), @moves) == some(@circuit)
 
 // Starts `level` and plays `moves`, as far as the rules allow them.
 pub fn Game.new(take level: Level, moves: [Move] = []) -> Game {
+  claim result.level == old level and moves.starts_with(result.moves)
+  claim if moves.get(result.moves.size) is some(refused) {
+    result.is_won() or not result.circuit.allows(refused)
+  }
+
+  // A game that was really played comes back whole, as it has to after a reload.
+  claim if goal.played(layout.set_out(result.level.legs), moves) is not none {
+    result.moves == moves
+  }
+
   circuit = layout.set_out(level.legs)
   var game = Game { level, moves: [], circuit }
-  for move in moves {
+  for at, move in moves {
+    invariant game.level == old level and game.moves == moves[..at]
+
+    proof if goal.played(layout.set_out(game.level.legs), moves) is not none {
+      goal.played_in_part(layout.set_out(game.level.legs), moves, at + 1)
+    }
+
     if not game.play(move) { break }
   }
 
@@ -30,7 +49,7 @@ pub fn Game.play(edit self, move: Move) -> Bool {
     @moves == old @moves + [move] and @circuit == old @circuit.after(move)
   }
 
-  claim result or identical(self, old self)
+  claim @level == old @level and (result or identical(self, old self))
 
   if @is_won() or not @circuit.allows(move) { return false }
   @circuit = @circuit.after(move)
@@ -39,7 +58,13 @@ pub fn Game.play(edit self, move: Move) -> Bool {
 }
 
 // The same game as it stood after its first `count` moves.
-pub fn Game.rewound(self, count: Int) -> Game { Game(@level, moves: @moves[..count]) }
+pub fn Game.rewound(self, count: Int) -> Game {
+  require 0 <= count <= @moves.size
+  claim result.level == @level and result.moves == @moves[..count]
+
+  proof goal.played_in_part(layout.set_out(@level.legs), @moves, count)
+  Game(@level, moves: @moves[..count])
+}
 
 // The bridge that has been up the longest, which comes down next unless the player says otherwise.
 pub fn Game.longest_up(self) -> Int {

@@ -1,5 +1,5 @@
 // What the keeper is working toward: every club riding together, and every barge through.
-import ./circuit { Circuit }
+import ./circuit { Circuit, Move }
 import ./riders { Club, Rider }
 
 pub fn is_won(circuit: Circuit) -> Bool {
@@ -9,6 +9,21 @@ pub fn is_won(circuit: Circuit) -> Bool {
 
   circuit.bridges.all(bridge => bridge.barge.is_clear())
     and Club.all.all(club => is_together(circuit, club))
+}
+
+// Where `moves` lead from `start`. It's none if one of them isn't allowed, or comes after a win.
+pub spec fn played(start: Circuit, moves: [Move]) -> Circuit? {
+  last = moves.last() else return start
+  before = try played(start, moves[..moves.size - 1])
+  if before.allows(last) and not is_won(before) { before.after(last) } else { none }
+}
+
+// Any game that can be played can be played part of the way.
+pub proof fn played_in_part(start: Circuit, moves: [Move], count: Int) {
+  require played(start, moves) is not none and 0 <= count <= moves.size
+  claim played(start, moves[..count]) is not none
+
+  if count < moves.size { played_in_part(start, moves[..moves.size - 1], count) }
 }
 
 // None of the club is waiting, and any two of them share a stretch with no stranger in between.
