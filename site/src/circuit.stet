@@ -16,6 +16,7 @@ pub type Circuit { pub readonly bridges: List<Bridge>, pub readonly stretches: L
 pub fn Circuit.new(take bridges: List<Bridge>, take stretches: List<List<Rider>>) -> Circuit {
   require bridges.size == stretches.size and bridges.size >= 2
   require bridges.all(bridge => bridge.lanes.is_empty())
+  claim result.bridges == old bridges and result.stretches == old stretches
 
   Circuit { bridges, stretches }
 }
@@ -25,6 +26,8 @@ spec fn count_among(bridges: [Bridge], stretches: [List<Rider>], rider: Rider) -
   stretches.sum(stretch => stretch.count_of(rider))
     + bridges.sum(bridge => bridge.lanes.count_of(rider))
 }
+
+pub spec fn Circuit.count_of(self, rider: Rider) -> Int { count_among(@bridges, @stretches, rider) }
 
 pub fn Circuit.allows(self, move: Move) -> Bool {
   // Any bridge that's down can be raised, and any that's up can be lowered.
@@ -104,9 +107,7 @@ pub fn Circuit.after(self, move: Move) -> Circuit {
   }
 
   // No rider is ever lost or duplicated.
-  claim every rider: Rider {
-    count_among(result.bridges, result.stretches, rider) == count_among(@bridges, @stretches, rider)
-  }
+  claim every rider: Rider { result.count_of(rider) == @count_of(rider) }
 
   var bridges = List<Bridge>(), stretches = List<List<Rider>>()
   for at in 0..@bridges.size {

@@ -3,6 +3,7 @@ import ./circuit { Circuit, Move }
 import ./goal
 import ./layout
 import ./levels { Level }
+import ./riders { Rider }
 
 pub type Game {
   pub readonly level: Level,
@@ -12,6 +13,10 @@ pub type Game {
   // The position is always the one that the moves lead to, so the score can't part from the map.
   claim layout.set_out(@level.legs) returns _
   claim goal.played(layout.set_out(@level.legs), @moves) == some(@circuit)
+  // However the game has gone, everyone who set out is there just once, and nobody else is.
+  claim every rider: Rider {
+    @circuit.count_of(rider) == layout.set_out(@level.legs).count_of(rider) <= 1
+  }
 
 // Starts `level` and plays `moves`, as far as the rules allow them.
 pub fn Game.new(take level: Level, moves: [Move] = []) -> Game {

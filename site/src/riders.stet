@@ -12,6 +12,11 @@ pub data Rider { key id: Int, club: Club, is_impatient: Bool = false }
 // Reads riders from their clubs' initials, as in "THc", and numbers them from `first_id`. A small
 // letter is an impatient rider.
 pub fn from_letters(letters: Str, first_id: Int = 0) -> List<Rider> {
+  claim result.size == letters.size and every at, rider in result { rider.id == first_id + at }
+  claim every rider: Rider {
+    result.count_of(rider) <= Int(first_id <= rider.id < first_id + letters.size)
+  }
+
   List.filled_by(letters.size, i => from_letter(letters[i], first_id + i))
 }
 
