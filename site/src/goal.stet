@@ -18,6 +18,15 @@ pub spec fn played(start: Circuit, moves: [Move]) -> Circuit? {
   if before.allows(last) and not is_won(before) { before.after(last) } else { none }
 }
 
+pub spec fn wins(start: Circuit, moves: [Move]) -> Bool {
+  played(start, moves) is some(end) and is_won(end)
+}
+
+// Whether any game at all wins from `start` in `count` moves or fewer.
+pub spec fn can_win_in(start: Circuit, count: Int) -> Bool {
+  any moves: List<Move> { moves.size <= count and wins(start, moves) }
+}
+
 // Any game that can be played can be played part of the way.
 pub proof fn played_in_part(start: Circuit, moves: [Move], count: Int) {
   require played(start, moves) is not none and 0 <= count <= moves.size
