@@ -1,4 +1,12 @@
 import test_tabs { BrowserTab, css, open_tab, wait }
+import ./circuit { Circuit }
+import ./goal
+
+// Tries every sequence of moves, and remembers nothing. It owes nothing to the solver.
+pub fn can_win(circuit: Circuit, moves_left: Int) -> Bool {
+  goal.is_won(circuit)
+    or (moves_left > 0 and circuit.moves().any(it => can_win(circuit.after(it), moves_left - 1)))
+}
 
 pub fn open_game() -> BrowserTab {
   tab = open_tab("/")

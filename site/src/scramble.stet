@@ -17,6 +17,8 @@ const lowest_par = 4
 const lane_shapes: List<(LaneCount, LaneLength)> = [(2, 2), (2, 3), (3, 2), (3, 1), (1, 3), (2, 4)]
 
 pub fn level(seed: Int, title: Str, advice: Str) -> Level {
+  claim result.has_true_par() and lowest_par <= result.par <= walk_length
+
   var rng = random.new(seed)
   club_size = 3 + rng.below(2)
   loop {

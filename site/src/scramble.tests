@@ -1,6 +1,7 @@
 import ./game { Game }
+import ./helpers { can_win }
 
-test "a scramble has three equal clubs, a barge, and a win in its par" (seed: u32) {
+test "a scramble has three equal clubs, a barge, and a win in its par but no sooner" (seed: u32) {
   set_time_limit(120s)
   made = level(seed, "", "")
   expect made == level(seed, "", "") and 4 <= made.par <= 6
@@ -13,4 +14,5 @@ test "a scramble has three equal clubs, a barge, and a win in its par" (seed: u3
 
   moves = solver.shortest_win(start, made.par) else panic("there's no win")
   expect Game(made, moves: moves).is_won() and moves.size == made.par
+  expect not can_win(start, made.par - 1)
 }

@@ -1,11 +1,6 @@
+import ./helpers { can_win }
 import ./layout { set_out }
 import ./levels
-
-// Tries every sequence of moves, and remembers nothing.
-fn can_win(circuit: Circuit, moves_left: Int) -> Bool {
-  goal.is_won(circuit)
-    or (moves_left > 0 and circuit.moves().any(it => can_win(circuit.after(it), moves_left - 1)))
-}
 
 test "each level can be won in its par, and no sooner" {
   set_time_limit(120s)
