@@ -1,3 +1,4 @@
+import ./helpers { can_win }
 import ./levels
 
 test "doing what the hints say wins, from wherever the player has got to" (
@@ -24,4 +25,24 @@ test "doing what the hints say wins, from wherever the player has got to" (
   }
 
   expect game.is_won()
+}
+
+// Market Day has two choices a move, so this tries every game of up to seven moves.
+test "a hint undoes the bad moves, and none of the good ones" {
+  level = levels.tour[7]
+  var games: List<Game> = [Game(level)], kept = Set<Int>()
+  while games.pop() is some(game) {
+    if game.is_won() { continue }
+    if not can_win(game.circuit, 5) {
+      var good = game.moves.size
+      while not can_win(game.rewound(good).circuit, level.par - good) { good -= 1 }
+      expect hint_for(game) == :undo(game.moves.size - good)
+      kept.add(good)
+    }
+
+    if game.moves.size == 7 { continue }
+    for move in game.circuit.moves() { games.push(Game(level, moves: game.moves + [move])) }
+  }
+
+  expect kept.keys().sorted() == [0, 1, 2, 3, 4]
 }
