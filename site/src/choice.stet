@@ -8,6 +8,9 @@ pub type Choice = tour(TourIndex) | daily(time.Date) | scramble(u16)
 Choice is Json
 
 pub fn Choice.level(self) -> Level {
+  // The tour's pars were written by hand, and solver.tests checks each one.
+  claim self is :tour(_) or result.has_true_par()
+
   match self {
     :tour(index) => levels.tour[index]
     :daily(date) => scramble.level(

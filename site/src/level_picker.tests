@@ -1,7 +1,19 @@
-import test_tabs { css, open_tab }
+import test_tabs { BrowserTab, css, open_blank_tab, open_tab, wait }
 import ./helpers { open_game, open_level, play, raised, score }
 
 with test_tabs
+
+fn deal(tab: BrowserTab, button: Str) {
+  tab.click("Levels")
+  tab.click(button)
+}
+
+fn title(tab: BrowserTab) -> Text { tab.texts(css(".brief h2")).join("") }
+
+// The lanes, the barges and the riders, as the notes give them.
+fn puzzle(tab: BrowserTab) -> Text {
+  tab.screen().cut_text("What each bridge would do").1 else panic("the notes are missing")
+}
 
 test "a win leads on to the next level, and only the best one is remembered" {
   tab = open_game()
@@ -68,20 +80,61 @@ test "with two bridges up, the player can pick which comes down" {
 test "today's scramble is the same for everyone, and outlasts a reload" {
   mine = open_game()
   theirs = open_tab("/", browser: "friend")
-  for tab in [mine, theirs] {
-    tab.click("Levels")
-    tab.click("Today's scramble")
-  }
+  for tab in [mine, theirs] { deal(tab, "Today's scramble") }
 
   mine.reload()
   expect mine.texts(css(".brief h2"))[0].starts_with("Daily, 20")
   expect mine.screen() == theirs.screen()
 }
 
-test "the last level leads on to a scramble" {
+test "the daily scramble changes at the player's own midnight" {
+  // The clock starts just after 09:00 UTC on 1 March, which is 23:00 the day before in Honolulu.
+  tab = open_blank_tab()
+  tab.set_time_zone("Pacific/Honolulu")
+  tab.visit("/")
+  deal(tab, "Today's scramble")
+  expect title(tab) == "Daily, 2027-02-28"
+  yesterday = puzzle(tab)
+
+  tab.hide()
+  wait(1h)
+  tab.show()
+  tab.reload()
+  expect title(tab) == "Daily, 2027-02-28" and puzzle(tab) == yesterday
+  deal(tab, "Today's scramble")
+  expect title(tab) == "Daily, 2027-03-01" and puzzle(tab) != yesterday
+}
+
+test "New scramble deals another each time, and a reload keeps it" {
+  tab = open_game()
+  var titles = Set<Text>(), puzzles = Set<Text>()
+  for _ in 0..5 {
+    deal(tab, "New scramble")
+    expect titles.add(title(tab)) and puzzles.add(puzzle(tab))
+  }
+
+  play(tab, if raised(tab) == "A" { "B" } else { "A" })
+  before = (title(tab), score(tab), puzzle(tab))
+  tab.reload()
+  expect (title(tab), score(tab), puzzle(tab)) == before and score(tab).starts_with("1 move,")
+}
+
+test "the last level leads on to a scramble, and winning that to another" {
   tab = open_level(12)
   play(tab, "BACBCDA")
   expect tab.texts(css(".win p")) == ["7 moves. It can't be done in fewer."]
   tab.click("New scramble")
   expect tab.texts(css(".brief h2"))[0].starts_with("Scramble ") and score(tab).starts_with("0 ")
+
+  first = title(tab)
+  par = score(tab).cut_text("par ").1?.to_int() else panic("there's no par")
+  for _ in 0..par {
+    tab.click("Hint")
+    tab.click(css(".suggested"))
+  }
+
+  wait(4s)
+  expect tab.texts(css(".win p")) == ["{par} moves. It can't be done in fewer."]
+  tab.click("New scramble")
+  expect title(tab).starts_with("Scramble ") and title(tab) != first
 }
