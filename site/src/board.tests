@@ -98,3 +98,81 @@ test "a phone on its side shows the whole map" {
   canvas = tab.bounding_box(css("canvas"))
   expect canvas.y == 0.0 and canvas.height == 390.0
 }
+
+// The figures 1 to 6, drawn roughly, since the font depends on the machine.
+const figures: List<Text> = [
+  ".##.. ####. ####. ..##. ##### .###.",
+  "###.. #..## ...## ..##. ##... ##...",
+  "..#.. ...## ...## .###. ####. ####.",
+  "..#.. ..##. .###. #..#. ...## ##.##",
+  "..#.. .##.. ...## ##### ...## ##.##",
+  "..#.. ##... #..## ##### #..## ##.##",
+  "##### ##### ####. ...#. ####. .###.",
+]
+
+// Reads the numeral whose middle is at this pixel of the canvas, as the figure that it's most like.
+// There's none unless it's on a white disc.
+fn numeral(tab: BrowserTab, x: F64, y: F64) -> Int? {
+  if [-13.0, 13.0].any(side => tab.color_at(css("canvas"), x + side, y).b != 255) { return none }
+  var ink = Set<(Int, Int)>()
+  for row in -11..=10 {
+    for column in -8..=8 {
+      pixel = tab.color_at(css("canvas"), x + F64(column), y + F64(row))
+      if pixel.r < 128 { ink.add((column, row)) }
+    }
+  }
+
+  [1, 2, 3, 4, 5, 6].min_by(figure => differences(ink, figure))
+}
+
+// Stretches the figure over the ink, and counts the places where only one of them is dark.
+fn differences(ink: Set<(Int, Int)>, figure: Int) -> Int {
+  (columns, rows) = (ink.map(it => it.0).sorted(), ink.map(it => it.1).sorted())
+  (left, top) = (columns.first() else panic("the disc is blank"), rows[0])
+  (width, height) = (columns[columns.size - 1] - left + 1, rows[rows.size - 1] - top + 1)
+  var count = 0
+  for row in 0..height {
+    for column in 0..width {
+      line = figures[(2 * row + 1) * 7 / (2 * height)]
+      is_dark = line[6 * (figure - 1) + (2 * column + 1) * 5 / (2 * width)] == '#'
+      if is_dark != ink.has((left + column, top + row)) { count += 1 }
+    }
+  }
+
+  count
+}
+
+test "the numeral on a barge counts down, and the barge can pass once it has gone" {
+  set_time_limit(120s)
+  tab = open_level(12)
+  tab.set_reduced_motion(true)
+  _ = at_full_size(tab)
+
+  // The barge for A comes 10 units nearer with each move. The bridge is up on every other one.
+  for done, letter in ["B", "A", "B", "A", "B", "A"] {
+    expect numeral(tab, 765.0, 350.0 - 10.0 * F64(done)) == 6 - done
+    play(tab, letter)
+  }
+
+  expect numeral(tab, 765.0, 260.0) is none and color(tab, 110.0, -208.0) == cargo
+  play(tab, "BA")
+  expect color(tab, 110.0, -208.0) == water
+
+  for _ in 0..3 { tab.click("Undo") }
+  wait(500ms)
+  expect numeral(tab, 765.0, 300.0) == 1
+}
+
+test "each barge has its own numeral, which stays upright when the map is turned" {
+  set_time_limit(120s)
+  tab = open_level(12)
+  tab.set_reduced_motion(true)
+  _ = at_full_size(tab)
+  barges = [(110.0, -105.0), (328.0, 44.0), (-110.0, 124.0)]
+  expect barges.map(((x, y)) => numeral(tab, 655.0 + x, 455.0 + y)) == [some(6), some(3), some(4)]
+
+  // The canvas is now 910 by 1310 pixels.
+  tab.resize(1270, 1310)
+  wait(500ms)
+  expect barges.map(((x, y)) => numeral(tab, 455.0 - y, 655.0 + x)) == [some(6), some(3), some(4)]
+}

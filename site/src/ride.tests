@@ -62,3 +62,27 @@ test "the lanes are seen to leave one after another" {
 
   expect crossed == [0, 3, 1, 4, 2, 5]
 }
+
+test "a barge keeps its count through a ride, and sails off just when it passes" (
+  choice: Choice,
+  picks: [u8; 8],
+) {
+  var circuit = layout.set_out(choice.level().legs)
+  for pick in picks {
+    moves = circuit.moves()
+    move = moves[Int(pick) % moves.size]
+    ride = Ride(circuit, move)
+    circuit = circuit.after(move)
+    (middle, end) = (ride.scene_at(ride.duration() / 2.0), ride.scene_at(ride.duration()))
+    for at, bridge in circuit.bridges {
+      count = if bridge.barge is :coming(moves_away) { moves_away } else { 0 }
+      for now in [middle, end, scene.at_rest(circuit)] {
+        expect (now.crossings[at].boat?.moves_away else 0) == count
+      }
+
+      is_in_sight = end.crossings[at].boat is some(boat) and boat.out < scene.horizon - 0.01
+      expect is_in_sight == not bridge.barge.is_clear()
+      expect end.crossings[at].lift == if bridge.is_up { 1.0 } else { 0.0 }
+    }
+  }
+}
