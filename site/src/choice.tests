@@ -43,3 +43,13 @@ test "no two levels share a title" (one: Choice, other: Choice) {
 }
 
 expect Set.of(levels.tour.map(level => level.title)).size == 12
+
+test "the tour leads through its levels in order" {
+  var visited = List<Text>(), choice: Choice? = :tour(0)
+  while choice is some(current) {
+    visited.push(current.level().title)
+    choice = current.next()
+  }
+
+  expect visited == levels.tour.map(level => level.title)
+}

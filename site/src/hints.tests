@@ -27,6 +27,16 @@ test "doing what the hints say wins, from wherever the player has got to" (
   expect game.is_won()
 }
 
+test "a hint shows the way to any win within five moves, even past par" (detour: [u8; 3]) {
+  var game = Game(levels.tour[2])
+  for pick in detour {
+    moves = game.circuit.moves()
+    _ = game.play(moves[Int(pick) % moves.size])
+  }
+
+  expect (hint_for(game) is some(:undo(_))) == not can_win(game.circuit, 5)
+}
+
 // Market Day has two choices a move, so this tries every game of up to seven moves.
 test "a hint undoes the bad moves, and none of the good ones" {
   level = levels.tour[7]

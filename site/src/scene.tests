@@ -1,3 +1,4 @@
+import ./choice { Choice }
 import ./circuit { Move }
 import ./layout
 import ./levels
@@ -41,4 +42,22 @@ test "a preview lines up those who'd go round on the side path, leader first" {
     == [(:tulips, 16.0), (:canaries, 176.0), (:herons, 146.0)]
   expect markers.map(it => it.spot.out < 0.0) == [false, true, true]
   expect preview(circuit, 1).is_empty()
+}
+
+test "a preview marks the very places that riders then take" (choice: Choice, picks: [u8; 8]) {
+  var circuit = layout.set_out(choice.level().legs)
+  for pick in picks {
+    moves = circuit.moves()
+    move = moves[Int(pick) % moves.size]
+    markers = preview(circuit, move.raise)
+    circuit = circuit.after(move)
+
+    waiting = circuit.bridges[move.raise].lanes.leaving_order()
+    stopped = at_rest(circuit).cyclists.filter(it => waiting.has(it.rider))
+    expect markers[..waiting.size]
+      == stopped.map(it => Marker { club: it.rider.club, spot: it.spot })
+
+    went_round = circuit.stretches[(move.raise + 1) % circuit.stretches.size]
+    expect markers[waiting.size..].map(it => it.club) == went_round.map(it => it.club)
+  }
 }
