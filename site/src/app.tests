@@ -89,6 +89,16 @@ test "a hint says how far back a lost player went wrong" {
     == ["There's no quick way from here. Undo 2 moves to get back on par."]
 }
 
+test "Undo and Restart each take away the hint, and the pick of a bridge" {
+  tab = open_level(9)
+  play(tab, "A")
+  tab.click("Lower bridge A next")
+  tab.click("Hint")
+  expect tab.count(css(".hint")) == 1
+  tab.click(each("Undo", "Restart"))
+  expect tab.count(css(".hint")) == 0 and tab.is_visible("Bridge C comes down next")
+}
+
 test "a level can be played by keyboard" {
   tab = open_game()
   for key in ["u", "e", "c", "u", "c", "r", "h"] { tab.press(key) }

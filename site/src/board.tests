@@ -8,6 +8,8 @@ const red = (224, 58, 78)
 const blue = (42, 95, 214)
 const yellow = (255, 198, 26)
 const orange = (255, 122, 26)
+const white = (255, 255, 255)
+const ink = (34, 48, 58)
 const water = (79, 159, 176)
 const timber = (185, 133, 81)
 const cargo = (47, 109, 85)
@@ -57,6 +59,24 @@ test "Restart in the middle of a ride puts everyone straight back" {
   tab.click("Restart")
   wait(500ms)
   expect helmet(tab, -100.0, -335.0) == red and color(tab, 100.0, -335.0) == timber
+}
+
+test "Undo rides everyone back to where they were" {
+  tab = at_full_size(open_game())
+  play(tab, "A")
+  tab.click("Undo")
+  wait(1s)
+  expect [-100.0, -144.0, -188.0].map(x => helmet(tab, x, -335.0)) == [red, blue, yellow]
+  expect color(tab, 100.0, -335.0) == timber
+}
+
+test "each club has a shape on its jersey, for those who can't tell the colors apart" {
+  tab = at_full_size(open_game())
+
+  // The shape is 6 units behind a rider's middle. Only a triangle reaches this far into the corner.
+  middles = [-106.0, -150.0, -194.0]
+  expect middles.map(x => color(tab, x, -335.0)) == [white, white, ink]
+  expect middles[..2].map(x => color(tab, x - 3.5, -339.5) == white) == [true, false]
 }
 
 test "pointing at a bridge marks where its riders would wait" {
@@ -114,20 +134,20 @@ const figures: List<Text> = [
 // There's none unless it's on a white disc.
 fn numeral(tab: BrowserTab, x: F64, y: F64) -> Int? {
   if [-13.0, 13.0].any(side => tab.color_at(css("canvas"), x + side, y).b != 255) { return none }
-  var ink = Set<(Int, Int)>()
+  var dots = Set<(Int, Int)>()
   for row in -11..=10 {
     for column in -8..=8 {
       pixel = tab.color_at(css("canvas"), x + F64(column), y + F64(row))
-      if pixel.r < 128 { ink.add((column, row)) }
+      if pixel.r < 128 { dots.add((column, row)) }
     }
   }
 
-  [1, 2, 3, 4, 5, 6].min_by(figure => differences(ink, figure))
+  [1, 2, 3, 4, 5, 6].min_by(figure => differences(dots, figure))
 }
 
-// Stretches the figure over the ink, and counts the places where only one of them is dark.
-fn differences(ink: Set<(Int, Int)>, figure: Int) -> Int {
-  (columns, rows) = (ink.map(it => it.0).sorted(), ink.map(it => it.1).sorted())
+// Stretches the figure over the dark dots, and counts the places where only one of them is dark.
+fn differences(dots: Set<(Int, Int)>, figure: Int) -> Int {
+  (columns, rows) = (dots.map(it => it.0).sorted(), dots.map(it => it.1).sorted())
   (left, top) = (columns.first() else panic("the disc is blank"), rows[0])
   (width, height) = (columns[columns.size - 1] - left + 1, rows[rows.size - 1] - top + 1)
   var count = 0
@@ -135,7 +155,7 @@ fn differences(ink: Set<(Int, Int)>, figure: Int) -> Int {
     for column in 0..width {
       line = figures[(2 * row + 1) * 7 / (2 * height)]
       is_dark = line[6 * (figure - 1) + (2 * column + 1) * 5 / (2 * width)] == '#'
-      if is_dark != ink.has((left + column, top + row)) { count += 1 }
+      if is_dark != dots.has((left + column, top + row)) { count += 1 }
     }
   }
 

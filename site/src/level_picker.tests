@@ -138,3 +138,28 @@ test "the last level leads on to a scramble, and winning that to another" {
   tab.click("New scramble")
   expect title(tab).starts_with("Scramble ") and title(tab) != first
 }
+
+test "a restart outlasts a reload" {
+  tab = open_level(2)
+  play(tab, "DB")
+  tab.click("Restart")
+  tab.reload()
+  expect (raised(tab), score(tab)) == ("C", "0 moves, par 3")
+}
+
+test "only a win earns stars, and a long one earns fewer" {
+  tab = open_game()
+  play(tab, "ABABABABAB")
+  tab.click("Levels")
+  expect tab.texts(css(".tile small"))[0] == "par 2"
+  tab.click("Close")
+  tab.click("Restart")
+  play(tab, "ABC")
+  tab.click("Levels")
+  expect tab.texts(css(".tile small"))[0] == "par 2, best 3"
+  expect tab.texts(css(".picker h2 small")) == ["2 of 36 stars"]
+
+  // Choosing a level that has just been won starts it again.
+  tab.click(css(".tile[aria-current=true]"))
+  expect score(tab) == "0 moves, par 2"
+}

@@ -1,0 +1,138 @@
+// Long sessions at the page, compared after each step with a plain account that keeps every
+// position in a list, and never plays a game over again.
+import random
+import test_tabs { BrowserTab, css, wait }
+import ./circuit { Circuit }
+import ./goal
+import ./helpers { checklist, open_level, raised, score }
+import ./layout
+import ./levels
+import ./riders { Club }
+import ./words { bridge_letter }
+
+with test_tabs
+
+// `up` lists the raised bridges in the order that they went up.
+data Position { circuit: Circuit, up: List<Int> }
+
+data Session {
+  history: List<Position>,
+  picked: Int? = none,
+  has_hint: Bool = false,
+  best: Int? = none,
+}
+
+fn Session.new(level: levels.Level) -> Session {
+  up = List.filled_by(level.legs.size, at => at).filter(at => level.legs[at].is_up)
+  Session { history: [Position { circuit: layout.set_out(level.legs), up }] }
+}
+
+fn Session.now(self) -> read Position { @history[@history.size - 1] }
+
+fn Session.lower(self) -> Int { @picked else @now().up[0] }
+
+fn Session.press(edit self, at: Int) {
+  if @now().up.has(at) {
+    @picked = at
+  } else if not goal.is_won(@now().circuit) {
+    lower = @lower()
+    circuit = @now().circuit.after(Move { raise: at, lower })
+    if goal.is_won(circuit) { @best = min(@history.size, @best else @history.size) }
+    @history.push(Position { circuit, up: @now().up.filter(it => it != lower) + [at] })
+    @keep(@history.size)
+  }
+}
+
+// Goes on from the last of the first `count` positions, with no pick and no hint.
+fn Session.keep(edit self, count: Int) {
+  @history.truncate(count)
+  @picked = none
+  @has_hint = false
+}
+
+fn plain_checklist(circuit: Circuit) -> List<Text> {
+  queued = circuit.bridges.flat_map(bridge => bridge.lanes.queues.flat_map(queue => queue))
+  clubs = Club.all.map(club => {
+    var groups = 0
+    for group in circuit.stretches {
+      for at, rider in group {
+        if rider.club == club and (at == 0 or group[at - 1].club != club) { groups += 1 }
+      }
+    }
+
+    match (queued.count(rider => rider.club == club), groups) {
+      (0, 1) => "{club.title} together"
+      (0, _) => "{club.title} in {groups} groups"
+      (waiting, _) => "{club.title} {waiting} waiting"
+    }
+  })
+
+  barges = circuit.bridges.map(bridge => bridge.barge).filter(barge => barge != :absent)
+  clubs + ["Barges {barges.count(it => it == :passed)} of {barges.size} past"]
+}
+
+fn compare(tab: BrowserTab, session: Session, par: Int) {
+  expect score(tab) == "{(session.history.size - 1).with_noun("move", "moves")}, par {par}"
+  expect raised(tab) == session.now().up.sorted().map(at => bridge_letter(at)).join("")
+  expect tab.texts(css(".bridge.next")) == [bridge_letter(session.lower())]
+  expect checklist(tab) == plain_checklist(session.now().circuit)
+  expect tab.count(css(".hint")) == Int(session.has_hint)
+}
+
+type Step = press | undo | restart | reload | hint | follow_hint | pause
+
+// Most steps make a move, so that games get long.
+const steps: List<Step> =
+  List.filled(10, Step.press) + List.filled(4, Step.follow_hint) + [:undo] + Step.all
+
+// The bridge that the page says to raise, and the one that it says comes down.
+fn read_hint(tab: BrowserTab) -> (Int, Int)? {
+  ["Raise", raise, "as", lower, ..] =
+    tab.texts(css(".hint")).join("").words().list() else return none
+  (Int(raise[0] - 'A'), Int(lower[0] - 'A'))
+}
+
+fn take_step(tab: BrowserTab, edit session: Session, step: Step, bridge: Int) {
+  match step {
+    :press => {
+      tab.press(bridge_letter(bridge).lower_ascii())
+      session.press(bridge)
+    }
+    :undo => {
+      tab.press("u")
+      if session.history.size > 1 { session.keep(session.history.size - 1) }
+    }
+    :restart => {
+      tab.press("r")
+      session.keep(1)
+    }
+    :reload => {
+      tab.reload()
+      session.keep(session.history.size)
+    }
+    :hint | :follow_hint => {
+      tab.press("h")
+      session.has_hint = not goal.is_won(session.now().circuit)
+      (raise, lower) = read_hint(tab) else return
+      session.picked = lower
+      if step == :follow_hint { take_step(tab, edit session, :press, raise) }
+    }
+    :pause => wait(1s)
+  }
+}
+
+test "any run of moves, hints, Undos and reloads goes as the plain account says" {
+  set_time_limit(120s)
+  number = each(1, 9, 11)
+  level = levels.tour[number - 1]
+  tab = open_level(number)
+  var session = Session(level), rng = random.new(number)
+  for _ in 0..120 {
+    take_step(tab, edit session, steps[rng.below(steps.size)], rng.below(level.legs.size))
+    compare(tab, session, level.par)
+  }
+
+  tab.click("Levels")
+  best = session.best.map(moves => ", best {moves}") else ""
+  expect tab.texts(css(".tile small"))[number - 1] == "par {level.par}{best}"
+}
