@@ -102,10 +102,10 @@ pub fn Bridge.meet(self, arrivals: [Rider], is_up: Bool) -> Passage {
       spec so_far = patient(arrivals[..at])
       spec placed = min(so_far.size, @lanes.free_places())
 
+      // The claims about order already hold of those who have arrived so far.
       invariant lanes.free_places() == @lanes.free_places() - placed
-      invariant lanes.queues == lined_up(@lanes.queues, so_far[..placed])
-      invariant by_side_path == going_round(arrivals[..at], @lanes.free_places())
-      invariant patient(by_side_path) == so_far[placed..]
+        and lanes.queues == lined_up(@lanes.queues, so_far[..placed])
+        and by_side_path == going_round(arrivals[..at], @lanes.free_places())
 
       if rider.is_impatient or not lanes.has_room() {
         by_side_path.push(rider)

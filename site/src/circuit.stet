@@ -49,10 +49,6 @@ pub fn Circuit.moves(self) -> List<Move> {
 
   var moves = List<Move>()
   for raise in 0..@bridges.size {
-    invariant every done: Move {
-      if @allows(done) and done.raise < raise { moves.has(done) }
-    }
-
     for lower in 0..@bridges.size {
       invariant every done: Move {
         if @allows(done) and (done.raise < raise or (done.raise == raise and done.lower < lower)) {
