@@ -30,7 +30,7 @@ pub fn hint_for(game: Game) -> Hint? {
   // The player is only sent back if there's no quick win, and then never loses a good move.
   claim if result is some(:undo(count)) {
     kept = game.moves.size - count
-    not can_win_in(game.circuit, max(game.level.par, foresight))
+    not can_win_in(game.circuit, max(game.level.par, 5))
       and 0 <= kept <= game.moves.size
       and (was_on_par(game, kept) or not game.level.has_true_par())
       and every later in kept + 1..=game.moves.size { not was_on_par(game, later) }
