@@ -27,6 +27,7 @@ It's written in Stet, whose pages are experimental. It has only been tried in Ch
   bridge up, and waits as long as it must. So you can't lose, though you may have to undo.
 - **Par** is the fewest moves that win, and earns three stars. Up to two moves more earn two, and any
   other win earns one. Undo and hints cost nothing.
+- The **daily** scramble changes at the player's own midnight.
 
 ## The rules that it keeps
 
@@ -35,27 +36,45 @@ These are proved, for every circuit and every move:
 | Rule | Where |
 |-|-|
 | A rider who joins a lane goes to the back of the shortest, which is the nearest on a tie. | `Lanes.join` |
-| Riders leave lane by lane, each lane in the order that they entered it. They keep their places while the bridge is up. | `Lanes.release`, `Bridge.meet` |
+| Riders leave lane by lane, each lane in the order that they entered it, and ahead of those who are just arriving. They keep their places while the bridge is up. | `Lanes.release`, `Bridge.meet` |
 | Nobody crosses a raised bridge, and nobody is held at a lowered one. | `Bridge.meet` |
-| At a raised bridge, riders with a pennant take the side path. Others take it only if that move leaves the lanes full. | `Bridge.meet` |
-| A move leaves one chosen bridge up, another down and the rest as they were. Whoever gets past a bridge ends on the next stretch. | `Circuit.after` |
-| No move loses or duplicates a rider. | `Circuit.after` |
-| A barge passes just when it has arrived and its bridge is up. | `Barge.after_move` |
+| A raised bridge takes its arrivals leader first. Each rider with no pennant joins a lane while any lane has a place left. | `Bridge.meet` |
+| The side path takes just the riders with a pennant and those who came too late for a place, in the order that they came. | `Bridge.meet` |
+| A move can raise any bridge that's down and lower any that's up, and no others. The rest stay as they were. | `Circuit.allows`, `Circuit.after` |
+| Each bridge meets the whole of its own stretch, in order. Whoever gets past ends on the next stretch, in the order that they went. | `Circuit.after` |
+| No move loses or duplicates a rider. In any game, everyone who set out is there just once. | `Circuit.after`, `Game` |
+| A barge comes one move nearer each time, and passes just when it has arrived and its bridge is up. | `Barge.after_move` |
 | The game is won just when every club is together and every barge has passed. It then takes no more moves. | `goal.is_won`, `Game.play` |
+| A game's position is always the one that its moves lead to. Rewinding it keeps just the moves asked for, and playing its moves again gives all of it back. | `Game`, `Game.rewound`, `Game.new` |
+| A scramble, daily or not, can be won in its par and can't be won in fewer. | `Choice.level`, `solver.shortest_win` |
+| A hint's move begins a shortest win, which takes as many moves as the hint says. | `hints.hint_for` |
+| A hint says to undo only if there's no win within five more moves, or within par if that's more. It then goes back to the last position from which par could be made, provided that the level's par is right. | `hints.hint_for` |
+
+The proofs stop short of the page. It's only tested that the page gives these rules the right game,
+and shows what they answer. Nor do the proofs rule out a panic, or a call that never ends, as dealing a
+scramble might. A one-off run dealt every numbered scramble, and every daily one from 2027 to 2126,
+and met neither.
+
+These are checked on every call, and a panic follows if one fails: a circuit has at least two bridges
+and starts with empty lanes, `Circuit.after` is given an allowed move, and a game is only rewound to a
+move that it has.
 
 These are only tested:
 
-- A raised bridge deals with its arrivals in order, leader first, and the side path keeps that order.
-  Generated games are compared with a second, plainer account of the rules.
-- Only a lowered bridge can be raised, and only a raised one lowered.
-- Each tour level's par is right, by a search of every shorter game. Generated scrambles can be won
-  in their par, and following the hints wins the tour's levels.
+- Each tour level's par is right, by a search of every shorter game.
+- A level's letters give its riders their clubs and pennants.
+- Each day and each press of New scramble deals another puzzle, which is well mixed and has a barge.
+  Two deals are written out in full, since a saved game only names its scramble.
+- The keys, Undo, Restart, a reload, the checklist, the best scores, and which bridge comes down next.
+  Long sessions at the page are compared with a plainer account of them.
+- The notes and the markers on the map come true, in generated games.
 - The animation keeps the rules too. In sampled frames of generated games, nobody jumps, collides or is
   on a deck that isn't flat, and no barge is under a deck that isn't fully up.
-- What the page shows and does: the notes, the score, the canvas's pixels, the keys, saving, and the
-  layout on a phone.
+- The numeral on a barge counts down, and stays upright when the map is turned. It's read back from
+  the canvas's pixels, as are some of the riders, their jerseys and the decks.
+- The rest of the page: its words, the stars, saving, and the layout on a phone.
 
-The scenery and the numeral on a barge were only checked by eye. Nobody has listened to the sounds.
+The scenery was only checked by eye. Nobody has listened to the sounds.
 
 ## The code
 
@@ -65,6 +84,7 @@ It's all in site/src.
 |-|-|
 | The rules, with no vars or views | riders, lanes, bridge, circuit, goal, game, forecast |
 | Levels and hints | layout, levels, scramble, choice, solver, hints |
+| Why the solver misses no win | proofs/solver |
 | Where things are, and how they move | track, approach, scene, ride |
 | Painting | paint/ |
 | State and sound | keeper, playback, saved, commands, sounds |
