@@ -121,9 +121,7 @@ fn take_step(tab: BrowserTab, edit session: Session, step: Step, bridge: Int) {
   }
 }
 
-test "any run of moves, hints, Undos and reloads goes as the plain account says" {
-  set_time_limit(120s)
-  number = each(1, 9, 11)
+fn play_at_random(number: Int) {
   level = levels.tour[number - 1]
   tab = open_level(number)
   var session = Session(level), rng = random.new(number)
@@ -135,4 +133,19 @@ test "any run of moves, hints, Undos and reloads goes as the plain account says"
   tab.click("Levels")
   best = session.best.map(moves => ", best {moves}") else ""
   expect tab.texts(css(".tile small"))[number - 1] == "par {level.par}{best}"
+}
+
+test "a session on the first level goes as the plain account says" {
+  set_time_limit(120s)
+  play_at_random(1)
+}
+
+test "a session with two of four bridges up goes as the plain account says" {
+  set_time_limit(120s)
+  play_at_random(9)
+}
+
+test "a session with two of five bridges up goes as the plain account says" {
+  set_time_limit(120s)
+  play_at_random(11)
 }
