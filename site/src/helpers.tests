@@ -28,9 +28,13 @@ pub fn play(tab: BrowserTab, letters: Str) {
 pub fn checklist(tab: BrowserTab) -> List<Text> { tab.texts(css(".checklist li")) }
 
 // Levels are numbered from 1, as they are on the page.
-pub fn open_level(number: Int) -> BrowserTab {
-  tab = open_game()
+pub fn go_to_level(tab: BrowserTab, number: Int) {
   tab.click("Levels")
   tab.click(css(".tiles > :nth-child({number})"))
+}
+
+pub fn open_level(number: Int) -> BrowserTab {
+  tab = open_game()
+  go_to_level(tab, number)
   tab
 }
