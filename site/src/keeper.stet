@@ -5,11 +5,13 @@ import ./game { Game }
 import ./hints { Hint }
 import ./playback
 import ./ride { Ride }
-import ./saved { Bookmark }
+import ./saved
 import ./sounds
 
-pub var choice = saved.bookmark().choice
-pub var game = Game(saved.bookmark().choice.level(), moves: saved.bookmark().moves)
+pub var choice = saved.last_choice()
+pub var game = resumed(saved.last_choice())
+
+fn resumed(chosen: Choice) -> Game { Game(chosen.level(), moves: saved.moves_in(chosen)) }
 
 // A win is only announced once the riders have come to a stop.
 pub live is_celebrating = @game.is_won() and not playback.is_playing
@@ -71,5 +73,5 @@ fn show(take other: Game) {
 fn note_change() {
   @hint = none
   @picked_to_lower = none
-  saved.set_bookmark(Bookmark { choice: @choice, moves: @game.moves })
+  saved.keep(@choice, @game.moves)
 }

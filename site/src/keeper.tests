@@ -4,7 +4,7 @@ import random
 import test_tabs { BrowserTab, css, wait }
 import ./circuit { Circuit }
 import ./goal
-import ./helpers { checklist, open_level, raised, score }
+import ./helpers { checklist, go_to_level, open_level, raised, score }
 import ./layout
 import ./levels
 import ./riders { Club }
@@ -76,7 +76,6 @@ fn compare(tab: BrowserTab, session: Session, par: Int) {
   expect raised(tab) == session.now().up.sorted().map(at => bridge_letter(at)).join("")
   expect tab.texts(css(".bridge.next")) == [bridge_letter(session.lower())]
   expect checklist(tab) == plain_checklist(session.now().circuit)
-  expect tab.count(css(".hint")) == Int(session.has_hint)
 }
 
 type Step = press | undo | restart | reload | hint | follow_hint | pause
@@ -128,6 +127,7 @@ fn play_at_random(number: Int) {
   for _ in 0..120 {
     take_step(tab, edit session, steps[rng.below(steps.size)], rng.below(level.legs.size))
     compare(tab, session, level.par)
+    expect tab.count(css(".hint")) == Int(session.has_hint)
   }
 
   tab.click("Levels")
@@ -148,4 +148,28 @@ test "a session with two of four bridges up goes as the plain account says" {
 test "a session with two of five bridges up goes as the plain account says" {
   set_time_limit(120s)
   play_at_random(11)
+}
+
+// Each level has one game, whichever tab it's played in. Leaving a game that's won starts it again.
+test "three tabs that wander among three levels never lose a move" {
+  set_time_limit(120s)
+  var sessions = levels.tour[..3].map(level => Session(level)), rng = random.new(1)
+  var showing = [0, 1, 2]
+  tabs = showing.map(level => open_level(level + 1))
+  for _ in 0..60 {
+    at = rng.below(tabs.size)
+    edit session = sessions[showing[at]]
+    if goal.is_won(session.now().circuit) or rng.below(4) == 0 {
+      if goal.is_won(session.now().circuit) { session.keep(1) }
+      showing[at] = rng.below(3)
+      go_to_level(tabs[at], showing[at] + 1)
+    } else {
+      step = steps[rng.below(steps.size)]
+      take_step(tabs[at], edit session, step, rng.below(session.now().circuit.bridges.size))
+    }
+
+    for i, tab in tabs {
+      compare(tab, sessions[showing[i]], levels.tour[showing[i]].par)
+    }
+  }
 }

@@ -1,24 +1,22 @@
 // What the browser remembers between visits.
 import json { Json }
 import storage
+import ./bookmark { Bookmark }
 import ./choice { Choice }
 import ./circuit { Move }
-
-// Only the moves are kept. They're played again through the rules, so no saved text can put the
-// circuit in a position that it couldn't reach.
-pub data Bookmark { choice: Choice = :tour(0), moves: List<Move> = [] }
-Bookmark is Json
 
 // The fewest moves that each level has been won in, by its title.
 data Records { best: Map<Text, Int> = Map() }
 Records is Json
 
-live bookmark_slot = storage.slot("bridge-up.bookmark", Bookmark {})
+live bookmark_slot = storage.slot("bridge-up.bookmark", Bookmark())
 live records_slot = storage.slot("bridge-up.records", Records {})
 
-pub fn bookmark() -> Bookmark { @bookmark_slot.value }
+pub fn last_choice() -> Choice { @bookmark_slot.value.choice }
 
-pub fn set_bookmark(place: Bookmark) { @bookmark_slot.set(place) }
+pub fn moves_in(choice: Choice) -> List<Move> { @bookmark_slot.value.moves_in(choice) }
+
+pub fn keep(choice: Choice, moves: [Move]) { @bookmark_slot.change(it => it.keep(choice, moves)) }
 
 pub fn best(title: Str) -> Int? { @records_slot.value.best.get(title) }
 
