@@ -7,7 +7,8 @@ Get every club riding together and every barge through, in as few moves as you c
 Press a bridge, or its letter, to raise it. The bridge with the dark button comes down, and everybody
 rides one stretch. Where two are up, press one to make it the next to come down. The notes beside the
 map say what each closure would do, and there's Undo (U), Restart (R) and a Hint (H). Levels (L) has a
-tour of twelve, a daily scramble and random ones. The browser remembers your game and your best scores.
+tour of twelve, a daily scramble and random ones. The browser remembers your games and your best
+scores.
 
     stet run --watch    # serves it at http://127.0.0.1:8080
     stet test           # the page's tests need Chromium
@@ -28,6 +29,8 @@ It's written in Stet, whose pages are experimental. It has only been tried in Ch
 - **Par** is the fewest moves that win, and earns three stars. Up to two moves more earn two, and any
   other win earns one. Undo and hints cost nothing.
 - The **daily** scramble changes at the player's own midnight.
+- Each level keeps its own **game**, which every tab on that level shares. If you leave one unfinished,
+  Levels has a way back to it. Leaving one that's won keeps only its score.
 
 ## The rules that it keeps
 
@@ -46,6 +49,7 @@ These are proved, for every circuit and every move:
 | A barge comes one move nearer each time, and passes just when it has arrived and its bridge is up. | `Barge.after_move` |
 | The game is won just when every club is together and every barge has passed. It then takes no more moves. | `goal.is_won`, `Game.play` |
 | A game's position is always the one that its moves lead to. Rewinding it keeps just the moves asked for, and playing its moves again gives all of it back. | `Game`, `Game.rewound`, `Game.new` |
+| Saving one level's moves leaves every other level's as they were. | `Bookmark.keep` |
 | A scramble, daily or not, can be won in its par and can't be won in fewer. | `Choice.level`, `solver.shortest_win` |
 | A hint's move begins a shortest win, which takes as many moves as the hint says. | `hints.hint_for` |
 | A hint says to undo only if there's no win within five more moves, or within par if that's more. It then goes back to the last position from which par could be made, provided that the level's par is right. | `hints.hint_for` |
@@ -66,7 +70,7 @@ These are only tested:
 - Each day and each press of New scramble deals another puzzle, which is well mixed and has a barge.
   Two deals are written out in full, since a saved game only names its scramble.
 - The keys, Undo, Restart, a reload, the checklist, the best scores, and which bridge comes down next.
-  Long sessions at the page are compared with a plainer account of them.
+  Long sessions at the page, in one tab and in three, are compared with a plainer account of them.
 - The notes and the markers on the map come true, in generated games.
 - The animation keeps the rules too. In sampled frames of generated games, nobody jumps, collides or is
   on a deck that isn't flat, and no barge is under a deck that isn't fully up.
@@ -82,7 +86,7 @@ It's all in site/src.
 
 | Part | Files |
 |-|-|
-| The rules, with no vars or views | riders, lanes, bridge, circuit, goal, game, forecast |
+| The rules, with no vars or views | riders, lanes, bridge, circuit, goal, game, forecast, bookmark |
 | Levels and hints | layout, levels, scramble, choice, solver, hints |
 | Why the solver misses no win | proofs/solver |
 | Where things are, and how they move | track, approach, scene, ride |

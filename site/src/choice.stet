@@ -7,6 +7,14 @@ import ./scramble
 pub type Choice = tour(TourIndex) | daily(time.Date) | scramble(u16)
 Choice is Json
 
+pub fn Choice.title(self) -> Text {
+  match self {
+    :tour(index) => levels.tour[index].title
+    :daily(date) => "Daily, {date}"
+    :scramble(number) => "Scramble {number}"
+  }
+}
+
 pub fn Choice.level(self) -> Level {
   // The tour's pars were written by hand, and solver.tests checks each one.
   claim self is :tour(_) or result.has_true_par()
@@ -15,12 +23,12 @@ pub fn Choice.level(self) -> Level {
     :tour(index) => levels.tour[index]
     :daily(date) => scramble.level(
       date.year * 10_000 + date.month * 100 + date.day,
-      "Daily, {date}",
+      @title(),
       "Everyone gets the same scramble on this date. See if a friend can match your score.",
     )
     :scramble(number) => scramble.level(
       number,
-      "Scramble {number}",
+      @title(),
       "This one was dealt just for you. There's always a way to make par.",
     )
   }

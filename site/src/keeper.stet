@@ -44,7 +44,8 @@ pub fn press(at: Int) {
   before = @game.circuit
   move = Move { raise: at, lower: @next_to_lower }
   if not @game.play(move) { return }
-  note_change()
+  forget_plans()
+  save()
   if @game.is_won() { saved.record_win(@game.level.title, @game.moves.size) }
   sounds.announce_move(@game.circuit.barges_passed() > before.barges_passed())
   playback.forward(Ride(before, move))
@@ -53,25 +54,41 @@ pub fn press(at: Int) {
 pub fn undo() {
   move = @game.moves.last() else return
   show(@game.rewound(@game.moves.size - 1))
+  save()
   playback.backward(Ride(@game.circuit, move))
 }
 
-pub fn restart() { show(@game.rewound(0)) }
+pub fn restart() {
+  show(@game.rewound(0))
+  save()
+}
 
+// The game that's left can be taken up again later, unless it's over.
 pub fn open(chosen: Choice) {
+  if @game.is_won() { restart() }
   @choice = chosen
   @watched = none
-  show(Game(chosen.level()))
+  show(resumed(chosen))
+  save()
+}
+
+// Tabs on the same level share one game, so that neither saves over the other's moves.
+task follow_other_tabs {
+  restart on saved.moves_in(@choice)
+
+  moves = saved.moves_in(@choice)
+  if moves != @game.moves { show(Game(@game.level, moves: moves)) }
 }
 
 fn show(take other: Game) {
   @game = other
-  note_change()
+  forget_plans()
   playback.stop()
 }
 
-fn note_change() {
+fn forget_plans() {
   @hint = none
   @picked_to_lower = none
-  saved.keep(@choice, @game.moves)
 }
+
+fn save() { saved.keep(@choice, @game.moves) }

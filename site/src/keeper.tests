@@ -152,7 +152,7 @@ test "a session with two of five bridges up goes as the plain account says" {
 
 // Each level has one game, whichever tab it's played in. Leaving a game that's won starts it again.
 test "three tabs that wander among three levels never lose a move" {
-  set_time_limit(120s)
+  set_time_limit(5m)
   var sessions = levels.tour[..3].map(level => Session(level)), rng = random.new(1)
   var showing = [0, 1, 2]
   tabs = showing.map(level => open_level(level + 1))

@@ -25,6 +25,18 @@ h2 small { margin-left: 0.5rem; font: 400 0.875rem var(--font-sans); }
 .tile[aria-current="true"] { border-color: var(--ink); }
 .tile :global(.stars) { font-size: 1.2rem; }
 
+h3 { font-size: 0.875rem; }
+
+.set-aside {
+  display: flex;
+  flex-wrap: wrap;
+  gap: 0.5rem;
+  max-height: 8rem;
+  margin: 0.25rem -0.25rem 0.5rem;
+  padding: 0.25rem;
+  overflow-y: auto;
+}
+
 @media (max-width: 30rem) {
   .tiles { grid-template-columns: 1fr 1fr; font-size: 0.8125rem; }
   .tile { gap: 0.1rem; padding: 0.35rem 0.45rem; }

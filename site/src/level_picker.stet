@@ -18,6 +18,7 @@ fn today() -> time.Date { locale.local_date(Clock.now()) else time.date(Clock.no
 
 pub view LevelPicker(on.close) {
   live total = levels.tour.sum(level => stars_earned(level))
+  live set_aside = saved.games_besides(keeper.choice)
 
   fn choose(choice: Choice) {
     if choice != keeper.choice or keeper.game.is_won() { keeper.open(choice) }
@@ -47,6 +48,16 @@ pub view LevelPicker(on.close) {
         </button>
       }
     </div>
+    if not @set_aside.is_empty() {
+      <h3>"Games to go back to"</h3>
+      <div class="set-aside">
+        for i, other in @set_aside key i {
+          <button on.click={choose(other.choice)}>
+            "{other.choice.title()} · {other.moves.size.with_noun("move", "moves")}"
+          </button>
+        }
+      </div>
+    }
     <footer>
       <button on.click={choose(:daily(today()))}>
         <Icon name={icons.calendar}/>"Today's scramble"

@@ -1,7 +1,7 @@
 // What the browser remembers between visits.
 import json { Json }
 import storage
-import ./bookmark { Bookmark }
+import ./bookmark { Bookmark, SavedGame }
 import ./choice { Choice }
 import ./circuit { Move }
 
@@ -12,11 +12,21 @@ Records is Json
 live bookmark_slot = storage.slot("bridge-up.bookmark", Bookmark())
 live records_slot = storage.slot("bridge-up.records", Records {})
 
-pub fn last_choice() -> Choice { @bookmark_slot.value.choice }
+// A reload comes back to this tab's own level, whatever other tabs have opened since.
+live tab_choice_slot = storage.slot("bridge-up.choice", Choice.tour(0), area: :tab)
+
+pub fn last_choice() -> Choice { @tab_choice_slot.found else @bookmark_slot.value.choice }
 
 pub fn moves_in(choice: Choice) -> List<Move> { @bookmark_slot.value.moves_in(choice) }
 
-pub fn keep(choice: Choice, moves: [Move]) { @bookmark_slot.change(it => it.keep(choice, moves)) }
+pub fn games_besides(choice: Choice) -> List<SavedGame> {
+  @bookmark_slot.value.games_besides(choice)
+}
+
+pub fn keep(choice: Choice, moves: [Move]) {
+  @bookmark_slot.change(it => it.keep(choice, moves))
+  @tab_choice_slot.set(choice)
+}
 
 pub fn best(title: Str) -> Int? { @records_slot.value.best.get(title) }
 

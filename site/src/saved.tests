@@ -41,3 +41,48 @@ test "there's a way back to a scramble that was left unfinished" {
   tab.click("{title} · 1 move")
   expect tab.screen() == before
 }
+
+test "the games to go back to are those that were begun and not won, newest first" {
+  tab = open_game()
+  for (number, letters) in [(2, "DB"), (3, ""), (1, "AC"), (12, "B"), (8, "C")] {
+    go_to_level(tab, number)
+    play(tab, letters)
+  }
+
+  tab.click("Levels")
+  expect tab.texts(css(".set-aside button")) == ["Grand Tour · 1 move", "Three Abreast · 2 moves"]
+}
+
+test "a bookmark that holds just one game is still read, and its game is kept" {
+  tab = open_game()
+  bookmark = `{"choice": {"tour": 11}, "moves": [{"raise": 1, "lower": 0}]}`
+  tab.store(:local, "bridge-up.bookmark", bookmark)
+  tab.reload()
+  go_to_level(tab, 2)
+  go_to_level(tab, 12)
+  expect (raised(tab), score(tab)) == ("B", "1 move, par 7")
+}
+
+test "a game goes on when there's no room to save it" {
+  tab = open_level(12)
+  play(tab, "B")
+  tab.set_storage_full(true)
+  play(tab, "AC")
+  tab.hide()
+  tab.show()
+  expect score(tab) == "3 moves, par 7"
+  tab.click("Undo")
+  expect score(tab) == "2 moves, par 7"
+  tab.set_storage_full(false)
+  play(tab, "D")
+  tab.reload()
+  expect (raised(tab), score(tab)) == ("D", "3 moves, par 7")
+}
+
+test "a level that has been won can be played again when there's no room to save" {
+  tab = open_game()
+  play(tab, "AC")
+  tab.set_storage_full(true)
+  go_to_level(tab, 1)
+  expect score(tab) == "0 moves, par 2"
+}
