@@ -16,6 +16,20 @@ test "a double click makes one move" {
   expect (raised(tab), score(tab)) == ("A", "1 move, par 2")
 }
 
+test "a double click leaves the bridge that has been up longest to come down next" {
+  tab = open_level(9)
+  tab.double_click("Raise bridge A")
+  expect raised(tab) == "AD" and tab.is_visible("Bridge D comes down next")
+}
+
+test "a key that's held a little too long raises its bridge, and does no more" {
+  tab = open_level(9)
+  tab.key_down("a")
+  tab.key_repeat("a")
+  tab.key_up("a")
+  expect raised(tab) == "AD" and tab.is_visible("Bridge D comes down next")
+}
+
 test "Undo takes back one move, and Restart takes back all" {
   tab = open_game()
   expect tab.is_disabled("Undo") and tab.is_disabled("Restart")
