@@ -78,11 +78,13 @@ fn compare(tab: BrowserTab, session: Session, par: Int) {
   expect checklist(tab) == plain_checklist(session.now().circuit)
 }
 
-type Step = press | undo | restart | reload | hint | follow_hint | pause
+type Step = press | hold | double_click | undo | restart | reload | hint | follow_hint | pause
 
 // Most steps make a move, so that games get long.
-const steps: List<Step> =
-  List.filled(10, Step.press) + List.filled(4, Step.follow_hint) + [:undo] + Step.all
+const steps: List<Step> = List.filled(6, Step.press)
+  + List.filled(4, Step.follow_hint)
+  + [:hold, :double_click, :undo]
+  + Step.all
 
 // The bridge that the page says to raise, and the one that it says comes down.
 fn read_hint(tab: BrowserTab) -> (Int, Int)? {
@@ -95,6 +97,20 @@ fn take_step(tab: BrowserTab, edit session: Session, step: Step, bridge: Int) {
   match step {
     :press => {
       tab.press(bridge_letter(bridge).lower_ascii())
+      session.press(bridge)
+    }
+    // However a bridge is pressed, it counts once.
+    :hold => {
+      key = bridge_letter(bridge).lower_ascii()
+      tab.key_down(key)
+      tab.key_repeat(key)
+      tab.key_up(key)
+      session.press(bridge)
+    }
+    :double_click => {
+      button = css(".bridge:nth-of-type({bridge + 1})")
+      if tab.is_disabled(button) { return }
+      tab.double_click(button)
       session.press(bridge)
     }
     :undo => {
