@@ -29,11 +29,16 @@ fn run(wanted: Action) {
   }
 }
 
+fn hear_key(event: KeyEvent) {
+  wanted = @listener.press(event, commands.commands) else return
+
+  // A held key presses its bridge once, or it would raise it and then pick it to come down.
+  if event.repeat and wanted is :press(_) { return }
+  run(wanted)
+}
+
 view Page() {
-  <main
-    class="game light"
-    on.keydown={if @listener.press(event, commands.commands) is some(wanted) { run(wanted) }}
-  >
+  <main class="game light" on.keydown={hear_key(event)}>
     <Masthead/>
     <section class="brief">
       <h2>{keeper.game.level.title}</h2>

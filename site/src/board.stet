@@ -42,6 +42,7 @@ pub view Board() {
   </div>
 }
 
+// A double click counts once, or it would raise the bridge and then pick it to come down.
 view BridgeButton(at: Int) {
   bridge = keeper.game.circuit.bridges.get(at) else return
   point = Spot { along: Approach(keeper.game.circuit, at).bridge, out: 74.0 }.point()
@@ -66,7 +67,7 @@ view BridgeButton(at: Int) {
       }
     }
     aria-disabled={is_next or keeper.game.is_won()}
-    on.click={keeper.press(at)}
+    on.click={if event.click_count <= 1 { keeper.press(at) }}
     on.pointerenter={keeper.watch(at)}
     on.pointerleave={keeper.watch(none)}
     on.focus={keeper.watch(at)}
