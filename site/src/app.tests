@@ -95,6 +95,15 @@ test "a hint picks the bridge to lower, even if the player had picked the other"
   expect tab.is_visible("Bridge C comes down next")
 }
 
+test "a hint's glow leads to its move, even if the player then picks the other bridge" {
+  tab = open_level(9)
+  tab.click("Hint")
+  tab.click("Lower bridge D next")
+  expect tab.texts(css(".hint")) == ["Raise A as C comes down. You can win in 4 more moves."]
+  while score(tab) == "0 moves, par 4" { tab.click(css(".suggested")) }
+  expect raised(tab) == "AD"
+}
+
 test "a hint says how far back a lost player went wrong" {
   tab = open_level(8)
   play(tab, "CAB")
