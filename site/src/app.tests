@@ -104,6 +104,24 @@ test "a hint's glow leads to its move, even if the player then picks the other b
   expect raised(tab) == "AD"
 }
 
+test "pressing whatever glows wins in par, whichever bridges are picked along the way" {
+  set_time_limit(120s)
+  (number, par) = each((9, 4), (11, 5))
+  picks = each(0..3)
+  tab = open_level(number)
+  for _ in 0..par {
+    before = score(tab)
+    tab.click("Hint")
+    for _ in 0..picks { tab.click(css(".bridge.up:not(.next)")) }
+    for _ in 0..2 {
+      if score(tab) == before { tab.click(css(".suggested")) }
+    }
+  }
+
+  wait(4s)
+  expect tab.texts(css(".win p")) == ["{par} moves. It can't be done in fewer."]
+}
+
 test "a hint says how far back a lost player went wrong" {
   tab = open_level(8)
   play(tab, "CAB")
