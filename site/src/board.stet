@@ -48,13 +48,12 @@ view BridgeButton(at: Int) {
   point = Spot { along: Approach(keeper.game.circuit, at).bridge, out: 74.0 }.point()
   letter = bridge_letter(at)
   is_next = at == keeper.next_to_lower
-  is_suggested = keeper.hint is some(:play(move, _)) and move.raise == at
 
   <button
     class="plain bridge"
     class.up={bridge.is_up}
     class.next={is_next}
-    class.suggested={is_suggested}
+    class.suggested={keeper.suggested == at}
     style.--x={point.x}
     style.--y={point.y}
     aria-label={

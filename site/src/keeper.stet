@@ -29,6 +29,14 @@ pub fn watch(at: Int?) { @watched = at }
 // A hint stays until the position changes.
 pub var hint: Hint? = none
 
+// The bridge to press next, to make the hint's move. If the player has since picked another to come
+// down, the hint's own has to be picked again first.
+pub live suggested: Int? = if @hint is some(:play(move, _)) {
+  if move.lower == @next_to_lower { move.raise } else { move.lower }
+} else {
+  none
+}
+
 pub fn ask_for_hint() {
   if @hint is none { @hint = hints.hint_for(@game) }
   if @hint is some(:play(move, _)) { @picked_to_lower = move.lower }
