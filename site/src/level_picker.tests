@@ -163,3 +163,18 @@ test "only a win earns stars, and a long one earns fewer" {
   tab.click(css(".tile[aria-current=true]"))
   expect score(tab) == "0 moves, par 2"
 }
+
+test "the best score on today's scramble can be seen again" {
+  tab = open_game()
+  deal(tab, "Today's scramble")
+  expect tab.texts(css(".brief small")).is_empty()
+  for _ in 0..6 {
+    tab.click("Hint")
+    tab.click(css(".suggested"))
+  }
+
+  deal(tab, "New scramble")
+  tab.reload()
+  deal(tab, "Today's scramble")
+  expect score(tab) == "0 moves, par 6" and tab.texts(css(".brief small")) == ["best 6"]
+}
