@@ -178,3 +178,17 @@ test "the best score on today's scramble can be seen again" {
   deal(tab, "Today's scramble")
   expect score(tab) == "0 moves, par 6" and tab.texts(css(".brief small")) == ["best 6"]
 }
+
+test "every kind of level shows the best score that's saved for it" {
+  (choice, name) = each(
+    (`{"tour": 1}`, "Three Abreast"),
+    (`{"daily": "2026-12-31"}`, "Daily, 2026-12-31"),
+    (`{"scramble": 7}`, "Scramble 7"),
+  )
+
+  tab = open_game()
+  tab.store(:local, "bridge-up.bookmark", "\{\"choice\": {choice}}")
+  tab.store(:local, "bridge-up.records", "\{\"best\": \{\"First Closure\": 2, \"{name}\": 9}}")
+  tab.reload()
+  expect title(tab) == name and tab.texts(css(".brief small")).any(it => it.ends_with("best 9"))
+}
