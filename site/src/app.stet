@@ -8,8 +8,8 @@ import ./commands { Action }
 import ./help { Help }
 import ./keeper
 import ./level_picker { LevelPicker }
-import ./levels
 import ./logbook { Logbook }
+import ./saved
 import ./sounds
 import ./words
 
@@ -40,11 +40,7 @@ fn hear_key(event: KeyEvent) {
 view Page() {
   <main class="game light" on.keydown={hear_key(event)}>
     <Masthead/>
-    <section class="brief">
-      <h2>{keeper.game.level.title}</h2>
-      if keeper.choice is :tour(index) { <small>"{index + 1} of {levels.tour.size}"</small> }
-      <p>{keeper.game.level.advice}</p>
-    </section>
+    <Brief/>
     <div class="stage">
       <Board key={keeper.game.level.title}/>
       if keeper.is_celebrating { <WinCard/> }
@@ -85,6 +81,17 @@ view Masthead() {
       <Icon name={if sounds.is_muted { icons.volume_x } else { icons.volume_2 }}/>
     </button>
   </header>
+}
+
+view Brief() {
+  level = keeper.game.level
+  details = words.about_level(keeper.choice, saved.best(level.title))
+
+  <section class="brief">
+    <h2>{level.title}</h2>
+    if not details.is_empty() { <small>{details}</small> }
+    <p>{level.advice}</p>
+  </section>
 }
 
 view Controls() {

@@ -1,8 +1,17 @@
 // How the page names things.
 import ./bridge { Bridge }
+import ./choice { Choice }
 import ./hints { Hint }
+import ./levels
 
 pub fn bridge_letter(at: Int) -> Str { "ABCDE"[at..at + 1] }
+
+pub fn about_level(choice: Choice, best: Int?) -> Text {
+  var parts = List<Text>()
+  if choice is :tour(index) { parts.push("{index + 1} of {levels.tour.size}") }
+  if best is some(moves) { parts.push("best {moves}") }
+  parts.join(" · ")
+}
 
 pub fn about_bridge(bridge: Bridge, is_coming_down: Bool) -> Text {
   lanes = "{bridge.lanes.queues.size.with_noun("lane", "lanes")} of {bridge.lanes.length}"
