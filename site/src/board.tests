@@ -97,11 +97,9 @@ test "another level gets its own map, and a barge is there until it's let throug
   expect color(tab, 110.0, -208.0) == water
 }
 
-test "on a phone the map is turned, and the buttons turn with it" {
-  tab = open_game()
-  tab.resize(390, 800)
+// Each of the first level's buttons stands on its bridge's canal.
+fn check_buttons(tab: BrowserTab) {
   wait(500ms)
-  expect not tab.overflows_horizontally(css("html"))
   canvas = tab.bounding_box(css("canvas"))
   for number in 1..=3 {
     button = tab.bounding_box(css(".bridge:nth-of-type({number})"))
@@ -109,6 +107,21 @@ test "on a phone the map is turned, and the buttons turn with it" {
     under = tab.color_at(css("canvas"), x - canvas.x, y - canvas.y)
     expect (Int(under.r), Int(under.g), Int(under.b)) == water
   }
+}
+
+test "on a phone the map is turned, and the buttons turn with it" {
+  tab = open_game()
+  tab.resize(390, 800)
+  check_buttons(tab)
+  expect not tab.overflows_horizontally(css("html"))
+}
+
+test "the buttons stay on their bridges when a zoomed map is all but square" {
+  tab = open_game()
+
+  // The map is 801 by 800, and its canvas has 400 by 400 pixels.
+  tab.resize(1161, 800, pixel_ratio: 0.5)
+  check_buttons(tab)
 }
 
 test "a phone on its side shows the whole map" {
