@@ -124,6 +124,18 @@ test "the buttons stay on their bridges when a zoomed map is all but square" {
   check_buttons(tab)
 }
 
+test "the buttons and the map turn together, at any zoom" {
+  set_time_limit(120s)
+  tab = open_game()
+  for pixel_ratio in [0.33, 0.5, 0.67, 0.9, 1.0, 1.25, 3.0] {
+    // The map goes from just taller than it's wide to just wider, and back.
+    for width in [599, 600, 601, 602, 601, 600] {
+      tab.resize(360 + width, 600, pixel_ratio: pixel_ratio)
+      check_buttons(tab)
+    }
+  }
+}
+
 test "a phone on its side shows the whole map" {
   tab = open_game()
   tab.resize(844, 390)
