@@ -64,7 +64,10 @@ canvas {
   .bridge.suggested { animation: none; }
 }
 
+/* A tall board shows the map turned a quarter. paint/screen.stet goes by --turned. */
 @container (orientation: portrait) {
+  canvas { --turned: yes; }
+
   .bridge {
     left: calc(50% - var(--y) * var(--unit));
     top: calc(50% + var(--x) * var(--unit));

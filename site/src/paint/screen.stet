@@ -8,7 +8,12 @@ import ./brush { Brush }
 import ./ground
 import ./town
 
-pub type Screen { canvas: HTMLCanvasElement, backdrop: HTMLCanvasElement, is_stale: Bool = true }
+pub type Screen {
+  canvas: HTMLCanvasElement,
+  backdrop: HTMLCanvasElement,
+  is_turned: Bool = false,
+  is_stale: Bool = true,
+}
 
 pub fn Screen.new(canvas: HTMLCanvasElement) -> Screen {
   Screen { canvas, backdrop: document.create_element("canvas") }
@@ -18,16 +23,21 @@ pub fn Screen.new(canvas: HTMLCanvasElement) -> Screen {
 pub fn Screen.begin_frame(edit self, circuit: Circuit) -> Brush? {
   @follow_size()
   if @canvas.width == 0 or @canvas.height == 0 { return none }
-  if @is_stale { paint_backdrop(try brush_for(@backdrop), circuit) }
+  if @is_stale { paint_backdrop(try @brush_for(@backdrop), circuit) }
   @is_stale = false
 
   pen = try @canvas.get_context("2d")
   pen.reset_transform()
   pen.draw_image(@backdrop, 0, 0)
-  brush_for(@canvas)
+  @brush_for(@canvas)
 }
 
 fn Screen.follow_size(edit self) {
+  // board.css decides whether the map is turned, since it places the bridges' buttons to match.
+  is_turned = window.get_computed_style(@canvas).get_property_value("--turned") == "yes"
+  if is_turned != @is_turned { @is_stale = true }
+  @is_turned = is_turned
+
   sharpness = min(window.device_pixel_ratio, 2.5)
   width = (F64(@canvas.client_width) * sharpness).to_int_clamped(0, 8192)
   height = (F64(@canvas.client_height) * sharpness).to_int_clamped(0, 8192)
@@ -40,13 +50,12 @@ fn Screen.follow_size(edit self) {
   @is_stale = true
 }
 
-// A tall canvas shows the map turned a quarter. board.css places the bridges' buttons to match.
-fn brush_for(canvas: HTMLCanvasElement) -> Brush? {
+fn Screen.brush_for(self, canvas: HTMLCanvasElement) -> Brush? {
   pen = try canvas.get_context("2d")
   (width, height) = (F64(canvas.width), F64(canvas.height))
   scale = min(max(width, height) / track.width, min(width, height) / track.height)
   pen.set_transform(scale, 0, 0, scale, width / 2.0, height / 2.0)
-  if height >= width { pen.rotate(pi / 2.0) }
+  if @is_turned { pen.rotate(pi / 2.0) }
   pen.line_join = :round
   Brush { pen }
 }
