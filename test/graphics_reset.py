@@ -21,6 +21,17 @@ SHOWS_WATER = """(() => {
   return canvas.getContext("2d").getImageData(x, y, 1, 1).data.join() == "79,159,176,255";
 })()"""
 
+# Collects the pen of every canvas that the page paints on, whether or not it's shown.
+COLLECT_PENS = """{
+  window.pens = new Set();
+  const getContext = HTMLCanvasElement.prototype.getContext;
+  HTMLCanvasElement.prototype.getContext = function (...options) {
+    const pen = getContext.apply(this, options);
+    pens.add(pen);
+    return pen;
+  };
+}"""
+
 
 class Browser:
     def __init__(self, program, profile, address):
@@ -84,6 +95,20 @@ def skip(reason):
     sys.exit(0)
 
 
+def wipe_every_canvas(browser):
+    browser.call("Page.enable", browser.tab)
+    browser.call("Page.addScriptToEvaluateOnNewDocument", browser.tab, source=COLLECT_PENS)
+    browser.open_game()
+    for moment, step in [
+        ("at rest", ""),
+        ("in a ride", 'document.querySelector(".bridge").click()'),
+        ("a third time", ""),
+    ]:
+        browser.run(step)
+        assert browser.run("pens.forEach(pen => pen.reset()); pens.size") >= 1
+        assert browser.becomes_true(SHOWS_WATER), f"the map is gone after a wipe {moment}"
+
+
 def restart_graphics(browser):
     browser.open_game()
     browser.run('document.querySelector("canvas").oncontextrestored = () => window.isBack = true')
@@ -101,6 +126,7 @@ def main():
     with tempfile.TemporaryDirectory(ignore_cleanup_errors=True) as profile:
         browser = Browser(program, profile, f"http://127.0.0.1:{server.server_port}/")
         try:
+            wipe_every_canvas(browser)
             restart_graphics(browser)
         finally:
             browser.close()
