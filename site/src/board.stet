@@ -23,7 +23,7 @@ fn at_rest_with_markers() -> Scene {
 }
 
 fn animate(canvas: HTMLCanvasElement) {
-  var screen = Screen(canvas)
+  screen = Screen(canvas)
   var won_at: F64? = none
   loop {
     now = await Window.next_frame() / 1000.0

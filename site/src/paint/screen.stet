@@ -8,36 +8,35 @@ import ./brush { Brush }
 import ./ground
 import ./town
 
-pub type Screen {
-  canvas: HTMLCanvasElement,
-  backdrop: HTMLCanvasElement,
-  is_turned: Bool = false,
-  is_stale: Bool = true,
-}
+pub type Screen { canvas: HTMLCanvasElement, backdrop: HTMLCanvasElement }
 
 pub fn Screen.new(canvas: HTMLCanvasElement) -> Screen {
   Screen { canvas, backdrop: document.create_element("canvas") }
 }
 
 // Gives a brush that paints on the map, over a fresh copy of the backdrop.
-pub fn Screen.begin_frame(edit self, circuit: Circuit) -> Brush? {
+pub fn Screen.begin_frame(self, circuit: Circuit) -> Brush? {
   @follow_size()
   if @canvas.width == 0 or @canvas.height == 0 { return none }
-  if @is_stale { paint_backdrop(try @brush_for(@backdrop), circuit) }
-  @is_stale = false
 
-  pen = try @canvas.get_context("2d")
-  pen.reset_transform()
-  pen.draw_image(@backdrop, 0, 0)
-  @brush_for(@canvas)
-}
-
-fn Screen.follow_size(edit self) {
   // board.css decides whether the map is turned, since it places the bridges' buttons to match.
   is_turned = window.get_computed_style(@canvas).get_property_value("--turned") == "yes"
-  if is_turned != @is_turned { @is_stale = true }
-  @is_turned = is_turned
+  brush = try brush_for(@canvas, is_turned)
 
+  // Whatever wipes a canvas resets its pen too, be it a new size or the browser restarting its
+  // graphics. So the backdrop is good for just as long as its pen is set the way that this one is.
+  if placing(try @backdrop.get_context("2d")) != placing(brush.pen) {
+    paint_backdrop(try brush_for(@backdrop, is_turned), circuit)
+  }
+
+  brush.pen.save()
+  brush.pen.reset_transform()
+  brush.pen.draw_image(@backdrop, 0, 0)
+  brush.pen.restore()
+  brush
+}
+
+fn Screen.follow_size(self) {
   sharpness = min(window.device_pixel_ratio, 2.5)
   width = (F64(@canvas.client_width) * sharpness).to_int_clamped(0, 8192)
   height = (F64(@canvas.client_height) * sharpness).to_int_clamped(0, 8192)
@@ -46,16 +45,20 @@ fn Screen.follow_size(edit self) {
     canvas.width = width
     canvas.height = height
   }
-
-  @is_stale = true
 }
 
-fn Screen.brush_for(self, canvas: HTMLCanvasElement) -> Brush? {
+// The scale, the turn and the origin that a pen is set to.
+fn placing(pen: CanvasRenderingContext2D) -> (F64, F64, F64, F64) {
+  map = pen.get_transform()
+  (map.a, map.b, map.e, map.f)
+}
+
+fn brush_for(canvas: HTMLCanvasElement, is_turned: Bool) -> Brush? {
   pen = try canvas.get_context("2d")
   (width, height) = (F64(canvas.width), F64(canvas.height))
   scale = min(max(width, height) / track.width, min(width, height) / track.height)
   pen.set_transform(scale, 0, 0, scale, width / 2.0, height / 2.0)
-  if @is_turned { pen.rotate(pi / 2.0) }
+  if is_turned { pen.rotate(pi / 2.0) }
   pen.line_join = :round
   Brush { pen }
 }
