@@ -49,6 +49,14 @@ test "nobody jumps, collides or rides over open water" (choice: Choice, picks: [
   }
 }
 
+test "the leader of a crowd stops squarely in a lane that's close by" {
+  var circuit = layout.set_out(levels.tour[9].legs)
+  for (raise, lower) in [(2, 1), (1, 2), (3, 1), (0, 3), (4, 0), (1, 4), (0, 1)] {
+    watch(circuit, Move { raise, lower })
+    circuit = circuit.after(Move { raise, lower })
+  }
+}
+
 test "the lanes are seen to leave one after another" {
   waiting = layout.set_out(levels.tour[0].legs).after(Move { raise: 0, lower: 1 })
   ride = Ride(waiting, Move { raise: 2, lower: 0 })
