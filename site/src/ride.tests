@@ -1,6 +1,6 @@
 import ./approach { half_canal, road_width }
 import ./choice { Choice }
-import ./layout
+import ./layout { Leg }
 import ./levels
 
 // Half the length of a bicycle, and half the length of a barge.
@@ -54,6 +54,21 @@ test "the leader of a crowd stops squarely in a lane that's close by" {
   for (raise, lower) in [(2, 1), (1, 2), (3, 1), (0, 3), (4, 0), (1, 4), (0, 1)] {
     watch(circuit, Move { raise, lower })
     circuit = circuit.after(Move { raise, lower })
+  }
+}
+
+// Games seldom crowd everyone onto one stretch, so this sets out every such crowd directly.
+test "a crowd of any size rides smoothly into lanes of any length, and out again" {
+  set_time_limit(120s)
+  (bridge_count, crowd) = each((3, 12), (4, 12), (5, 9))
+  length = each(1..=4)
+  for size in 1..=crowd {
+    var legs = List.filled(bridge_count, Leg { lanes: (3, length) })
+    legs[0].riders = "T".repeat(size)
+    legs[1].is_up = true
+    start = layout.set_out(legs)
+    for move in start.moves() { watch(start, move) }
+    watch(start.after(Move { raise: 0, lower: 1 }), Move { raise: 2, lower: 0 })
   }
 }
 
