@@ -101,8 +101,9 @@ fn Trip.spot_after(self, distance: F64) -> Spot {
   along = @from.along + distance
   first_step = @from.out - @approach.on_route(@route, @from.along).out
   last_step = @to.out - @approach.on_route(@route, @to.along).out
-  sidestep = first_step * (1.0 - ease(distance, 20.0, 90.0))
-    + last_step * ease(along, @to.along - 90.0, @to.along - 20.0)
+  fade = min(90.0, @to.along - @from.along)
+  sidestep = first_step * (1.0 - ease(distance, 20.0, fade))
+    + last_step * ease(along, @to.along - fade, @to.along - 20.0)
   Spot { along, out: @approach.on_route(@route, along).out + sidestep }
 }
 
