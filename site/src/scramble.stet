@@ -1,6 +1,9 @@
 // Makes a level from a seed. A random deal is hardly ever winnable in a few moves, so this works
 // backward: it plays some moves with riders who have no club yet, and then gives out the jerseys so
 // that those moves would have won.
+//
+// A saved game only names its seed. So this draws only by `below` and `sample`, which Stet keeps
+// the same from one release to the next.
 import random { Rng }
 import ./circuit { Circuit }
 import ./goal
@@ -43,7 +46,8 @@ fn try_deal(club_size: Int, edit rng: Rng) -> List<Leg>? {
   start = layout.set_out(legs)
   var end = copy start, raised = List<Int>()
   for _ in 0..walk_length {
-    move = try rng.choice(end.moves())
+    moves = end.moves()
+    move = moves[rng.below(moves.size)]
     end = end.after(move)
     raised.push(move.raise)
   }
