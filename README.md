@@ -48,6 +48,7 @@ These are proved, for every circuit and every move:
 | No move loses or duplicates a rider. In any game, everyone who set out is there just once. | `Circuit.after`, `Game` |
 | A barge comes one move nearer each time, and passes just when it has arrived and its bridge is up. | `Barge.after_move` |
 | The game is won just when every club is together and every barge has passed. It then takes no more moves. | `goal.is_won`, `Game.play` |
+| Playing a move, and searching for a win, always come to an end without a panic. | `Game.play`, `solver.shortest_win` |
 | A game's position is always the one that its moves lead to. Rewinding it keeps just the moves asked for, and playing its moves again gives all of it back. | `Game`, `Game.rewound`, `Game.new` |
 | Saving one level's moves leaves every other level's as they were. | `Bookmark.keep` |
 | A scramble, daily or not, can be won in its par and can't be won in fewer. | `Choice.level`, `solver.shortest_win` |
@@ -55,9 +56,9 @@ These are proved, for every circuit and every move:
 | A hint says to undo only if there's no win within five more moves, or within par if that's more. It then goes back to the last position from which par could be made, provided that the level's par is right. | `hints.hint_for` |
 
 The proofs stop short of the page. It's only tested that the page gives these rules the right game,
-and shows what they answer. Nor do the proofs rule out a panic, or a call that never ends, as dealing a
-scramble might. A one-off run dealt every numbered scramble, and every daily one from 2027 to 2126,
-and met neither.
+and shows what they answer. Outside a move and the search, they don't rule out a panic, or a call that
+never ends, as dealing a scramble might. A one-off run dealt every numbered scramble, and every daily
+one from 2027 to 2126, and met neither.
 
 These are checked on every call, and a panic follows if one fails: a circuit has at least two bridges
 and starts with empty lanes, `Circuit.after` is given an allowed move, and a game is only rewound to a

@@ -56,6 +56,10 @@ pub fn Game.play(edit self, move: Move) -> Bool {
 
   claim @level == old @level and (result or identical(self, old self))
 
+  // Nor can any move crash the rules, or hang them.
+  claim never panics
+  claim terminates
+
   if @is_won() or not @circuit.allows(move) { return false }
   @circuit = @circuit.after(move)
   @moves.push(move)

@@ -14,6 +14,8 @@ pub fn shortest_win(start: Circuit, max_moves: Int) -> List<Move>? {
   claim if result is some(moves) { wins(start, moves) and moves.size <= max_moves }
   claim if result is some(moves) { not can_win_in(start, moves.size - 1) }
   claim if result is none { not can_win_in(start, max_moves) }
+  claim never panics
+  claim terminates
 
   if goal.is_won(start) { return [] }
   var seen = Set.of([start])
