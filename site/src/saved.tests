@@ -86,3 +86,12 @@ test "a level that has been won can be played again when there's no room to save
   go_to_level(tab, 1)
   expect score(tab) == "0 moves, par 2"
 }
+
+test "a tab that slept through another's moves catches up when it's shown" {
+  tab = open_level(12)
+  tab.hide()
+  bookmark = `{"choice": {"tour": 11}, "moves": [{"raise": 1, "lower": 0}]}`
+  tab.store(:local, "bridge-up.bookmark", bookmark, is_heard: false)
+  tab.show()
+  expect (raised(tab), score(tab)) == ("B", "1 move, par 7")
+}
