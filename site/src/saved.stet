@@ -15,6 +15,15 @@ live records_slot = storage.slot("bridge-up.records", Records {})
 // A reload comes back to this tab's own level, whatever other tabs have opened since.
 live tab_choice_slot = storage.slot("bridge-up.choice", Choice.tour(0), area: :tab)
 
+// A tab that's frozen, or kept for the Back button, hears of no saves until it looks again. But if
+// its own last save failed, what it holds is newer than what's stored.
+task catch_up {
+  loop {
+    await Window.wait_for(["visibilitychange", "pageshow"])
+    if not @bookmark_slot.has_failed { @bookmark_slot.read_again() }
+  }
+}
+
 pub fn last_choice() -> Choice { @tab_choice_slot.found else @bookmark_slot.value.choice }
 
 pub fn moves_in(choice: Choice) -> List<Move> { @bookmark_slot.value.moves_in(choice) }
