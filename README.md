@@ -11,10 +11,18 @@ tour of twelve, a daily scramble and random ones. The browser remembers your gam
 scores.
 
     stet run --watch    # serves it at http://127.0.0.1:8080
-    stet test           # the page's tests need Chromium
+    stet test --scripts # the page's tests need Chromium, and the script needs Python too
     stet prove
 
 It's written in Stet, whose pages are experimental. It has only been tried in Chromium.
+
+## Questions for the owner
+
+- Should Restart be undoable? It throws the moves away at once, and its key, R, is next to bridge E's.
+- Should a finished scramble be playable again? Levels only leads to today's and to unfinished ones, so
+  an older one's best score is kept but out of reach. It would need a field for a number or a date.
+- Is it all right that a browser which is killed may forget its last minute of moves and scores? Stet's
+  `:unsent` storage would keep them, but what players have saved would have to be moved there.
 
 ## Where the brief was silent
 
@@ -31,6 +39,7 @@ It's written in Stet, whose pages are experimental. It has only been tried in Ch
 - The **daily** scramble changes at the player's own midnight.
 - Each level keeps its own **game**, which every tab on that level shares. If you leave one unfinished,
   Levels has a way back to it. Leaving one that's won keeps only its score.
+- A double click or a held key is one **press** of a bridge. Holding U goes on undoing.
 
 ## The rules that it keeps
 
@@ -72,18 +81,20 @@ These are only tested:
   Two deals are written out in full, since a saved game only names its scramble.
 - The keys, Undo, Restart, a reload, the checklist, the best scores, and which bridge comes down next.
   Long sessions at the page, in one tab and in three, are compared with a plainer account of them.
+- The way back to an unfinished game, and that pressing whatever glows follows the hint.
 - The notes and the markers on the map come true, in generated games.
 - The animation keeps the rules too. In sampled frames of generated games, nobody jumps, collides or is
   on a deck that isn't flat, and no barge is under a deck that isn't fully up.
 - The numeral on a barge counts down, and stays upright when the map is turned. It's read back from
   the canvas's pixels, as are some of the riders, their jerseys and the decks.
+- The buttons turn with the map at any zoom, and the map comes back if the browser wipes its canvases.
 - The rest of the page: its words, the stars, saving, and the layout on a phone.
 
 The scenery was only checked by eye. Nobody has listened to the sounds.
 
 ## The code
 
-It's all in site/src.
+It's all in site/src, apart from one script in test/.
 
 | Part | Files |
 |-|-|
