@@ -16,13 +16,33 @@ scores.
 
 It's written in Stet, whose pages are experimental. It has only been tried in Chromium.
 
-## Questions for the owner
+## Taking back a Restart
 
-- Should Restart be undoable? It throws the moves away at once, and its key, R, is next to bridge E's.
-- Should a finished scramble be playable again? Levels only leads to today's and to unfinished ones, so
-  an older one's best score is kept but out of reach. It would need a field for a number or a date.
-- Is it all right that a browser which is killed may forget its last minute of moves and scores? Stet's
-  `:unsent` storage would keep them, but what players have saved would have to be moved there.
+- At 0 moves, Undo takes back the level's last Restart, and a line under the buttons says so. All the
+  moves return at once, and Undo then goes on a move at a time. Any moves made since have to be undone
+  first. As after a reload, a hint and the pick of a bridge don't come back.
+- Each level keeps only the latest Restart that threw moves away, and it can be taken back once.
+  Restart at 0 moves does nothing.
+- It's kept as a game is: it outlasts a reload and a visit to another level, and tabs on that level
+  share it. "Games to go back to" lists only games that have a move on the board.
+- Only a fresh press takes it back. A held U stops at 0 moves, and so does Enter held on Undo.
+- Winning the level forgets it, and restarting a won game leaves nothing to take back.
+
+## Opening a scramble again
+
+- The field in Levels takes a number from 1 to 65535, in digits, or a date written as 2027-01-31, from
+  2027-01-01 up to the player's own today. Spaces around either, and zeros before a number, are
+  ignored. The scramble opens with its unfinished game and its best score.
+- Anything else is refused by a sentence that says what's accepted, and no game changes. For a real
+  date after today, it first says that that daily isn't out yet.
+- Typing there works no shortcut. The field doesn't take the focus when Levels opens, so a phone's
+  keyboard stays down.
+
+## Limits
+
+- A browser that's killed may forget its last minute of moves and scores.
+- On every level, in a window of 320x568 or 844x390 or larger, each bridge's button is whole, at least
+  38 pixels across, and clear of the decks and lanes. A small map shrinks to make room for them.
 
 ## Where the brief was silent
 
@@ -39,7 +59,8 @@ It's written in Stet, whose pages are experimental. It has only been tried in Ch
 - The **daily** scramble changes at the player's own midnight.
 - Each level keeps its own **game**, which every tab on that level shares. If you leave one unfinished,
   Levels has a way back to it. Leaving one that's won keeps only its score.
-- A double click or a held key is one **press** of a bridge. Holding U goes on undoing.
+- A double click or a held key is one **press** of a bridge. Holding U goes on undoing, down to
+  0 moves.
 
 ## The rules that it keeps
 
