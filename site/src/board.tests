@@ -1,6 +1,8 @@
 // These read the canvas back. The map's coordinates in them were worked out by hand.
-import test_tabs { BrowserTab, css, wait }
+import math { tau }
+import test_tabs { BoundingBox, BrowserTab, css, wait }
 import ./helpers { open_game, open_level, play }
+import ./words { bridge_letter }
 
 with test_tabs
 
@@ -220,4 +222,55 @@ test "each barge has its own numeral, which stays upright when the map is turned
   tab.resize(1270, 1310)
   wait(500ms)
   expect barges.map(((x, y)) => numeral(tab, 455.0 - y, 655.0 + x)) == [some(6), some(3), some(4)]
+}
+
+// The colors of a deck, its railings, the paving of the lanes and the places in them.
+const roadway: List<(Int, Int, Int)> = [timber, (251, 250, 244), (247, 239, 220), empty_place]
+
+// The color of the map at this point of the window.
+fn color_under(tab: BrowserTab, canvas: BoundingBox, x: F64, y: F64) -> (Int, Int, Int) {
+  pixel = tab.color_at(css("canvas"), x - canvas.x, y - canvas.y)
+  (Int(pixel.r), Int(pixel.g), Int(pixel.b))
+}
+
+// What's wrong with the bridges' buttons, in a window of this size.
+fn button_faults(tab: BrowserTab, width: Int, height: Int) -> List<Text> {
+  // A sharp canvas has few pixels that are a blend of two colors.
+  tab.resize(width, height, pixel_ratio: 2.0)
+  wait(250ms)
+  canvas = tab.bounding_box(css("canvas"))
+  var faults = List<Text>()
+  for at, button in tab.bounding_boxes(css(".bridge")) {
+    name = "{bridge_letter(at)} at {width}x{height}"
+    (x, y) = (button.x + button.width / 2.0, button.y + button.height / 2.0)
+
+    // A button grows by 8% under the pointer, and has a shadow of 3 pixels below it.
+    (radius, shadow) = (1.08 * button.width / 2.0, 1.08 * 3.0)
+    is_whole = max(canvas.x, 0.0) <= x - radius
+      and x + radius <= min(canvas.x + canvas.width, F64(width))
+      and max(canvas.y, 0.0) <= y - radius
+      and y + radius + shadow <= min(canvas.y + canvas.height, F64(height))
+    if not is_whole {
+      faults.push("{name} is cut off")
+      continue
+    }
+
+    // The road is all of a piece, so it can't get under a button without crossing its rim.
+    rim = List.filled_by(24, step => tau * F64(step) / 24.0).map(angle => {
+      drop = if angle.sin() > 0.0 { shadow } else { 0.0 }
+      color_under(tab, canvas, x + radius * angle.cos(), y + radius * angle.sin() + drop)
+    })
+
+    if rim.any(it => roadway.has(it)) { faults.push("{name} covers a deck or a lane") }
+    if color_under(tab, canvas, x, y) != water { faults.push("{name} is off its canal") }
+    if min(button.width, button.height) < 37.99 { faults.push("{name} is too small to tap") }
+  }
+
+  faults
+}
+
+test "Rush Hour's buttons are whole, and clear of its decks and lanes, on a small phone" {
+  tab = open_level(11)
+  expect tab.count(css(".bridge")) == 5
+  expect button_faults(tab, 320, 568) + button_faults(tab, 844, 390) == []
 }
