@@ -1,7 +1,8 @@
 // These read the canvas back. The map's coordinates in them were worked out by hand.
 import math { tau }
+import random
 import test_tabs { BoundingBox, BrowserTab, css, wait }
-import ./helpers { open_game, open_level, play }
+import ./helpers { open_game, open_level, play, raised }
 import ./words { bridge_letter }
 
 with test_tabs
@@ -273,4 +274,51 @@ test "Rush Hour's buttons are whole, and clear of its decks and lanes, on a smal
   tab = open_level(11)
   expect tab.count(css(".bridge")) == 5
   expect button_faults(tab, 320, 568) + button_faults(tab, 844, 390) == []
+}
+
+test "every level's buttons are whole and clear, at the smallest sizes" {
+  set_time_limit(120s)
+  tab = open_level(each(1..=12))
+  expect button_faults(tab, 320, 568) + button_faults(tab, 844, 390) == []
+}
+
+// The map depends only on the number of bridges and on their lanes. These levels have three, four
+// and five bridges, with the widest lanes on both straights and bends. A scramble has four.
+test "the buttons are whole and clear in larger windows of any shape" {
+  set_time_limit(120s)
+  number = each(2, 8, 11, 12)
+  tab = open_level(number)
+  var rng = random.new(number)
+  var sizes: List<(Int, Int)> = [(390, 844), (800, 568), (801, 568), (1280, 800), (1920, 1080)]
+  for room in [60, 200, 600] {
+    sizes.push((320 + rng.below(room), 568 + rng.below(room)))
+    sizes.push((844 + rng.below(room), 390 + rng.below(room)))
+  }
+
+  expect sizes.flat_map(((width, height)) => button_faults(tab, width, height)) == []
+}
+
+// On a small map, a deck's timber blends with the darker lines between its planks.
+fn is_timber(color: (Int, Int, Int)) -> Bool { color.0 <= timber.0 and color.0 - color.2 > 85 }
+
+test "a press on the far side of a deck works its bridge, however small the map is" {
+  (width, height) = each((320, 568), (844, 390), (1280, 800))
+  tab = open_game()
+  tab.resize(width, height, pixel_ratio: 2.0)
+  wait(250ms)
+  (canvas, button) = (tab.bounding_box(css("canvas")), tab.bounding_box("Raise bridge A"))
+
+  // A's deck is below its button, or to the left of it when the map is turned. This line runs
+  // just beside the seam between its leaves.
+  line = List.filled_by(90, step => {
+    (left, down) = if width < height { (F64(step), 3.0) } else { (3.0, F64(step)) }
+    (button.x + button.width / 2.0 - left, button.y + button.height / 2.0 + down)
+  })
+
+  far = line.last_where(((x, y)) => is_timber(color_under(tab, canvas, x, y)))
+    else panic("the deck is missing")
+  tab.point_at(css(".board"), far.0 - canvas.x, far.1 - canvas.y)
+  tab.pointer_down()
+  tab.pointer_up()
+  expect raised(tab) == "A"
 }
