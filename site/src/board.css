@@ -13,19 +13,42 @@ canvas {
   height: 100%;
 }
 
-/* --unit is the size on screen of one of the map's units, as paint/screen.stet works it out. */
+/* The size on screen of one of the map's units. paint/screen.stet reads it too, in pixels. */
+@property --unit { syntax: "<length>"; inherits: true; initial-value: 1px; }
+
+/*
+ * The map is 1310 by 910 units, buttons and all. But a button stops shrinking with it, so a small
+ * map leaves --border round the outer edges of its decks, which span 1130 by 730. That's room for
+ * the gap, the button, its shadow and its growth under the pointer.
+ */
+canvas, .bridge {
+  --gap: 8px;
+  --least-size: 38px;
+  --border: calc(var(--gap) + var(--least-size) + 6px);
+  --unit: min(
+    100cqmax / 1310,
+    100cqmin / 910,
+    (100cqmax - 2 * var(--border)) / 1130,
+    (100cqmin - 2 * var(--border)) / 730
+  );
+}
+
+/* --x and --y are the middle of the deck, which reaches 30 units toward --out-x and --out-y. */
 .bridge {
-  --unit: min(100cqmax / 1310, 100cqmin / 910);
+  --size: max(var(--least-size), 66 * var(--unit));
+  --from-deck: calc(30 * var(--unit) + var(--gap) + var(--size) / 2);
+  --right: calc(var(--x) * var(--unit) + var(--out-x) * var(--from-deck));
+  --down: calc(var(--y) * var(--unit) + var(--out-y) * var(--from-deck));
   position: absolute;
-  left: calc(50% + var(--x) * var(--unit));
-  top: calc(50% + var(--y) * var(--unit));
+  left: calc(50% + var(--right));
+  top: calc(50% + var(--down));
   translate: -50% -50%;
   display: flex;
   align-items: center;
   justify-content: center;
   gap: 0;
-  width: max(38px, 66 * var(--unit));
-  height: max(38px, 66 * var(--unit));
+  width: var(--size);
+  height: var(--size);
   padding: 0;
   border: 2px solid var(--ink);
   border-radius: 50%;
@@ -44,7 +67,7 @@ canvas {
 .bridge::before {
   content: "";
   position: absolute;
-  inset: calc(-72 * var(--unit));
+  inset: calc(-64 * var(--unit) - var(--gap) - 2px);
   border-radius: 50%;
 }
 
@@ -69,7 +92,7 @@ canvas {
   canvas { --turned: yes; }
 
   .bridge {
-    left: calc(50% - var(--y) * var(--unit));
-    top: calc(50% + var(--x) * var(--unit));
+    left: calc(50% - var(--down));
+    top: calc(50% + var(--right));
   }
 }

@@ -1,4 +1,4 @@
-// The map: a canvas, with a button laid over each bridge.
+// The map: a canvas, with a button laid beside each bridge.
 import browser
 import icons { Icon }
 import ./approach { Approach }
@@ -45,7 +45,8 @@ pub view Board() {
 // A double click counts once, or it would raise the bridge and then pick it to come down.
 view BridgeButton(at: Int) {
   bridge = keeper.game.circuit.bridges.get(at) else return
-  point = Spot { along: Approach(keeper.game.circuit, at).bridge, out: 74.0 }.point()
+  spot = Spot { along: Approach(keeper.game.circuit, at).bridge }
+  (deck, just_outside) = (spot.point(), Spot { ..spot, out: 1.0 }.point())
   letter = bridge_letter(at)
   is_next = at == keeper.next_to_lower
 
@@ -54,8 +55,10 @@ view BridgeButton(at: Int) {
     class.up={bridge.is_up}
     class.next={is_next}
     class.suggested={keeper.suggested == at}
-    style.--x={point.x}
-    style.--y={point.y}
+    style.--x={deck.x}
+    style.--y={deck.y}
+    style.--out-x={just_outside.x - deck.x}
+    style.--out-y={just_outside.y - deck.y}
     aria-label={
       if is_next {
         "Bridge {letter} comes down next"

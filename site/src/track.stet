@@ -6,10 +6,6 @@ pub const half_straight = 200.0
 pub const radius = 335.0
 pub const lap = 4.0 * half_straight + 2.0 * pi * radius
 
-// The part of the map that always has to be in view.
-pub const width = 1310.0
-pub const height = 910.0
-
 pub data Point { x: F64, y: F64 }
 
 pub fn Point.distance_to(self, other: Point) -> F64 {

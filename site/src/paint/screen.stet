@@ -3,7 +3,6 @@
 import browser
 import math { pi }
 import ../circuit { Circuit }
-import ../track
 import ./brush { Brush }
 import ./ground
 import ./town
@@ -19,14 +18,18 @@ pub fn Screen.begin_frame(self, circuit: Circuit) -> Brush? {
   @follow_size()
   if @canvas.width == 0 or @canvas.height == 0 { return none }
 
-  // board.css decides whether the map is turned, since it places the bridges' buttons to match.
-  is_turned = window.get_computed_style(@canvas).get_property_value("--turned") == "yes"
-  brush = try brush_for(@canvas, is_turned)
+  // board.css decides the map's size and its turn, since it places the bridges' buttons to match.
+  style = window.get_computed_style(@canvas)
+  unit = style.get_property_value("--unit").strip_suffix("px")?.to_float()
+    else panic("board.css gives --unit as a length")
+  scale = unit * F64(@canvas.width) / F64(@canvas.client_width)
+  is_turned = style.get_property_value("--turned") == "yes"
+  brush = try brush_for(@canvas, scale, is_turned)
 
   // Whatever wipes a canvas resets its pen too, be it a new size or the browser restarting its
   // graphics. So the backdrop is good for just as long as its pen is set the way that this one is.
   if placing(try @backdrop.get_context("2d")) != placing(brush.pen) {
-    paint_backdrop(try brush_for(@backdrop, is_turned), circuit)
+    paint_backdrop(try brush_for(@backdrop, scale, is_turned), circuit)
   }
 
   brush.pen.save()
@@ -53,10 +56,9 @@ fn placing(pen: CanvasRenderingContext2D) -> (F64, F64, F64, F64) {
   (map.a, map.b, map.e, map.f)
 }
 
-fn brush_for(canvas: HTMLCanvasElement, is_turned: Bool) -> Brush? {
+fn brush_for(canvas: HTMLCanvasElement, scale: F64, is_turned: Bool) -> Brush? {
   pen = try canvas.get_context("2d")
   (width, height) = (F64(canvas.width), F64(canvas.height))
-  scale = min(max(width, height) / track.width, min(width, height) / track.height)
   pen.set_transform(scale, 0, 0, scale, width / 2.0, height / 2.0)
   if is_turned { pen.rotate(pi / 2.0) }
   pen.line_join = :round
