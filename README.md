@@ -25,7 +25,7 @@ It's written in Stet, whose pages are experimental. It has only been tried in Ch
   Restart at 0 moves does nothing.
 - It's kept as a game is: it outlasts a reload and a visit to another level, and tabs on that level
   share it. "Games to go back to" lists only games that have a move on the board.
-- Only a fresh press takes it back. A held U stops at 0 moves, and so does Enter held on Undo.
+- Only a fresh press takes it back. A held U stops at 0 moves.
 - Winning the level forgets it, and restarting a won game leaves nothing to take back.
 
 ## Opening a scramble again

@@ -34,6 +34,9 @@ fn hear_key(event: KeyEvent) {
 
   // A held key presses its bridge once, or it would raise it and then pick it to come down.
   if event.repeat and wanted is :press(_) { return }
+
+  // A held U stops at 0 moves, or it would take back a Restart and then undo that game too.
+  if event.repeat and wanted == :undo and keeper.game.moves.is_empty() { return }
   run(wanted)
 }
 
@@ -102,7 +105,7 @@ view Controls() {
       <strong>{keeper.game.moves.size.with_noun("move", "moves")}</strong>
       <small>"par {keeper.game.level.par}"</small>
     </p>
-    <button disabled={@is_at_start} on.click={keeper.undo()}>
+    <button disabled={@is_at_start and not keeper.can_take_back_restart} on.click={keeper.undo()}>
       <Icon name={icons.undo_2}/>"Undo"
     </button>
     <button disabled={@is_at_start} on.click={keeper.restart()}>
@@ -112,6 +115,7 @@ view Controls() {
       <Icon name={icons.lightbulb}/>"Hint"
     </button>
     <div role="status">
+      if keeper.can_take_back_restart { <p class="restarted">"Undo brings your game back."</p> }
       if keeper.hint is some(hint) { <p class="hint">{words.about_hint(hint)}</p> }
     </div>
   </div>

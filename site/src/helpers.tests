@@ -25,6 +25,10 @@ pub fn play(tab: BrowserTab, letters: Str) {
   wait(4s)
 }
 
+pub fn press_keys(tab: BrowserTab, letters: Str) {
+  for letter in letters.lower_ascii().chars { tab.press("{letter}") }
+}
+
 pub fn checklist(tab: BrowserTab) -> List<Text> { tab.texts(css(".checklist li")) }
 
 // Levels are numbered from 1, as they are on the page.

@@ -59,7 +59,15 @@ pub fn press(at: Int) {
   playback.forward(Ride(before, move))
 }
 
+pub live can_take_back_restart = saved.can_take_back_restart(@choice)
+
 pub fn undo() {
+  if @can_take_back_restart {
+    saved.take_back_restart(@choice)
+    show(Game(@game.level, moves: saved.moves_in(@choice)))
+    return
+  }
+
   move = @game.moves.last() else return
   show(@game.rewound(@game.moves.size - 1))
   save()
@@ -67,8 +75,9 @@ pub fn undo() {
 }
 
 pub fn restart() {
+  if @game.moves.is_empty() { return }
+  saved.restart(@choice, @game)
   show(@game.rewound(0))
-  save()
 }
 
 // The game that's left can be taken up again later, unless it's over.
@@ -99,4 +108,4 @@ fn forget_plans() {
   @picked_to_lower = none
 }
 
-fn save() { saved.keep(@choice, @game.moves) }
+fn save() { saved.keep(@choice, @game) }

@@ -17,6 +17,7 @@ data Position { circuit: Circuit, up: List<Int> }
 
 data Session {
   history: List<Position>,
+  before_restart: List<Position>? = none,
   picked: Int? = none,
   has_hint: Bool = false,
   best: Int? = none,
@@ -37,10 +38,29 @@ fn Session.press(edit self, at: Int) {
   } else if not goal.is_won(@now().circuit) {
     lower = @lower()
     circuit = @now().circuit.after(Move { raise: at, lower })
-    if goal.is_won(circuit) { @best = min(@history.size, @best else @history.size) }
+    if goal.is_won(circuit) {
+      @best = min(@history.size, @best else @history.size)
+      @before_restart = none
+    }
+
     @history.push(Position { circuit, up: @now().up.filter(it => it != lower) + [at] })
     @keep(@history.size)
   }
+}
+
+fn Session.undo(edit self) {
+  if @history.size > 1 {
+    @keep(@history.size - 1)
+  } else if @before_restart.take() is some(history) {
+    @history = history
+    @keep(@history.size)
+  }
+}
+
+fn Session.restart(edit self) {
+  if @history.size == 1 { return }
+  @before_restart = if goal.is_won(@now().circuit) { none } else { @history }
+  @keep(1)
 }
 
 // Goes on from the last of the first `count` positions, with no pick and no hint.
@@ -76,14 +96,27 @@ fn compare(tab: BrowserTab, session: Session, par: Int) {
   expect raised(tab) == session.now().up.sorted().map(at => bridge_letter(at)).join("")
   expect tab.texts(css(".bridge.next")) == [bridge_letter(session.lower())]
   expect checklist(tab) == plain_checklist(session.now().circuit)
+  expect tab.is_enabled("Undo") == (session.history.size > 1 or session.before_restart is not none)
+  expect tab.count(css(".restarted"))
+    == Int(session.history.size == 1 and session.before_restart is not none)
 }
 
-type Step = press | hold | double_click | undo | restart | reload | hint | follow_hint | pause
+type Step =
+  | press
+  | hold
+  | double_click
+  | undo
+  | hold_undo
+  | restart
+  | reload
+  | hint
+  | follow_hint
+  | pause
 
 // Most steps make a move, so that games get long.
 const steps: List<Step> = List.filled(6, Step.press)
   + List.filled(4, Step.follow_hint)
-  + [:hold, :double_click, :undo]
+  + [:hold, :double_click, :undo, :restart]
   + Step.all
 
 // The bridge that the page says to raise, and the one that it says comes down.
@@ -115,11 +148,21 @@ fn take_step(tab: BrowserTab, edit session: Session, step: Step, bridge: Int) {
     }
     :undo => {
       tab.press("u")
-      if session.history.size > 1 { session.keep(session.history.size - 1) }
+      session.undo()
+    }
+    :hold_undo => {
+      tab.key_down("u")
+      session.undo()
+      for _ in 0..2 {
+        tab.key_repeat("u")
+        if session.history.size > 1 { session.undo() }
+      }
+
+      tab.key_up("u")
     }
     :restart => {
       tab.press("r")
-      session.keep(1)
+      session.restart()
     }
     :reload => {
       tab.reload()

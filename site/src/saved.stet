@@ -4,6 +4,7 @@ import storage
 import ./bookmark { Bookmark, SavedGame }
 import ./choice { Choice }
 import ./circuit { Move }
+import ./game { Game }
 
 // The fewest moves that each level has been won in, by its title.
 data Records { best: Map<Text, Int> = Map() }
@@ -32,8 +33,22 @@ pub fn games_besides(choice: Choice) -> List<SavedGame> {
   @bookmark_slot.value.games_besides(choice)
 }
 
-pub fn keep(choice: Choice, moves: [Move]) {
-  @bookmark_slot.change(it => it.keep(choice, moves))
+pub fn keep(choice: Choice, game: Game) {
+  @bookmark_slot.change(it => it.keep(choice, game))
+  @tab_choice_slot.set(choice)
+}
+
+pub fn restart(choice: Choice, game: Game) {
+  @bookmark_slot.change(it => it.restart(choice, game))
+  @tab_choice_slot.set(choice)
+}
+
+pub fn can_take_back_restart(choice: Choice) -> Bool {
+  @bookmark_slot.value.can_take_back_restart(choice)
+}
+
+pub fn take_back_restart(choice: Choice) {
+  @bookmark_slot.change(it => it.take_back_restart(choice))
   @tab_choice_slot.set(choice)
 }
 

@@ -1,0 +1,125 @@
+// Taking back a Restart, at the page.
+import test_tabs { BrowserTab, css, wait }
+import ./helpers { go_to_level, open_game, open_level, press_keys, raised, score }
+
+with test_tabs
+
+const offer = "Undo brings your game back."
+
+// The number of moves, and the bridges that are up.
+fn position(tab: BrowserTab) -> (Int, Text) {
+  (score(tab).cut(' ').0.to_int() else panic("there's no count of moves"), raised(tab))
+}
+
+test "Undo takes back a Restart, even after a second press of R, and the game goes on" {
+  tab = open_level(12)
+  press_keys(tab, "BAC")
+  before = tab.screen()
+  press_keys(tab, "R")
+  expect position(tab) == (0, "A") and tab.is_enabled("Undo") and tab.is_visible(offer)
+  press_keys(tab, "RU")
+  expect position(tab) == (3, "C") and tab.screen() == before and not tab.is_visible(offer)
+  press_keys(tab, "BCDA")
+  wait(4s)
+  expect position(tab) == (7, "A") and tab.count(css(".win .earned")) == 3
+}
+
+test "a Restart outlasts a move, another level and a reload, and is taken back only once" {
+  tab = open_level(12)
+  press_keys(tab, "BACRD")
+  go_to_level(tab, 2)
+  expect tab.is_disabled("Undo")
+  press_keys(tab, "U")
+  expect position(tab) == (0, "C")
+  go_to_level(tab, 12)
+  tab.reload()
+  expect position(tab) == (1, "D") and not tab.is_visible(offer)
+  press_keys(tab, "U")
+  expect position(tab) == (0, "A") and tab.is_visible(offer)
+  press_keys(tab, "U")
+  expect position(tab) == (3, "C")
+  press_keys(tab, "UUU")
+  expect position(tab) == (0, "A") and tab.is_disabled("Undo")
+}
+
+test "a held key stops at 0 moves, and a fresh press takes back the latest Restart" {
+  // Enter presses a button only once, however long it's held.
+  (key, moves_since) = each(("u", "BC"), ("enter", "B"))
+  tab = open_level(12)
+  press_keys(tab, "BRCDR{moves_since}")
+  tab.focus("Undo")
+  tab.key_down(key)
+  for _ in 0..6 { tab.key_repeat(key) }
+  tab.key_up(key)
+  expect position(tab) == (0, "A")
+  tab.press(key)
+  expect position(tab) == (2, "D")
+  press_keys(tab, "UU")
+  expect position(tab) == (0, "A") and tab.is_disabled("Undo")
+}
+
+test "one tab can take back another's Restart" {
+  tabs = [open_level(11), open_level(11)]
+  press_keys(tabs[0], "EDDA")
+  expect position(tabs[0]) == (2, "AC")
+  press_keys(tabs[0], "R")
+  press_keys(tabs[1], "U")
+  for tab in tabs {
+    expect position(tab) == (2, "AC") and tab.is_visible("Bridge C comes down next")
+  }
+}
+
+test "a win forgets the Restart, however the player goes on from it" {
+  tab = open_game()
+  press_keys(tab, "CRAC")
+  wait(4s)
+  expect tab.texts(css(".win p")) == ["2 moves. It can't be done in fewer."]
+  match each(0..5) {
+    0 => tab.click("Play again")
+    1 => press_keys(tab, "R")
+    2 => press_keys(tab, "UU")
+    3 => go_to_level(tab, 1)
+    else => {
+      tab.click("Next level")
+      go_to_level(tab, 1)
+    }
+  }
+
+  expect position(tab) == (0, "B") and tab.is_disabled("Undo") and not tab.is_visible(offer)
+}
+
+test "each level has a Restart of its own, and isn't listed as a game to go back to" {
+  tab = open_level(12)
+  press_keys(tab, "BACR")
+  go_to_level(tab, 2)
+  press_keys(tab, "DR")
+  go_to_level(tab, 8)
+  press_keys(tab, "CARA")
+  go_to_level(tab, 1)
+  tab.click("Levels")
+  expect tab.texts(css(".set-aside button")) == ["Market Day · 1 move"]
+  tab.click("Close")
+  for (number, expected) in [(12, (3, "C")), (2, (1, "D"))] {
+    go_to_level(tab, number)
+    tab.click("Undo")
+    expect position(tab) == expected
+  }
+}
+
+test "Restart at 0 moves leaves the hint and the pick of a bridge" {
+  tab = open_level(9)
+  press_keys(tab, "HD")
+  before = tab.screen()
+  press_keys(tab, "R")
+  expect tab.screen() == before and tab.count(css(".hint")) == 1
+}
+
+test "a Restart can be taken back when there's no room to save it" {
+  tab = open_level(12)
+  press_keys(tab, "B")
+  tab.set_storage_full(true)
+  press_keys(tab, "ACRDUU")
+  expect position(tab) == (3, "C")
+  press_keys(tab, "UUU")
+  expect position(tab) == (0, "A") and tab.is_disabled("Undo")
+}
