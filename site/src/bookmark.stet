@@ -10,7 +10,7 @@ pub data SavedGame { choice: Choice, moves: List<Move> }
 pub SavedGame is Json
 
 // `moves` are those of the last level, and `set_aside` has the other games, newest first.
-// `thrown_away` has the game that each level's last Restart gave up, for as long as it can come back.
+// `thrown_away` has the game that each level's last Restart gave up, while it can come back.
 pub type Bookmark {
   pub readonly choice: Choice = :tour(0),
   moves: List<Move> = [],

@@ -45,6 +45,11 @@ pub fn Game.new(take level: Level, moves: [Move] = []) -> Game {
   game
 }
 
+// Only its moves are kept when Restart throws a game away, and nothing else of it is lost by that.
+pub proof fn comes_back_from_its_moves(game: Game) {
+  claim if Game(game.level, moves: game.moves) returns again { again == game }
+}
+
 pub fn Game.is_won(self) -> Bool { goal.is_won(@circuit) }
 
 // Returns false if the move isn't allowed, or the game is over.
