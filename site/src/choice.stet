@@ -29,7 +29,7 @@ pub fn Choice.level(self) -> Level {
     :scramble(number) => scramble.level(
       number,
       @title(),
-      "This one was dealt just for you. There's always a way to make par.",
+      "A friend can open this one by its number, in Levels. There's always a way to make par.",
     )
   }
 }

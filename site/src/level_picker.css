@@ -37,6 +37,10 @@ h3 { font-size: 0.875rem; }
   overflow-y: auto;
 }
 
+.lookup { display: grid; grid-template-columns: minmax(0, 16rem) auto 1fr; gap: 0.25rem 0; }
+.lookup button { align-self: end; margin-left: 0.5rem; }
+.lookup p { grid-column: 1 / -1; scroll-margin: 0.5rem; font-size: 0.875rem; }
+
 @media (max-width: 30rem) {
   .tiles { grid-template-columns: 1fr 1fr; font-size: 0.8125rem; }
   .tile { gap: 0.1rem; padding: 0.35rem 0.45rem; }

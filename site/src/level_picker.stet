@@ -8,7 +8,9 @@ import ./choice { Choice, any_scramble }
 import ./game { stars }
 import ./keeper
 import ./levels { Level }
+import ./lookup { Refusal, find_scramble }
 import ./saved
+import ./words
 
 fn stars_earned(level: Level) -> Int {
   saved.best(level.title).map(it => stars(it, level.par)) else 0
@@ -58,6 +60,7 @@ pub view LevelPicker(on.close) {
         }
       </div>
     }
+    <ScrambleField on.open={choose(value)}/>
     <footer>
       <button on.click={choose(:daily(today()))}>
         <Icon name={icons.calendar}/>"Today's scramble"
@@ -66,4 +69,39 @@ pub view LevelPicker(on.close) {
       <button class="end" on.click={on.close()}>"Close"</button>
     </footer>
   </dialog.Dialog>
+}
+
+// This has to come after the tiles. A dialog may give its first control the focus, and a field that
+// has it brings up a phone's keyboard.
+view ScrambleField(on.open: Choice) {
+  var typed = ""
+  var refusal: Refusal? = none
+
+  fn open_typed() {
+    choice = find_scramble(@typed, today()) catch refused {
+      @refusal = refused
+      Window.scroll_into_view("scramble-refusal")
+      return
+    }
+
+    on.open(choice)
+  }
+
+  <form class="lookup" on.submit={open_typed()}>
+    <label>
+      "Scramble number or date"
+      <input
+        value={edit @typed}
+        placeholder="123 or 2027-01-01"
+        autocomplete="off"
+        aria-invalid={@refusal is not none}
+        aria-describedby="scramble-refusal"
+        on.input={@refusal = none}
+      />
+    </label>
+    <button>"Open"</button>
+    <p id="scramble-refusal" class="danger" role="alert">
+      if @refusal is some(refusal) { {words.about_refusal(refusal)} }
+    </p>
+  </form>
 }

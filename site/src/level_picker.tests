@@ -1,5 +1,5 @@
 import test_tabs { BrowserTab, css, open_blank_tab, open_tab, wait }
-import ./helpers { open_game, open_level, play, raised, score }
+import ./helpers { open_game, go_to_level, open_level, play, press_keys, raised, score }
 
 with test_tabs
 
@@ -191,4 +191,130 @@ test "every kind of level shows the best score that's saved for it" {
   tab.store(:local, "bridge-up.records", "\{\"best\": \{\"First Closure\": 2, \"{name}\": 9}}")
   tab.reload()
   expect title(tab) == name and tab.texts(css(".brief small")).any(it => it.ends_with("best 9"))
+}
+
+const field = "Scramble number or date"
+
+const accepted =
+  "Type a number from 1 to 65535, or a date from 2027-01-01 up to today, as YYYY-MM-DD."
+
+fn ask_for(tab: BrowserTab, text: Str) {
+  tab.click("Levels")
+  tab.type(field, text)
+  tab.click("Open")
+}
+
+test "a scramble that was won can be opened again by its number" {
+  tab = open_game()
+  tab.click("Levels")
+  tab.type(field, " 065535 ")
+  tab.press("enter")
+  expect (title(tab), score(tab)) == ("Scramble 65535", "0 moves, par 5")
+  expect tab.texts(css(".brief p"))
+    == ["A friend can open this one by its number, in Levels. There's always a way to make par."]
+  play(tab, "CBDCD")
+  expect tab.texts(css(".win p")) == ["5 moves. It can't be done in fewer."]
+  go_to_level(tab, 1)
+  ask_for(tab, "65535")
+  expect score(tab) == "0 moves, par 5" and tab.texts(css(".brief small")) == ["best 5"]
+}
+
+test "a scramble that's opened by its number has its unfinished game, and its Restart" {
+  tab = open_game()
+  ask_for(tab, "65535")
+  press_keys(tab, "CBRD")
+  go_to_level(tab, 1)
+  for _ in 0..2 {
+    ask_for(tab, "65535")
+    expect (raised(tab), score(tab)) == ("D", "1 move, par 5")
+  }
+
+  press_keys(tab, "UU")
+  expect (raised(tab), score(tab)) == ("B", "2 moves, par 5")
+}
+
+test "a daily can be opened by its date, and today's is the same game as Today's scramble" {
+  tab = open_game()
+  ask_for(tab, "2027-01-01")
+  expect (title(tab), score(tab)) == ("Daily, 2027-01-01", "0 moves, par 6")
+  play(tab, "BABDCB")
+  expect tab.texts(css(".win p")) == ["6 moves. It can't be done in fewer."]
+
+  deal(tab, "Today's scramble")
+  play(tab, "A")
+  before = tab.screen()
+  go_to_level(tab, 1)
+  ask_for(tab, "2027-03-01")
+  expect tab.screen() == before and score(tab) == "1 move, par 6"
+}
+
+test "anything else is refused, and Levels and the game stay as they were" {
+  tab = open_level(12)
+  play(tab, "BA")
+  before = (tab.screen(), tab.stored(:local, "bridge-up.bookmark"))
+  tab.click("Levels")
+  for text in ["", "0", "65536", "-3", "1.5", "bread", "2027-1-5", "2026-12-31", "2027-02-30"] {
+    tab.type(field, text)
+    expect not tab.is_visible(accepted)
+    tab.click("Open")
+    expect tab.is_visible(accepted) and tab.value(field) == text
+  }
+
+  tab.type(field, "2027-03-02")
+  tab.press("enter")
+  expect tab.is_visible("That daily isn't out yet. {accepted}") and tab.value(field) == "2027-03-02"
+  tab.click("Close")
+  expect (tab.screen(), tab.stored(:local, "bridge-up.bookmark")) == before
+}
+
+test "a daily comes out at the player's own midnight, even while Levels is open" {
+  // It's 23:00 on 28 February in Honolulu, though March has begun in UTC.
+  tab = open_blank_tab()
+  tab.set_time_zone("Pacific/Honolulu")
+  tab.visit("/")
+  ask_for(tab, "2027-03-01")
+  expect tab.is_visible("That daily isn't out yet. {accepted}")
+  tab.hide()
+  wait(1h)
+  tab.show()
+  tab.click("Open")
+  expect title(tab) == "Daily, 2027-03-01"
+}
+
+test "typing in the field presses no bridge and works no shortcut" {
+  tab = open_level(12)
+  play(tab, "BA")
+  before = tab.screen()
+  tab.click("Levels")
+  tab.focus(field)
+  press_keys(tab, "breadhul?")
+  expect tab.value(field) == "breadhul?"
+  tab.click("Close")
+  expect tab.screen() == before
+}
+
+test "on a phone, Levels leaves the keyboard down, and a refusal is in view" {
+  tab = open_blank_tab()
+  tab.add_touch_screen()
+  tab.resize(320, 568)
+  tab.visit("/")
+
+  // On a scramble there's no current tile to take the focus.
+  for _ in 0..2 {
+    tab.tap("Levels")
+    expect tab.count(css(".tile:focus")) == 1 and not tab.is_focused(field)
+    tab.tap("New scramble")
+  }
+
+  tab.tap("Levels")
+  tab.type(field, "2027-03-02")
+
+  // The field is the last thing in view, so the sentence starts out below the edge.
+  (picker, input) = (tab.bounding_box(css(".picker")), tab.bounding_box(css(".lookup input")))
+  tab.scroll_by(css(".picker"), 0.0, input.y + input.height + 4.0 - picker.y - picker.height)
+  tab.press("enter")
+  wait(500ms)
+  refusal = tab.bounding_box(css(".lookup p"))
+  expect picker.y <= refusal.y and refusal.y + refusal.height <= picker.y + picker.height
+  expect not tab.overflows_horizontally(css(".picker"))
 }

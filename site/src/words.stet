@@ -3,6 +3,7 @@ import ./bridge { Bridge }
 import ./choice { Choice }
 import ./hints { Hint }
 import ./levels
+import ./lookup { Refusal, first_daily }
 
 pub fn bridge_letter(at: Int) -> Str { "ABCDE"[at..at + 1] }
 
@@ -27,6 +28,14 @@ pub fn about_bridge(bridge: Bridge, is_coming_down: Bool) -> Text {
     :coming(moves) => "{state} · barge {moves.with_noun("move", "moves")} away"
     :waiting => "{state} · barge waiting"
     :absent | :passed => state
+  }
+}
+
+pub fn about_refusal(refusal: Refusal) -> Text {
+  accepted = "Type a number from 1 to 65535, or a date from {first_daily} up to today, as YYYY-MM-DD."
+  match refusal {
+    :not_accepted => accepted
+    :not_out_yet => "That daily isn't out yet. {accepted}"
   }
 }
 
