@@ -32,14 +32,15 @@ fn initials(tab: BrowserTab, group: Str) -> Text {
 test "the notes say what a closure would do, and then it does" {
   tab = open_level(8)
   expect notes(tab, 1) == ["2 lanes of 3 · barge 3 moves away"]
-  expect notes(tab, 2) == ["Up, comes down next · barge 1 move away", "Will cross: tHCHT"]
+  expect notes(tab, 2)
+    == ["Up, comes down next, 2 lanes of 2 · barge 1 move away", "Will cross: tHCHT"]
   expect notes(tab, 3)
     == ["3 lanes of 1", "Arriving: CHCT", "Would wait: C H C", "Would go round: T"]
 
   play(tab, "C")
   expect notes(tab, 1) == ["2 lanes of 3 · barge 2 moves away", "Arriving: T", "Would wait: T"]
   expect notes(tab, 2) == ["2 lanes of 2 · barge waiting"]
-  expect notes(tab, 3) == ["Up, comes down next", "Will cross: C H C tHCHT"]
+  expect notes(tab, 3) == ["Up, comes down next, 3 lanes of 1", "Will cross: C H C tHCHT"]
 }
 
 test "a bridge that stays up keeps its riders, until it's picked to come down" {
@@ -47,7 +48,7 @@ test "a bridge that stays up keeps its riders, until it's picked to come down" {
   play(tab, "A")
   expect notes(tab, 1) == ["Stays up, 2 lanes of 3", "Will wait: HHH TTT"]
   tab.click("Lower bridge A next")
-  expect notes(tab, 1) == ["Up, comes down next", "Will cross: HHH TTT"]
+  expect notes(tab, 1) == ["Up, comes down next, 2 lanes of 3", "Will cross: HHH TTT"]
 }
 
 test "leaders are on the right, as the heading says" {

@@ -66,6 +66,7 @@ test "one tab can take back another's Restart" {
   press_keys(tabs[1], "U")
   for tab in tabs {
     expect position(tab) == (2, "AC") and tab.is_visible("Bridge C comes down next")
+    expect tab.texts(css(".logbook .next p")) == ["Up, comes down next, 2 lanes of 3"]
   }
 }
 

@@ -17,7 +17,7 @@ pub fn about_level(choice: Choice, best: Int?) -> Text {
 pub fn about_bridge(bridge: Bridge, is_coming_down: Bool) -> Text {
   lanes = "{bridge.lanes.queues.size.with_noun("lane", "lanes")} of {bridge.lanes.length}"
   state: Text = if is_coming_down {
-    "Up, comes down next"
+    "Up, comes down next, {lanes}"
   } else if bridge.is_up {
     "Stays up, {lanes}"
   } else {
