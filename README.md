@@ -7,8 +7,8 @@ Get every club riding together and every barge through, in as few moves as you c
 Press a bridge, or its letter, to raise it. The bridge with the dark button comes down, and everybody
 rides one stretch. Where two are up, press one to make it the next to come down. The notes beside the
 map say what each closure would do, and there's Undo (U), Restart (R) and a Hint (H). Levels (L) has a
-tour of twelve, a daily scramble and random ones. The browser remembers your games and your best
-scores.
+tour of twelve, a daily scramble and random ones, and opens any scramble by its number or date. The
+browser remembers your games and your best scores.
 
     stet run --watch    # serves it at http://127.0.0.1:8080
     stet test --scripts # the page's tests need Chromium, and the script needs Python too
@@ -80,7 +80,10 @@ These are proved, for every circuit and every move:
 | The game is won just when every club is together and every barge has passed. It then takes no more moves. | `goal.is_won`, `Game.play` |
 | Playing a move, and searching for a win, always come to an end without a panic. | `Game.play`, `solver.shortest_win` |
 | A game's position is always the one that its moves lead to. Rewinding it keeps just the moves asked for, and playing its moves again gives all of it back. | `Game`, `Game.rewound`, `Game.new` |
-| Saving one level's moves leaves every other level's as they were. | `Bookmark.keep` |
+| Saving a game, restarting it or taking that back leaves every other level's moves and Restart as they were. | `Bookmark.keep`, `.restart`, `.take_back_restart` |
+| Restart keeps the moves that it throws away, in place of any that it kept before. It keeps none of a won game, and changes nothing that's saved at 0 moves. Saving a later game forgets them just when that game is won. | `Bookmark.restart`, `Bookmark.keep` |
+| A Restart is taken back only at 0 moves, and only once. It gives back just those moves, and on their own level they make exactly the game that was thrown away. | `Bookmark.take_back_restart`, `game.comes_back_from_its_moves` |
+| What's typed is accepted just when it's a number from 1 to 65535, or a date from the first daily up to the day that's given as today. It then names that very scramble. | `lookup.find_scramble` |
 | A scramble, daily or not, can be won in its par and can't be won in fewer. | `Choice.level`, `solver.shortest_win` |
 | A hint's move begins a shortest win, which takes as many moves as the hint says. | `hints.hint_for` |
 | A hint says to undo only if there's no win within five more moves, or within par if that's more. It then goes back to the last position from which par could be made, provided that the level's par is right. | `hints.hint_for` |
@@ -102,6 +105,8 @@ These are only tested:
   Two deals are written out in full, since a saved game only names its scramble.
 - The keys, Undo, Restart, a reload, the checklist, the best scores, and which bridge comes down next.
   Long sessions at the page, in one tab and in three, are compared with a plainer account of them.
+- That a held U stops at 0 moves, and that a Restart outlasts a reload and is shared between tabs.
+- The field in Levels: which day is today, the wording of a refusal, the focus, and the keys.
 - The way back to an unfinished game, and that pressing whatever glows follows the hint.
 - The notes and the markers on the map come true, in generated games.
 - The animation keeps the rules too. In sampled frames of generated games, nobody jumps, collides or is
@@ -109,6 +114,8 @@ These are only tested:
 - The numeral on a barge counts down, and stays upright when the map is turned. It's read back from
   the canvas's pixels, as are some of the riders, their jerseys and the decks.
 - The buttons turn with the map at any zoom, and the map comes back if the browser wipes its canvases.
+- The buttons are whole and clear of the decks and lanes: on every tour level at the two smallest
+  sizes, and on four of them in a sample of larger windows.
 - The rest of the page: its words, the stars, saving, and the layout on a phone.
 
 The scenery was only checked by eye. Nobody has listened to the sounds.
@@ -120,7 +127,7 @@ It's all in site/src, apart from one script in test/.
 | Part | Files |
 |-|-|
 | The rules, with no vars or views | riders, lanes, bridge, circuit, goal, game, forecast, bookmark |
-| Levels and hints | layout, levels, scramble, choice, solver, hints |
+| Levels and hints | layout, levels, scramble, choice, lookup, solver, hints |
 | Why the solver misses no win | proofs/solver |
 | Where things are, and how they move | track, approach, scene, ride |
 | Painting | paint/ |

@@ -63,6 +63,18 @@ test "a bookmark that holds just one game is still read, and its game is kept" {
   expect (raised(tab), score(tab)) == ("B", "1 move, par 7")
 }
 
+test "a bookmark that holds no Restarts is still read, with all of its games" {
+  tab = open_game()
+  scramble = `{"choice": {"scramble": 65535}, "moves": [{"raise": 2, "lower": 0}]}`
+  bookmark = "\{\"choice\": \{\"tour\": 11}, \"moves\": [], \"set_aside\": [{scramble}]}"
+  tab.store(:local, "bridge-up.bookmark", bookmark)
+  tab.reload()
+  expect score(tab) == "0 moves, par 7" and tab.is_disabled("Undo")
+  tab.click("Levels")
+  tab.click("Scramble 65535 · 1 move")
+  expect (raised(tab), score(tab)) == ("C", "1 move, par 5")
+}
+
 test "a game goes on when there's no room to save it" {
   tab = open_level(12)
   play(tab, "B")
