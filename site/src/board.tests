@@ -236,6 +236,9 @@ fn color_under(tab: BrowserTab, canvas: BoundingBox, x: F64, y: F64) -> (Int, In
 
 // What's wrong with the bridges' buttons, in a window of this size.
 fn button_faults(tab: BrowserTab, width: Int, height: Int) -> List<Text> {
+  // The pointer is kept off the map, so that the buttons are measured at rest.
+  tab.hover(css("h1"))
+
   // A sharp canvas has few pixels that are a blend of two colors.
   tab.resize(width, height, pixel_ratio: 2.0)
   wait(250ms)

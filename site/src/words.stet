@@ -32,7 +32,8 @@ pub fn about_bridge(bridge: Bridge, is_coming_down: Bool) -> Text {
 }
 
 pub fn about_refusal(refusal: Refusal) -> Text {
-  accepted = "Type a number from 1 to 65535, or a date from {first_daily} up to today, as YYYY-MM-DD."
+  accepted =
+    "Type a number from 1 to 65535, or a date from {first_daily} up to today, as YYYY-MM-DD."
   match refusal {
     :not_accepted => accepted
     :not_out_yet => "That daily isn't out yet. {accepted}"
