@@ -7,14 +7,41 @@ Get every club riding together and every barge through, in as few moves as you c
 Press a bridge, or its letter, to raise it. The bridge with the dark button comes down, and everybody
 rides one stretch. Where two are up, press one to make it the next to come down. The notes beside the
 map say what each closure would do, and there's Undo (U), Restart (R) and a Hint (H). Levels (L) has a
-tour of twelve, a daily scramble and random ones, and opens any scramble by its number or date. The
-browser remembers your games and your best scores.
+tour of twelve, a tide tour of eight, a daily scramble and random ones with or without tides, and opens
+any scramble by its number or date. The browser remembers your games and your best scores.
 
     stet run --watch    # serves it at http://127.0.0.1:8080
     stet test --scripts # the page's tests need Chromium, and the script needs Python too
     stet prove
 
 It's written in Stet, whose pages are experimental. It has only been tried in Chromium.
+
+## Tide barges
+
+- A tide barge arrives as any other does, and then waits only 1, 2 or 3 moves. It passes in the first
+  of those that has its bridge up. A bridge that comes down in a move isn't up for it.
+- If it hasn't passed in the last of them, it turns back and the game is lost. Everybody still rides.
+- It's purple, with a sail. A white disc counts the moves until any barge arrives, and a purple tag
+  with an hourglass counts the moves that a tide barge will wait.
+- If raising a bridge would lose in that very move, given the one that comes down next, its button and
+  its note have a warning sign. The move is still allowed.
+
+## A lost game
+
+- It takes no more moves, and earns no stars or best score, even if every club is together. So its
+  notes and its map foretell nothing, and no bridge can be picked to come down.
+- Once the riders stop, a card names each bridge whose barge turned back, and offers Undo and Restart.
+- Otherwise it's an unfinished game. It outlasts a reload and a visit elsewhere, tabs share it, and its
+  Restart can be taken back. "Games to go back to" marks it "lost".
+- Par and hints count only games that aren't lost. On a lost game, Hint says how many moves to undo to
+  get back on par, which may be more than the one that lost.
+
+## The tide tour and tide scrambles
+
+- The tide tour has its own 24 stars. Next level leads into it from Grand Tour. Its last level, and any
+  tide scramble, lead on to a new tide scramble.
+- Tide scrambles are numbered 1 to 65535, apart from the others, and are the same for everyone. Each
+  has two or more tide barges and a par of 5 to 7, with four or five bridges, of which one or two are up.
 
 ## Taking back a Restart
 
@@ -31,8 +58,9 @@ It's written in Stet, whose pages are experimental. It has only been tried in Ch
 ## Opening a scramble again
 
 - The field in Levels takes a number from 1 to 65535, in digits, or a date written as 2027-01-31, from
-  2027-01-01 up to the player's own today. Spaces around either, and zeros before a number, are
-  ignored. The scramble opens with its unfinished game and its best score.
+  2027-01-01 up to the player's own today. T or t directly before a number asks for a tide scramble.
+  Spaces around the whole, and zeros before a number, are ignored. The scramble opens with its
+  unfinished game and its best score.
 - Anything else is refused by a sentence that says what's accepted, and no game changes. For a real
   date after today, it first says that that daily isn't out yet.
 - Typing there works no shortcut. The field doesn't take the focus when Levels opens, so a phone's
@@ -43,6 +71,9 @@ It's written in Stet, whose pages are experimental. It has only been tried in Ch
 - A browser that's killed may forget its last minute of moves and scores.
 - On every level, in a window of 320x568 or 844x390 or larger, each bridge's button is whole, at least
   38 pixels across, and clear of the decks and lanes. A small map shrinks to make room for them.
+- In those windows a barge's figures are in type of 11 pixels or more, and cover no rider, deck or
+  lane. Today's scramble is in view when Levels opens.
+- Opening a tide scramble, or any hint, takes a second at most.
 
 ## Where the brief was silent
 
@@ -53,7 +84,7 @@ It's written in Stet, whose pages are experimental. It has only been tried in Ch
 - A club is **together** when none of it is waiting, and all of it is on one stretch with no stranger
   in between. Clubs may share a stretch.
 - A **barge** with a number takes that many moves to arrive. It passes in any later move that has its
-  bridge up, and waits as long as it must. So you can't lose, though you may have to undo.
+  bridge up. An ordinary one waits as long as it must, so only a tide barge can lose you the game.
 - **Par** is the fewest moves that win, and earns three stars. Up to two moves more earn two, and any
   other win earns one. Undo and hints cost nothing.
 - The **daily** scramble changes at the player's own midnight.
