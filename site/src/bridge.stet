@@ -4,17 +4,26 @@ import ./riders { Rider }
 
 pub type MovesAway = Int where 1 <= it
 
-// A barge that's `coming(2)` is under way for two more moves, and can pass on the third.
-pub type Barge = absent | coming(moves: MovesAway) | waiting | passed
+// How many more moves a tide barge will wait at its bridge.
+pub type Wait = Int where 1 <= it <= 3
 
-pub table Barge.is_clear(self) -> Bool {
-  :absent or :passed     => true
-  :coming(_) or :waiting => false
-}
+// A barge that's `coming(2)` is under way for two more moves, and can pass on the third. A tide
+// barge arrives in the same way, but turns back when its wait is over.
+pub type Barge =
+  | absent
+  | coming(moves: MovesAway)
+  | waiting
+  | tide_coming(moves: MovesAway, wait: Wait)
+  | tide_waiting(wait: Wait)
+  | passed
+  | turned_back
+
+pub fn Barge.is_clear(self) -> Bool { self is :absent | :passed }
 
 fn Barge.after_move(self, is_bridge_up: Bool) -> Barge {
   // A barge never passes a bridge that's down, and never misses one that's up.
-  claim (result == :passed) == (self == :passed or (self == :waiting and is_bridge_up))
+  spec has_arrived = self is :waiting | :tide_waiting(_)
+  claim (result == :passed) == (self == :passed or (has_arrived and is_bridge_up))
   claim (result == :absent) == (self == :absent)
 
   // It comes one move nearer each time, and then waits for as long as it has to.
@@ -24,9 +33,29 @@ fn Barge.after_move(self, is_bridge_up: Bool) -> Barge {
 
   claim if self == :waiting and not is_bridge_up { result == :waiting }
 
+  // A tide barge's wait only starts to run once it has arrived, and then runs out a move at a time.
+  claim if self is :tide_coming(moves, wait) {
+    if result is :tide_coming(left, same) {
+      left == moves - 1 and same == wait
+    } else {
+      moves == 1 and result == :tide_waiting(wait)
+    }
+  }
+
+  claim if self is :tide_waiting(wait) and wait > 1 and not is_bridge_up {
+    result is :tide_waiting(left) and left == wait - 1
+  }
+
+  claim (result == :turned_back)
+    == (self == :turned_back or (self == :tide_waiting(1) and not is_bridge_up))
+
   match self {
     :coming(moves) => if moves > 1 { :coming(moves - 1) } else { :waiting }
-    :waiting if is_bridge_up => :passed
+    :tide_coming(moves, wait) => {
+      if moves > 1 { :tide_coming(moves - 1, wait) } else { :tide_waiting(wait) }
+    }
+    :waiting | :tide_waiting(_) if is_bridge_up => :passed
+    :tide_waiting(wait) => if wait > 1 { :tide_waiting(wait - 1) } else { :turned_back }
     else => self
   }
 }

@@ -30,3 +30,18 @@ test "a barge has to arrive before it can pass" {
   expect Barge.waiting.after_move(false) == :waiting
   expect Barge.waiting.after_move(true) == :passed
 }
+
+// Every timetable, against every way that its bridge could be up and down for eight moves.
+test "a tide barge passes in the first move of its wait that has the bridge up, or turns back" {
+  (away, wait) = (each(0..=4), each(1..=3))
+  for pattern in 0..256 {
+    is_up = List.filled_by(8, turn => (pattern >> turn) % 2 == 1)
+    chance = is_up[away..away + wait].find(true)
+    var barge: Barge = if away == 0 { :tide_waiting(wait) } else { :tide_coming(away, wait) }
+    for turn in 0..8 {
+      barge = barge.after_move(is_up[turn])
+      expect (barge == :passed) == (chance is some(first) and turn >= away + first)
+      expect (barge == :turned_back) == (chance is none and turn >= away + wait - 1)
+    }
+  }
+}

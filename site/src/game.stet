@@ -22,7 +22,7 @@ pub type Game {
 pub fn Game.new(take level: Level, moves: [Move] = []) -> Game {
   claim result.level == old level and moves.starts_with(result.moves)
   claim if moves.get(result.moves.size) is some(refused) {
-    result.is_won() or not result.circuit.allows(refused)
+    result.is_won() or result.is_lost() or not result.circuit.allows(refused)
   }
 
   // A game that was really played comes back whole, as it has to after a reload.
@@ -52,9 +52,13 @@ pub proof fn comes_back_from_its_moves(game: Game) {
 
 pub fn Game.is_won(self) -> Bool { goal.is_won(@circuit) }
 
+pub fn Game.is_lost(self) -> Bool { goal.is_lost(@circuit) }
+
+pub fn Game.is_over(self) -> Bool { goal.is_over(@circuit) }
+
 // Returns false if the move isn't allowed, or the game is over.
 pub fn Game.play(edit self, move: Move) -> Bool {
-  claim result == (old @circuit.allows(move) and not old @is_won())
+  claim result == (old @circuit.allows(move) and not old @is_won() and not old @is_lost())
   claim if result {
     @moves == old @moves + [move] and @circuit == old @circuit.after(move)
   }
@@ -65,7 +69,7 @@ pub fn Game.play(edit self, move: Move) -> Bool {
   claim never panics
   claim terminates
 
-  if @is_won() or not @circuit.allows(move) { return false }
+  if @is_over() or not @circuit.allows(move) { return false }
   @circuit = @circuit.after(move)
   @moves.push(move)
   true

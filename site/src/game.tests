@@ -27,3 +27,16 @@ test "of two raised bridges, the one that went up first is the next to come down
 }
 
 expect [4, 5, 6, 7].map(moves => stars(moves, 4)) == [3, 2, 2, 1]
+
+test "a tide barge misses a bridge that comes down, and the lost game takes no more moves" {
+  legs = [
+    layout.Leg { riders: "THT", lanes: (2, 2), is_up: true, barge: :tide_waiting(1) },
+    layout.Leg { lanes: (2, 2) },
+  ]
+
+  var game = Game(Level { title: "", advice: "", par: 1, legs })
+  expect game.play(Move { raise: 1, lower: 0 }) and game.is_lost() and not game.is_won()
+  expect game.circuit.stretches.map(it => it.size) == [0, 3]
+  expect not game.play(Move { raise: 0, lower: 1 }) and game.moves.size == 1
+  expect game.rewound(0).circuit.bridges[0].barge == :tide_waiting(1)
+}

@@ -11,11 +11,20 @@ pub fn is_won(circuit: Circuit) -> Bool {
     and Club.all.all(club => is_together(circuit, club))
 }
 
-// Where `moves` lead from `start`. It's none if one of them isn't allowed, or comes after a win.
+pub fn is_lost(circuit: Circuit) -> Bool {
+  claim result == any bridge in circuit.bridges { bridge.barge == :turned_back }
+  claim not (result and is_won(circuit))
+
+  circuit.bridges.any(bridge => bridge.barge == :turned_back)
+}
+
+pub fn is_over(circuit: Circuit) -> Bool { is_lost(circuit) or is_won(circuit) }
+
+// Where `moves` lead from `start`. It's none if one of them isn't allowed, or comes after the end.
 pub spec fn played(start: Circuit, moves: [Move]) -> Circuit? {
   last = moves.last() else return start
   before = try played(start, moves[..moves.size - 1])
-  if before.allows(last) and not is_won(before) { before.after(last) } else { none }
+  if before.allows(last) and not is_over(before) { before.after(last) } else { none }
 }
 
 pub spec fn wins(start: Circuit, moves: [Move]) -> Bool {

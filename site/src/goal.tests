@@ -30,3 +30,11 @@ test "groups are counted across the stretches" {
 
 expect bunches(riders.from_letters("TtHT")).map(it => (it.front, it.back))
   == [(0, 1), (2, 2), (3, 3)]
+
+test "a game is lost just when a barge has turned back, however well the clubs are doing" (
+  barge: Barge,
+) {
+  circuit = with_riders("TTHHCC", "", barge: barge)
+  expect is_lost(circuit) == (barge == :turned_back)
+  expect is_won(circuit) == (barge == :absent or barge == :passed)
+}

@@ -4,6 +4,7 @@ import ./goal
 
 // Tries every sequence of moves, and remembers nothing. It owes nothing to the solver.
 pub fn can_win(circuit: Circuit, moves_left: Int) -> Bool {
+  if circuit.bridges.any(bridge => bridge.barge == :turned_back) { return false }
   goal.is_won(circuit)
     or (moves_left > 0 and circuit.moves().any(it => can_win(circuit.after(it), moves_left - 1)))
 }

@@ -91,10 +91,16 @@ pub fn preview(circuit: Circuit, at: Int) -> List<Marker> {
 const barge_stop = -140.0
 pub const horizon = 380.0
 
+// There's just room for a barge to turn here, between the canal's mouth and the island.
+const turning_place = -262.0
+
 fn moored(barge: Barge) -> Boat? {
   match barge {
-    :waiting => Boat { out: barge_stop }
-    :coming(moves) => Boat { out: barge_stop - 30.0 - 10.0 * F64(moves), moves_away: moves }
+    :waiting | :tide_waiting(_) => Boat { out: barge_stop }
+    :coming(moves) | :tide_coming(moves, _) => {
+      Boat { out: barge_stop - 30.0 - 10.0 * F64(moves), moves_away: moves }
+    }
+    :turned_back => Boat { out: turning_place }
     :absent | :passed => none
   }
 }

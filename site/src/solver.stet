@@ -6,7 +6,7 @@ part proofs/solver
 
 data Attempt { circuit: Circuit, moves: List<Move> }
 
-// The search is breadth first.
+// The search is breadth first, and goes no further with a game that's lost.
 pub fn shortest_win(start: Circuit, max_moves: Int) -> List<Move>? {
   require max_moves >= 0
 
@@ -18,12 +18,13 @@ pub fn shortest_win(start: Circuit, max_moves: Int) -> List<Move>? {
   claim terminates
 
   if goal.is_won(start) { return [] }
+  if goal.is_lost(start) { return none }
   var seen = Set.of([start])
   var frontier: List<Attempt> = [Attempt { circuit: start, moves: [] }]
   for depth in 0..max_moves {
     invariant not can_win_in(start, depth) and are_reached(frontier, start, depth)
 
-    // Every position so far has been seen, and has either been explored or is about to be.
+    // Every position so far is lost, or has been seen and has been explored or is about to be.
     invariant depth == max_moves or has_all_within(seen, start, depth)
     invariant depth == max_moves or are_explored(seen, frontier, seen, false)
 
@@ -43,7 +44,7 @@ pub fn shortest_win(start: Circuit, max_moves: Int) -> List<Move>? {
         circuit = attempt.circuit.after(move)
         prove played(start, attempt.moves + [move]) == some(circuit)
         if goal.is_won(circuit) { return attempt.moves + [move] }
-        if is_last or not seen.add(circuit) { continue }
+        if is_last or goal.is_lost(circuit) or not seen.add(circuit) { continue }
         next.push(Attempt { circuit, moves: attempt.moves + [move] })
       }
     }

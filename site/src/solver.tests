@@ -1,3 +1,4 @@
+import ./bridge { Barge }
 import ./helpers { can_win }
 import ./layout { set_out }
 import ./levels
@@ -21,4 +22,12 @@ test "the search finds a win just when there is one" (level: u8, detour: [u8; 2]
   }
 
   expect (shortest_win(circuit, 4) is not none) == can_win(circuit, 4)
+}
+
+test "the search finds the shortest game that isn't lost" (barges: [Barge; 2], two_up: Bool) {
+  var legs = copy levels.tour[2].legs
+  (legs[0].barge, legs[2].barge) = (barges[0], barges[1])
+  legs[1].is_up = two_up
+  start = set_out(legs)
+  expect shortest_win(start, 4)?.size == [0, 1, 2, 3, 4].first_where(it => can_win(start, it))
 }

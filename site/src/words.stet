@@ -27,6 +27,13 @@ pub fn about_bridge(bridge: Bridge, is_coming_down: Bool) -> Text {
   match bridge.barge {
     :coming(moves) => "{state} · barge {moves.with_noun("move", "moves")} away"
     :waiting => "{state} · barge waiting"
+    :tide_coming(moves, wait) => {
+      "{state} · tide barge {moves.with_noun("move", "moves")} away, "
+        + "will wait {wait.with_noun("move", "moves")}"
+    }
+    :tide_waiting(1) => "{state} · tide barge, last chance"
+    :tide_waiting(wait) => "{state} · tide barge leaves in {wait} moves"
+    :turned_back => "{state} · tide barge turned back"
     :absent | :passed => state
   }
 }

@@ -6,14 +6,16 @@ spec fn are_reached(attempts: [Attempt], start: Circuit, count: Int) -> Bool {
   every it in attempts {
     it.moves.size == count
       and played(start, it.moves) == some(it.circuit)
-      and not goal.is_won(it.circuit)
+      and not goal.is_over(it.circuit)
   }
 }
 
-// Every game of `count` moves or fewer ends at a position that has been seen.
+// Every game of `count` moves or fewer is lost, or ends at a position that has been seen.
 spec fn has_all_within(seen: Set<Circuit>, start: Circuit, count: Int) -> Bool {
   every moves: List<Move> {
-    if moves.size <= count and played(start, moves) is some(end) { seen.has(end) }
+    if moves.size <= count and played(start, moves) is some(end) {
+      goal.is_lost(end) or seen.has(end)
+    }
   }
 }
 
@@ -39,7 +41,9 @@ spec fn are_explored(
 
 // The move doesn't win. Where it leads is only remembered if the search is going further.
 spec fn is_tried(position: Circuit, move: Move, seen: Set<Circuit>, is_last: Bool) -> Bool {
-  played(position, [move]) is some(next) and not goal.is_won(next) and (is_last or seen.has(next))
+  played(position, [move]) is some(next)
+    and not goal.is_won(next)
+    and (is_last or goal.is_lost(next) or seen.has(next))
 }
 
 spec fn is_among(attempts: [Attempt], position: Circuit) -> Bool {
