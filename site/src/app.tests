@@ -168,7 +168,7 @@ test "leaving a level in the middle of a ride leaves nothing of it behind" {
   tab.click("Raise bridge E")
   tab.press("h")
   tab.press("l")
-  tab.click(css(".tiles > :first-child"))
+  tab.click(css(".tile", showing: "First Closure"))
   wait(4s)
   expect (raised(tab), score(tab)) == ("B", "0 moves, par 2") and tab.count(css(".hint")) == 0
 }

@@ -3,8 +3,9 @@ import json { Json }
 import time
 import ./levels { Level, TourIndex }
 import ./scramble
+import ./tide_levels { TideIndex }
 
-pub type Choice = tour(TourIndex) | daily(time.Date) | scramble(u16)
+pub type Choice = tour(TourIndex) | daily(time.Date) | scramble(u16) | tide_tour(TideIndex)
 Choice is Json
 
 pub fn Choice.title(self) -> Text {
@@ -12,12 +13,13 @@ pub fn Choice.title(self) -> Text {
     :tour(index) => levels.tour[index].title
     :daily(date) => "Daily, {date}"
     :scramble(number) => "Scramble {number}"
+    :tide_tour(index) => tide_levels.tour[index].title
   }
 }
 
 pub fn Choice.level(self) -> Level {
-  // The tour's pars were written by hand, and solver.tests checks each one.
-  claim self is :tour(_) or result.has_true_par()
+  // The tours' pars were written by hand, and solver.tests checks each one.
+  claim self is :tour(_) | :tide_tour(_) or result.has_true_par()
 
   match self {
     :tour(index) => levels.tour[index]
@@ -31,13 +33,17 @@ pub fn Choice.level(self) -> Level {
       @title(),
       "A friend can open this one by its number, in Levels. There's always a way to make par.",
     )
+    :tide_tour(index) => tide_levels.tour[index]
   }
 }
 
-// The level that follows this one in the tour.
+// The level that follows this one. The first tour leads into the tide tour.
 pub fn Choice.next(self) -> Choice? {
-  :tour(index) = self else return none
-  :tour(try TourIndex.of(index + 1))
+  match self {
+    :tour(index) => if TourIndex.of(index + 1) is some(next) { :tour(next) } else { :tide_tour(0) }
+    :tide_tour(index) => :tide_tour(try TideIndex.of(index + 1))
+    else => none
+  }
 }
 
 pub fn any_scramble() -> Choice { :scramble(u16(1 + Random.below(65_535))) }

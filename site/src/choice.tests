@@ -1,3 +1,4 @@
+import ./helpers { both_tours }
 import ./layout { Leg }
 
 fn first_of_march() -> time.Date { time.Date { year: 2027, month: 3, day: 1 } }
@@ -42,14 +43,14 @@ test "no two levels share a title" (one: Choice, other: Choice) {
   expect (one.level().title == other.level().title) == (one == other)
 }
 
-expect Set.of(levels.tour.map(level => level.title)).size == 12
+expect Set.of(both_tours.map(level => level.title)).size == both_tours.size
 
-test "the tour leads through its levels in order" {
+test "the tours lead through their levels in order" {
   var visited = List<Text>(), choice: Choice? = :tour(0)
   while choice is some(current) {
     visited.push(current.level().title)
     choice = current.next()
   }
 
-  expect visited == levels.tour.map(level => level.title)
+  expect visited == both_tours.map(level => level.title)
 }

@@ -1,6 +1,10 @@
 import test_tabs { BrowserTab, css, open_tab, wait }
 import ./circuit { Circuit }
 import ./goal
+import ./levels
+import ./tide_levels
+
+pub const both_tours = levels.tour + tide_levels.tour
 
 // Tries every sequence of moves, and remembers nothing. It owes nothing to the solver.
 pub fn can_win(circuit: Circuit, moves_left: Int) -> Bool {
@@ -32,11 +36,16 @@ pub fn press_keys(tab: BrowserTab, letters: Str) {
 
 pub fn checklist(tab: BrowserTab) -> List<Text> { tab.texts(css(".checklist li")) }
 
-// Levels are numbered from 1, as they are on the page.
+// Levels are numbered from 1, as they are on the page, and the tide tour's go on from 13.
 pub fn go_to_level(tab: BrowserTab, number: Int) {
   tab.click("Levels")
-  tab.click(css(".tiles > :nth-child({number})"))
+  (tour, tile) = if number <= 12 { (1, number) } else { (2, number - 12) }
+  tab.click(css(".picker section:nth-of-type({tour}) .tile:nth-child({tile})"))
 }
+
+pub const last_chance = 13
+pub const two_tides = 14
+pub const keep_it_up = 15
 
 pub fn open_level(number: Int) -> BrowserTab {
   tab = open_game()

@@ -10,7 +10,11 @@ import ./keeper
 import ./levels { Level }
 import ./lookup { Refusal, find_scramble }
 import ./saved
+import ./tide_levels
 import ./words
+
+const first_tour = List.filled_by(levels.tour.size, index => Choice.tour(index))
+const tide_tour = List.filled_by(tide_levels.tour.size, index => Choice.tide_tour(index))
 
 fn stars_earned(level: Level) -> Int {
   saved.best(level.title).map(it => stars(it, level.par)) else 0
@@ -19,7 +23,6 @@ fn stars_earned(level: Level) -> Int {
 fn today() -> time.Date { locale.local_date(Clock.now()) else time.date(Clock.now()) }
 
 pub view LevelPicker(on.close) {
-  live total = levels.tour.sum(level => stars_earned(level))
   live set_aside = saved.games_besides(keeper.choice)
 
   fn choose(choice: Choice) {
@@ -28,28 +31,8 @@ pub view LevelPicker(on.close) {
   }
 
   <dialog.Dialog class="picker" aria-label="Levels" on.close={on.close()}>
-    <h2>"The tour " <small>"{@total} of {3 * levels.tour.size} stars"</small></h2>
-    <div class="tiles">
-      for index, level in levels.tour key index {
-        is_current = keeper.choice == :tour(index)
-        <button
-          class="plain tile"
-          aria-current={is_current}
-          autofocus={is_current}
-          on.click={choose(:tour(index))}
-        >
-          <b>"{index + 1}. {level.title}"</b>
-          <small>
-            if saved.best(level.title) is some(best) {
-              "par {level.par}, best {best}"
-            } else {
-              "par {level.par}"
-            }
-          </small>
-          <Stars count={stars_earned(level)}/>
-        </button>
-      }
-    </div>
+    <Tour title="The tour" choices={first_tour} on.open={choose(value)}/>
+    <Tour title="The tide tour" choices={tide_tour} on.open={choose(value)}/>
     if not @set_aside.is_empty() {
       <h3>"Games to go back to"</h3>
       <div class="set-aside">
@@ -69,6 +52,36 @@ pub view LevelPicker(on.close) {
       <button class="end" on.click={on.close()}>"Close"</button>
     </footer>
   </dialog.Dialog>
+}
+
+view Tour(title: Str, choices: [Choice], on.open: Choice) {
+  live total = choices.sum(choice => stars_earned(choice.level()))
+
+  <section aria-label={title}>
+    <h2>"{title} " <small>"{@total} of {3 * choices.size} stars"</small></h2>
+    <div class="tiles">
+      for index, choice in choices key index {
+        level = choice.level()
+        is_current = keeper.choice == choice
+        <button
+          class="plain tile"
+          aria-current={is_current}
+          autofocus={is_current}
+          on.click={on.open(choice)}
+        >
+          <b>"{index + 1}. {level.title}"</b>
+          <small>
+            if saved.best(level.title) is some(best) {
+              "par {level.par}, best {best}"
+            } else {
+              "par {level.par}"
+            }
+          </small>
+          <Stars count={stars_earned(level)}/>
+        </button>
+      }
+    </div>
+  </section>
 }
 
 // This has to come after the tiles. A dialog may give its first control the focus, and a field that

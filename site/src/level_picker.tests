@@ -29,7 +29,7 @@ test "a win leads on to the next level, and only the best one is remembered" {
   tab.reload()
   tab.click("Levels")
   expect tab.texts(css(".tile small"))[..2] == ["par 2, best 2", "par 3"]
-  expect tab.texts(css(".picker h2 small")) == ["3 of 36 stars"]
+  expect tab.texts(css(".picker h2 small"))[0] == "3 of 36 stars"
 }
 
 test "a game carries on after a reload, and can still be undone" {
@@ -65,7 +65,7 @@ test "wins in two tabs are both kept" {
   play(first, "AC")
   play(second, "DBA")
   first.click("Levels")
-  expect first.texts(css(".picker h2 small")) == ["6 of 36 stars"]
+  expect first.texts(css(".picker h2 small"))[0] == "6 of 36 stars"
 }
 
 test "with two bridges up, the player can pick which comes down" {
@@ -119,11 +119,18 @@ test "New scramble deals another each time, and a reload keeps it" {
   expect (title(tab), score(tab), puzzle(tab)) == before and score(tab).starts_with("1 move,")
 }
 
-test "the last level leads on to a scramble, and winning that to another" {
+test "Grand Tour leads on to the tide tour" {
   tab = open_level(12)
   play(tab, "BACBCDA")
   expect tab.texts(css(".win p")) == ["7 moves. It can't be done in fewer."]
-  tab.click("New scramble")
+  tab.click("Next level")
+  expect (title(tab), score(tab)) == ("Last Chance", "0 moves, par 3")
+  expect tab.texts(css(".brief small")) == ["1 of 3"]
+}
+
+test "winning a scramble leads on to another" {
+  tab = open_game()
+  deal(tab, "New scramble")
   expect tab.texts(css(".brief h2"))[0].starts_with("Scramble ") and score(tab).starts_with("0 ")
 
   first = title(tab)
@@ -157,7 +164,7 @@ test "only a win earns stars, and a long one earns fewer" {
   play(tab, "ABC")
   tab.click("Levels")
   expect tab.texts(css(".tile small"))[0] == "par 2, best 3"
-  expect tab.texts(css(".picker h2 small")) == ["2 of 36 stars"]
+  expect tab.texts(css(".picker h2 small"))[0] == "2 of 36 stars"
 
   // Choosing a level that has just been won starts it again.
   tab.click(css(".tile[aria-current=true]"))

@@ -98,7 +98,12 @@ test "a barge keeps its count through a ride, and sails off just when it passes"
     circuit = circuit.after(move)
     (middle, end) = (ride.scene_at(ride.duration() / 2.0), ride.scene_at(ride.duration()))
     for at, bridge in circuit.bridges {
-      count = if bridge.barge is :coming(moves_away) { moves_away } else { 0 }
+      count = if bridge.barge is :coming(moves_away) | :tide_coming(moves_away, _) {
+        moves_away
+      } else {
+        0
+      }
+
       for now in [middle, end, scene.at_rest(circuit)] {
         expect (now.crossings[at].boat?.moves_away else 0) == count
       }

@@ -1,11 +1,11 @@
 import ./bridge { Barge }
-import ./helpers { can_win }
+import ./helpers { both_tours, can_win }
 import ./layout { set_out }
 import ./levels
 
 test "each level can be won in its par, and no sooner" {
   set_time_limit(120s)
-  for level in levels.tour {
+  for level in both_tours {
     var circuit = set_out(level.legs)
     expect not can_win(circuit, level.par - 1)
     moves = shortest_win(circuit, level.par) else panic("{level.title} can't be won")
