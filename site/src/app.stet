@@ -3,7 +3,7 @@ import icons { Icon }
 import widgets/shortcuts
 import widgets/tooltips
 import ./board { Board }
-import ./checklist { Checklist, WinCard }
+import ./checklist { Checklist, LossCard, WinCard }
 import ./commands { Action }
 import ./help { Help }
 import ./keeper
@@ -47,6 +47,7 @@ view Page() {
     <div class="stage">
       <Board key={keeper.game.level.title}/>
       if keeper.is_celebrating { <WinCard/> }
+      if keeper.is_showing_loss { <LossCard/> }
     </div>
     <Controls/>
     <div class="details">
@@ -116,7 +117,9 @@ view Controls() {
     </button>
     <div role="status">
       if keeper.can_take_back_restart { <p class="restarted">"Undo brings your game back."</p> }
-      if keeper.hint is some(hint) { <p class="hint">{words.about_hint(hint)}</p> }
+      if keeper.hint is some(hint) {
+        <p class="hint">{words.about_hint(hint, keeper.game.is_lost())}</p>
+      }
     </div>
   </div>
 }

@@ -15,7 +15,7 @@ live still_scene = at_rest_with_markers()
 
 fn at_rest_with_markers() -> Scene {
   var still = scene.at_rest(keeper.game.circuit)
-  if keeper.watched is some(at) and not keeper.game.is_won() {
+  if keeper.watched is some(at) and not keeper.game.is_over() {
     still.markers = scene.preview(keeper.game.circuit, at)
   }
 
@@ -68,7 +68,7 @@ view BridgeButton(at: Int) {
         "Raise bridge {letter}"
       }
     }
-    aria-disabled={is_next or keeper.game.is_won()}
+    aria-disabled={is_next or keeper.game.is_over()}
     on.click={if event.click_count <= 1 { keeper.press(at) }}
     on.pointerenter={keeper.watch(at)}
     on.pointerleave={keeper.watch(none)}

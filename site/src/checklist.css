@@ -14,11 +14,12 @@
 
 .checklist .done { background: #cfe8bd; }
 .checklist .done::after { content: "✓" / ""; margin-left: auto; font-weight: 700; color: #27632a; }
+.checklist .missed { background: #f8d3cc; }
 
 .stars { color: #d9d0b8; letter-spacing: 0.05em; line-height: 1; }
 .stars .earned { color: #f0a500; }
 
-.win {
+.ending {
   position: absolute;
   left: 50%;
   top: 50%;
@@ -36,19 +37,19 @@
   animation: arrive 0.45s cubic-bezier(0.3, 1.6, 0.5, 1);
 }
 
-.win .stars { font-size: 2.6rem; }
-.win h2 { font-size: 1.7rem; }
-.win .row { justify-content: center; margin-top: 0.3rem; }
+.ending .stars { font-size: 2.6rem; }
+.ending h2 { font-size: 1.7rem; }
+.ending .row { justify-content: center; margin-top: 0.3rem; }
 
 @keyframes arrive {
   from { scale: 0.6; opacity: 0; }
 }
 
 @media (max-width: 50rem) {
-  .win { width: 13.5rem; padding-inline: 0.6rem; }
-  .win h2 { font-size: 1.35rem; }
+  .ending { width: 13.5rem; padding-inline: 0.6rem; }
+  .ending h2 { font-size: 1.35rem; }
 }
 
 @media (prefers-reduced-motion: reduce) {
-  .win { animation: none; }
+  .ending { animation: none; }
 }

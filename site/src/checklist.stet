@@ -1,4 +1,4 @@
-// What's done and what's left to do, and the card that's shown when it's all done.
+// What's done and what's left to do, and the cards that are shown when a game is over.
 import icons { Icon }
 import ./chips { ClubChip }
 import ./choice { any_scramble }
@@ -7,11 +7,13 @@ import ./goal
 import ./keeper
 import ./riders { Club }
 import ./sounds
+import ./words
 
 pub view Checklist() {
   live circuit = keeper.game.circuit
   live barges = @circuit.bridges.count(bridge => bridge.barge != :absent)
   live passed = @circuit.barges_passed()
+  live missed = @circuit.missed_bridges().size
 
   <ul class="checklist" aria-label="Goals" aria-live="polite">
     for club in Club.all {
@@ -20,9 +22,13 @@ pub view Checklist() {
         <span><b>{club.title}</b>" {goal.standing(@circuit, club)}"</span>
       </li>
     }
-    <li class.done={@passed == @barges}>
+    <li class.done={@passed == @barges} class.missed={@missed > 0}>
       <Icon name={icons.ship}/>
-      <span><b>"Barges"</b>" {@passed} of {@barges} past"</span>
+      <span>
+        <b>"Barges"</b>
+        " {@passed} of {@barges} past"
+        if @missed > 0 { ", {@missed} turned back" }
+      </span>
     </li>
   </ul>
 }
@@ -39,7 +45,7 @@ pub view WinCard() {
 
   task ring_bells { sounds.celebrate() }
 
-  <section class="win" role="status">
+  <section class="ending win" role="status">
     <Stars count={stars(@moves, @par)}/>
     <h2>"All together now!"</h2>
     <p>
@@ -58,6 +64,20 @@ pub view WinCard() {
           "New scramble"
         </button>
       }
+    </div>
+  </section>
+}
+
+pub view LossCard() {
+  missed = keeper.game.circuit.missed_bridges()
+  if missed.is_empty() { return }
+
+  <section class="ending loss" role="alert">
+    <h2>"You missed the tide"</h2>
+    <p>"{words.about_loss(missed)} The game is lost."</p>
+    <div class="row">
+      <button class="primary" autofocus on.click={keeper.undo()}>"Undo"</button>
+      <button on.click={keeper.restart()}>"Restart"</button>
     </div>
   </section>
 }

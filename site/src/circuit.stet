@@ -66,6 +66,15 @@ pub fn Circuit.moves(self) -> List<Move> {
 
 pub fn Circuit.barges_passed(self) -> Int { @bridges.count(bridge => bridge.barge == :passed) }
 
+// The bridges whose barges have turned back.
+pub fn Circuit.missed_bridges(self) -> List<Int> {
+  claim every at: Int {
+    result.has(at) == (0 <= at < @bridges.size and @bridges[at].barge == :turned_back)
+  }
+
+  List.filled_by(@bridges.size, at => at).filter(at => @bridges[at].barge == :turned_back)
+}
+
 // What `move` would bring about at one bridge.
 pub fn Circuit.passage(self, at: Int, move: Move) -> Passage {
   require 0 <= at < @bridges.size

@@ -13,8 +13,9 @@ pub var game = resumed(saved.last_choice())
 
 fn resumed(chosen: Choice) -> Game { Game(chosen.level(), moves: saved.moves_in(chosen)) }
 
-// A win is only announced once the riders have come to a stop.
+// A win or a loss is only announced once the riders have come to a stop.
 pub live is_celebrating = @game.is_won() and not playback.is_playing
+pub live is_showing_loss = @game.is_lost() and not playback.is_playing
 
 // The raised bridge that the player has picked to come down next, if they have.
 var picked_to_lower: Int? = none
@@ -44,6 +45,7 @@ pub fn ask_for_hint() {
 
 // Pressing a lowered bridge makes a move. Pressing a raised one picks it to come down next.
 pub fn press(at: Int) {
+  if @game.is_lost() { return }
   if @game.circuit.bridges[at].is_up {
     @picked_to_lower = at
     return
@@ -80,7 +82,7 @@ pub fn restart() {
   show(@game.rewound(0))
 }
 
-// The game that's left can be taken up again later, unless it's over.
+// The game that's left can be taken up again later, unless it's won.
 pub fn open(chosen: Choice) {
   if @game.is_won() { restart() }
   @choice = chosen

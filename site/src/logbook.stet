@@ -16,6 +16,7 @@ pub view Logbook() {
 view Entry(at: Int) {
   bridge = keeper.game.circuit.bridges.get(at) else return
   is_next = at == keeper.next_to_lower
+  lines = if keeper.game.is_lost() { [] } else { forecast.lines(keeper.game.circuit, at, is_next) }
 
   <li
     class.up={bridge.is_up}
@@ -27,7 +28,7 @@ view Entry(at: Int) {
     <b class="letter">{words.bridge_letter(at)}</b>
     <p>{words.about_bridge(bridge, is_next)}</p>
     <dl>
-      for line in forecast.lines(keeper.game.circuit, at, is_next) {
+      for line in lines {
         <dt>{line.label}</dt>
         <dd>
           for i, group in line.groups key i { <RiderChips group={group}/> }

@@ -1,6 +1,8 @@
 // Tide barges, at the page.
 import test_tabs { BrowserTab, css, wait }
-import ./helpers { keep_it_up, last_chance, open_level, press_keys, score, two_tides }
+import ./helpers {
+  checklist, keep_it_up, last_chance, open_level, press_keys, raised, score, two_tides,
+}
 
 with test_tabs
 
@@ -45,4 +47,66 @@ test "a tide barge passes under a bridge that was raised before it came" {
   expect barge_notes(tab)[..2] == ["", "barge waiting"]
   finish(tab, "RBADDBC")
   expect tab.texts(css(".win p")) == ["5 moves. It can't be done in fewer."]
+}
+
+fn loss(tab: BrowserTab) -> Text { tab.texts(css(".loss p")).join("") }
+
+fn hint(tab: BrowserTab) -> Text {
+  tab.press("h")
+  tab.texts(css(".hint")).join("")
+}
+
+test "a lost game earns nothing and takes no move, though every club is together" {
+  tab = open_level(last_chance)
+  press_keys(tab, "AC")
+  expect loss(tab) == ""
+  wait(4s)
+  expect loss(tab) == "The barge at D turned back. The game is lost."
+  expect checklist(tab) == [
+    "Tulips together",
+    "Herons together",
+    "Canaries together",
+    "Barges 0 of 1 past, 1 turned back",
+  ]
+  expect barge_notes(tab)[3] == "tide barge turned back" and tab.count(css(".win, dt")) == 0
+  expect tab.texts(css(".brief small")) == ["1 of 3"] and tab.is_disabled("Raise bridge D")
+  press_keys(tab, "D")
+  expect (raised(tab), score(tab)) == ("C", "2 moves, par 3")
+  expect hint(tab) == "This game is lost. Undo 1 move to get back on par."
+
+  press_keys(tab, "U")
+  expect score(tab) == "1 move, par 3" and barge_notes(tab)[3] == "tide barge, last chance"
+  expect loss(tab) == "" and checklist(tab)[3] == "Barges 0 of 1 past" and tab.count(css("dt")) > 0
+  finish(tab, "DA")
+  expect tab.texts(css(".win p")) == ["3 moves. It can't be done in fewer."]
+  expect tab.texts(css(".brief small")) == ["1 of 3 · best 3"]
+}
+
+test "the card names each bridge whose barge turned back, and a hint may go back further" {
+  tab = open_level(two_tides)
+  finish(tab, "DAD")
+  expect loss(tab) == "The barges at B and C turned back. The game is lost."
+  expect checklist(tab)[3] == "Barges 0 of 2 past, 2 turned back"
+  expect hint(tab) == "This game is lost. Undo 3 moves to get back on par."
+  finish(tab, "RBDCDA")
+  expect tab.texts(css(".win p")) == ["5 moves. It can't be done in fewer."]
+}
+
+test "the card offers Undo and Restart" {
+  (button, moves) = each(("Undo", "2 moves"), ("Restart", "0 moves"))
+  tab = open_level(two_tides)
+  finish(tab, "BDB")
+  tab.click(css(".loss button", text: button))
+  wait(4s)
+  expect score(tab) == "{moves}, par 5" and loss(tab) == ""
+}
+
+test "a bridge that comes down too soon loses the game, and then none can be picked" {
+  tab = open_level(keep_it_up)
+  finish(tab, "DBC")
+  expect loss(tab) == "The barge at A turned back. The game is lost."
+  press_keys(tab, "C")
+  expect tab.is_visible("Bridge B comes down next")
+  finish(tab, "UBC")
+  expect score(tab) == "2 moves, par 5" and checklist(tab)[3] == "Barges 1 of 2 past"
 }

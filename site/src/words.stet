@@ -40,6 +40,16 @@ pub fn about_bridge(bridge: Bridge, is_coming_down: Bool) -> Text {
   }
 }
 
+// `missed` has the bridges whose barges turned back.
+pub fn about_loss(missed: [Int]) -> Text {
+  letters = missed.map(at => bridge_letter(at))
+  last = letters.last() else panic("a lost game has missed a barge")
+  if letters.size == 1 { return "The barge at {last} turned back." }
+  "The barges at {letters[..letters.size - 1].join(", ")} and {last} turned back."
+}
+
+expect about_loss([0, 2, 4]) == "The barges at A, C and E turned back."
+
 pub fn about_refusal(refusal: Refusal) -> Text {
   accepted =
     "Type a number from 1 to 65535, or a date from {first_daily} up to today, as YYYY-MM-DD."
@@ -49,14 +59,15 @@ pub fn about_refusal(refusal: Refusal) -> Text {
   }
 }
 
-pub fn about_hint(hint: Hint) -> Text {
+pub fn about_hint(hint: Hint, is_lost: Bool) -> Text {
   match hint {
     :play(move, moves_left) => {
       "Raise {bridge_letter(move.raise)} as {bridge_letter(move.lower)} comes down. "
         + "You can win in {moves_left.with_noun("more move", "more moves")}."
     }
     :undo(moves) => {
-      "There's no quick way from here. Undo {moves.with_noun("move", "moves")} to get back on par."
+      reason = if is_lost { "This game is lost." } else { "There's no quick way from here." }
+      "{reason} Undo {moves.with_noun("move", "moves")} to get back on par."
     }
   }
 }
