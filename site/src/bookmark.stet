@@ -6,14 +6,25 @@ import ./choice { Choice }
 import ./circuit { Move }
 import ./game { Game }
 
-pub data SavedGame { choice: Choice, moves: List<Move> }
+// `is_lost` is only a label for Levels, which would otherwise have to deal every scramble it lists.
+pub data SavedGame { choice: Choice, moves: List<Move> = [], is_lost: Bool = false }
 pub SavedGame is Json
 
-// `moves` are those of the last level, and `set_aside` has the other games, newest first.
+fn SavedGame.of(choice: Choice, game: Game) -> SavedGame {
+  SavedGame { choice, moves: game.moves, is_lost: game.is_lost() }
+}
+
+// It has no moves if there's none for that level.
+fn game_among(games: [SavedGame], choice: Choice) -> SavedGame {
+  games.first_where(game => game.choice == choice) else SavedGame { choice }
+}
+
+// `moves` and `is_lost` are the last level's, and `set_aside` has the other games, newest first.
 // `thrown_away` has the game that each level's last Restart gave up, while it can come back.
 pub type Bookmark {
   pub readonly choice: Choice = :tour(0),
   moves: List<Move> = [],
+  is_lost: Bool = false,
   set_aside: List<SavedGame> = [],
   thrown_away: List<SavedGame> = [],
 }
@@ -22,16 +33,23 @@ pub Bookmark is Json
 
 pub fn Bookmark.new() -> Bookmark { Bookmark {} }
 
-pub fn Bookmark.moves_in(self, choice: Choice) -> List<Move> {
-  if choice == @choice { return @moves }
-  @set_aside.first_where(game => game.choice == choice)?.moves else []
+fn Bookmark.game_in(self, choice: Choice) -> SavedGame {
+  if choice == @choice { return SavedGame { choice, moves: @moves, is_lost: @is_lost } }
+  game_among(@set_aside, choice)
+}
+
+pub fn Bookmark.moves_in(self, choice: Choice) -> List<Move> { @game_in(choice).moves }
+
+// Whether the level's game is marked as lost, and whether the one that was thrown away is.
+spec fn Bookmark.marks_in(self, choice: Choice) -> (Bool, Bool) {
+  (@game_in(choice).is_lost, game_among(@thrown_away, choice).is_lost)
 }
 
 // Every game that has been begun, apart from the one in `choice`.
 pub fn Bookmark.games_besides(self, choice: Choice) -> List<SavedGame> {
   var games = @set_aside.filter(game => game.choice != choice and game.choice != @choice)
   if choice != @choice and not @moves.is_empty() {
-    games.insert(0, SavedGame { choice: @choice, moves: @moves })
+    games.insert(0, @game_in(@choice))
   }
 
   games
@@ -39,7 +57,7 @@ pub fn Bookmark.games_besides(self, choice: Choice) -> List<SavedGame> {
 
 // The moves that the level's last Restart threw away. There are none if it can't be taken back.
 pub fn Bookmark.thrown_away_in(self, choice: Choice) -> List<Move> {
-  @thrown_away.first_where(game => game.choice == choice)?.moves else []
+  game_among(@thrown_away, choice).moves
 }
 
 // Playing one level never costs the player a move in another, nor a Restart to take back there.
@@ -47,12 +65,14 @@ spec fn Bookmark.differs_only_in(self, choice: Choice, before: Bookmark) -> Bool
   every other: Choice {
     other == choice
       or (@moves_in(other) == before.moves_in(other)
-        and @thrown_away_in(other) == before.thrown_away_in(other))
+        and @thrown_away_in(other) == before.thrown_away_in(other)
+        and @marks_in(other) == before.marks_in(other))
   }
 }
 
 pub fn Bookmark.keep(edit self, choice: Choice, game: Game) {
   claim @choice == choice and @moves_in(choice) == game.moves
+  claim @marks_in(choice).0 == game.is_lost()
   claim @differs_only_in(choice, old self)
 
   // Of all that a player can do on the board, only a win forgets a Restart.
@@ -60,10 +80,11 @@ pub fn Bookmark.keep(edit self, choice: Choice, game: Game) {
     @thrown_away_in(choice).is_empty()
   } else {
     @thrown_away_in(choice) == old @thrown_away_in(choice)
+      and @marks_in(choice).1 == old @marks_in(choice).1
   }
 
-  @set_moves(choice, game.moves)
-  if game.is_won() { @set_thrown_away(choice, []) }
+  @set_game(SavedGame.of(choice, game))
+  if game.is_won() { @set_thrown_away(SavedGame { choice }) }
 }
 
 // `game` is the one that's given up.
@@ -73,6 +94,7 @@ pub fn Bookmark.restart(edit self, choice: Choice, game: Game) {
     identical(self, old self)
   } else {
     @moves_in(choice).is_empty()
+      and @marks_in(choice) == (false, game.is_lost())
       and if game.is_won() {
         @thrown_away_in(choice).is_empty()
       } else {
@@ -81,8 +103,8 @@ pub fn Bookmark.restart(edit self, choice: Choice, game: Game) {
   }
 
   if game.moves.is_empty() { return }
-  @set_moves(choice, [])
-  @set_thrown_away(choice, if game.is_won() { [] } else { game.moves })
+  @set_game(SavedGame { choice })
+  @set_thrown_away(if game.is_won() { SavedGame { choice } } else { SavedGame.of(choice, game) })
 }
 
 pub fn Bookmark.can_take_back_restart(self, choice: Choice) -> Bool {
@@ -95,23 +117,24 @@ pub fn Bookmark.take_back_restart(edit self, choice: Choice) {
   // It never replaces a move that's on the board, and it works only once.
   claim if old @moves_in(choice).is_empty() and not old @thrown_away_in(choice).is_empty() {
     @moves_in(choice) == old @thrown_away_in(choice) and @thrown_away_in(choice).is_empty()
+      and @marks_in(choice).0 == old @marks_in(choice).1
   } else {
     identical(self, old self)
   }
 
   if not @can_take_back_restart(choice) { return }
-  moves = @thrown_away_in(choice)
-  @set_moves(choice, moves)
-  @set_thrown_away(choice, [])
+  @set_game(game_among(@thrown_away, choice))
+  @set_thrown_away(SavedGame { choice })
 }
 
-fn Bookmark.set_moves(edit self, choice: Choice, moves: [Move]) {
-  @set_aside = @games_besides(choice)
-  @choice = choice
-  @moves = moves
+fn Bookmark.set_game(edit self, game: SavedGame) {
+  @set_aside = @games_besides(game.choice)
+  @choice = game.choice
+  @moves = game.moves
+  @is_lost = game.is_lost
 }
 
-fn Bookmark.set_thrown_away(edit self, choice: Choice, moves: [Move]) {
-  @thrown_away = @thrown_away.filter(game => game.choice != choice)
-  if not moves.is_empty() { @thrown_away.insert(0, SavedGame { choice, moves }) }
+fn Bookmark.set_thrown_away(edit self, game: SavedGame) {
+  @thrown_away = @thrown_away.filter(other => other.choice != game.choice)
+  if not game.moves.is_empty() { @thrown_away.insert(0, game) }
 }

@@ -39,6 +39,7 @@ pub view LevelPicker(on.close) {
         for i, other in @set_aside key i {
           <button on.click={choose(other.choice)}>
             "{other.choice.title()} · {other.moves.size.with_noun("move", "moves")}"
+            if other.is_lost { " · lost" }
           </button>
         }
       </div>

@@ -1,7 +1,7 @@
 // Tide barges, at the page.
 import test_tabs { BrowserTab, css, wait }
 import ./helpers {
-  checklist, keep_it_up, last_chance, open_level, press_keys, raised, score, two_tides,
+  checklist, go_to_level, keep_it_up, last_chance, open_level, press_keys, raised, score, two_tides,
 }
 
 with test_tabs
@@ -109,4 +109,38 @@ test "a bridge that comes down too soon loses the game, and then none can be pic
   expect tab.is_visible("Bridge B comes down next")
   finish(tab, "UBC")
   expect score(tab) == "2 moves, par 5" and checklist(tab)[3] == "Barges 1 of 2 past"
+}
+
+// Looks at the list from First Closure, and then comes back to Two Tides.
+fn games_to_go_back_to(tab: BrowserTab) -> List<Text> {
+  go_to_level(tab, 1)
+  tab.click("Levels")
+  games = tab.texts(css(".set-aside button"))
+  tab.click(css(".set-aside button", showing: "Two Tides"))
+  games
+}
+
+test "a lost game is kept as an unfinished one is, and its Restart can be taken back" {
+  tabs = [open_level(two_tides), open_level(two_tides)]
+  tab = tabs[0]
+  finish(tab, "BDB")
+  card = "The barge at C turned back. The game is lost."
+  expect loss(tab) == card and checklist(tab)[3] == "Barges 1 of 2 past, 1 turned back"
+  expect games_to_go_back_to(tab) == ["Two Tides · 3 moves · lost"]
+  tab.reload()
+  expect tabs.all(it => (score(it), loss(it)) == ("3 moves, par 5", card))
+  press_keys(tab, "R")
+  expect tabs.all(it => (score(it), loss(it)) == ("0 moves, par 5", ""))
+  press_keys(tabs[each(0, 1)], "U")
+  expect tabs.all(it => (score(it), loss(it)) == ("3 moves, par 5", card))
+}
+
+test "a game is marked as lost for just as long as it is" {
+  tab = open_level(two_tides)
+  press_keys(tab, "BDBRB")
+  expect games_to_go_back_to(tab) == ["Two Tides · 1 move"]
+  press_keys(tab, "UU")
+  expect games_to_go_back_to(tab) == ["Two Tides · 3 moves · lost"]
+  press_keys(tab, "U")
+  expect games_to_go_back_to(tab) == ["Two Tides · 2 moves"]
 }
