@@ -74,6 +74,7 @@ canvas, .bridge {
 .bridge:not([aria-disabled="true"]):hover { background: #ffe9a8; scale: 1.08; }
 .bridge.up { background: #c9d6dc; }
 .bridge.next { background: var(--ink); color: #fff; box-shadow: none; }
+.bridge.losing { border-style: dashed; background: #f8d3cc; color: #8f1a12; }
 .bridge[aria-disabled="true"] { cursor: default; }
 
 .bridge.suggested { background: #ffc61a; animation: beckon 1.2s ease-out infinite; }

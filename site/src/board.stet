@@ -49,11 +49,13 @@ view BridgeButton(at: Int) {
   (deck, just_outside) = (spot.point(), Spot { ..spot, out: 1.0 }.point())
   letter = bridge_letter(at)
   is_next = at == keeper.next_to_lower
+  would_lose = keeper.would_lose_by_raising(at)
 
   <button
     class="plain bridge"
     class.up={bridge.is_up}
     class.next={is_next}
+    class.losing={would_lose}
     class.suggested={keeper.suggested == at}
     style.--x={deck.x}
     style.--y={deck.y}
@@ -68,6 +70,7 @@ view BridgeButton(at: Int) {
         "Raise bridge {letter}"
       }
     }
+    aria-describedby={if would_lose { "warning-{at}" } else { none }}
     aria-disabled={is_next or keeper.game.is_over()}
     on.click={if event.click_count <= 1 { keeper.press(at) }}
     on.pointerenter={keeper.watch(at)}
@@ -78,7 +81,15 @@ view BridgeButton(at: Int) {
     {letter}
     <Icon
       name={
-        if is_next { icons.arrow_down } else if bridge.is_up { icons.lock } else { icons.arrow_up }
+        if is_next {
+          icons.arrow_down
+        } else if bridge.is_up {
+          icons.lock
+        } else if would_lose {
+          icons.triangle_alert
+        } else {
+          icons.arrow_up
+        }
       }
     />
   </button>

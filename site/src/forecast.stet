@@ -1,5 +1,6 @@
 // What the next move would do at a bridge, worked out by the rules themselves.
-import ./circuit { Circuit }
+import ./circuit { Circuit, Move }
+import ./goal
 import ./riders { Rider }
 
 // `groups` are in the order that they'll ride on, and none is empty.
@@ -22,6 +23,17 @@ pub fn lines(circuit: Circuit, at: Int, is_coming_down: Bool) -> List<Line> {
   }
 
   found
+}
+
+// Whether the move can be made, and would lose the game there and then.
+pub fn would_lose(circuit: Circuit, move: Move) -> Bool {
+  spec misses_last_chance = any at, bridge in circuit.bridges {
+    bridge.barge == :tide_waiting(1) and at != move.raise and (at == move.lower or not bridge.is_up)
+  }
+
+  claim result == (circuit.allows(move) and not goal.is_over(circuit) and misses_last_chance)
+
+  circuit.allows(move) and not goal.is_over(circuit) and goal.is_lost(circuit.after(move))
 }
 
 fn add(edit found: List<Line>, label: Str, groups: [List<Rider>]) {

@@ -1,6 +1,7 @@
 // The game in progress, and what the player can do to it.
 import ./choice { Choice }
 import ./circuit { Move }
+import ./forecast
 import ./game { Game }
 import ./hints { Hint }
 import ./playback
@@ -21,6 +22,10 @@ pub live is_showing_loss = @game.is_lost() and not playback.is_playing
 var picked_to_lower: Int? = none
 
 pub live next_to_lower = @picked_to_lower else @game.longest_up()
+
+pub fn would_lose_by_raising(at: Int) -> Bool {
+  forecast.would_lose(@game.circuit, Move { raise: at, lower: @next_to_lower })
+}
 
 // The bridge that the pointer or the keyboard's focus is on.
 pub var watched: Int? = none

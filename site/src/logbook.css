@@ -28,6 +28,8 @@ li.watched { background: #fff0c2; }
 .up .letter { background: #c9d6dc; }
 .next .letter { background: var(--ink); color: #fff; }
 
+.losing { grid-column: 2; display: flex; align-items: center; gap: 0.3rem; font-weight: 700; color: #8f1a12; }
+
 dl {
   grid-column: 1 / -1;
   display: grid;

@@ -1,4 +1,5 @@
 // The notes on each bridge, which let the player plan a move without making it.
+import icons { Icon }
 import ./chips { RiderChips }
 import ./forecast
 import ./keeper
@@ -27,6 +28,12 @@ view Entry(at: Int) {
   >
     <b class="letter">{words.bridge_letter(at)}</b>
     <p>{words.about_bridge(bridge, is_next)}</p>
+    if keeper.would_lose_by_raising(at) {
+      <p class="losing" id="warning-{at}">
+        <Icon name={icons.triangle_alert}/>
+        "Raising {words.bridge_letter(at)} now would lose the game."
+      </p>
+    }
     <dl>
       for line in lines {
         <dt>{line.label}</dt>

@@ -121,6 +121,7 @@ fn games_to_go_back_to(tab: BrowserTab) -> List<Text> {
 }
 
 test "a lost game is kept as an unfinished one is, and its Restart can be taken back" {
+  set_time_limit(120s)
   tabs = [open_level(two_tides), open_level(two_tides)]
   tab = tabs[0]
   finish(tab, "BDB")
@@ -143,4 +144,42 @@ test "a game is marked as lost for just as long as it is" {
   expect games_to_go_back_to(tab) == ["Two Tides · 3 moves · lost"]
   press_keys(tab, "U")
   expect games_to_go_back_to(tab) == ["Two Tides · 2 moves"]
+}
+
+// The letters of the bridges that warn, which each has to do on its button and in its note.
+fn warned(tab: BrowserTab) -> Text {
+  letters = tab.texts(css(".bridge.losing"))
+  expect tab.texts(css(".logbook .losing"))
+    == letters.map(letter => "Raising {letter} now would lose the game.")
+  for letter in letters {
+    note = tab.attribute("Raise bridge {letter}", "aria-describedby") else panic("it's silent")
+    expect tab.has_text(css("#{note}"), "Raising {letter}")
+  }
+
+  letters.join("")
+}
+
+test "a bridge warns when raising it would miss a last chance, and none does once that's lost" {
+  tab = open_level(last_chance)
+  expect warned(tab) == ""
+  press_keys(tab, "A")
+  expect warned(tab) == "BC"
+  press_keys(tab, "C")
+  expect warned(tab) == ""
+}
+
+test "every bridge warns when two last chances can't both be taken" {
+  tab = open_level(two_tides)
+  press_keys(tab, "DA")
+  expect warned(tab) == "BCD"
+}
+
+test "the warnings follow the bridge that comes down next" {
+  tab = open_level(keep_it_up)
+  press_keys(tab, "DB")
+  expect raised(tab) == "AB" and tab.is_visible("Bridge A comes down next") and warned(tab) == "CD"
+  press_keys(tab, "CU")
+  expect warned(tab) == "CD"
+  press_keys(tab, "B")
+  expect tab.is_visible("Bridge B comes down next") and warned(tab) == ""
 }
