@@ -2,7 +2,7 @@
 import math { tau }
 import random
 import test_tabs { BoundingBox, BrowserTab, css, wait }
-import ./helpers { open_game, open_level, play, raised }
+import ./helpers { keep_it_up, open_game, open_level, play, press_keys, raised }
 import ./words { bridge_letter }
 
 with test_tabs
@@ -16,6 +16,7 @@ const ink = (34, 48, 58)
 const water = (79, 159, 176)
 const timber = (185, 133, 81)
 const cargo = (47, 109, 85)
+const purple = (123, 47, 190)
 const empty_place = (230, 217, 185)
 
 // Makes the map 1310 by 910 pixels, which is one pixel to each of its units.
@@ -98,6 +99,21 @@ test "another level gets its own map, and a barge is there until it's let throug
   expect color(tab, 110.0, -208.0) == cargo and helmet(tab, 16.0, -393.0) != empty_place
   play(tab, "A")
   expect color(tab, 110.0, -208.0) == water
+}
+
+test "a tide barge is purple, and points away from its bridge once it has turned back" {
+  tab = open_level(keep_it_up)
+  tab.set_reduced_motion(true)
+  _ = at_full_size(tab)
+
+  // Its sail is on the right as it faces its bridge, and its deck shows on the left.
+  press_keys(tab, "DB")
+  wait(500ms)
+  expect [100.0, 120.0].map(x => color(tab, x, -175.0) == purple) == [true, false]
+  press_keys(tab, "C")
+  wait(500ms)
+  expect color(tab, 100.0, -175.0) == water
+  expect [100.0, 120.0].map(x => color(tab, x, -93.0) == purple) == [false, true]
 }
 
 // Each of the first level's buttons stands on its bridge's canal.

@@ -107,15 +107,18 @@ fn Trip.spot_after(self, distance: F64) -> Spot {
   Spot { along, out: @approach.on_route(@route, along).out + sidestep }
 }
 
-// A barge that has gone by the end of the move gathers speed and sails off the map.
+// A barge that has gone by the end of the move gathers speed and sails off the map. One that has
+// turned back goes astern into the basin, and swings round there.
 fn sail(from: Boat?, to: Boat?, progress: F64) -> Boat? {
   start = try from
   part = min(progress, 1.0)
   end = to else return Boat {
     out: start.out + (scene.horizon - start.out) * part * part,
+    is_tide: start.is_tide,
     wake: part.sqrt(),
   }
 
-  out = start.out + (end.out - start.out) * ease(part, 0.0, 1.0)
-  Boat { out, moves_away: end.moves_away }
+  arrival = if end.turn == start.turn { 1.0 } else { 0.5 }
+  out = start.out + (end.out - start.out) * ease(part, 0.0, arrival)
+  Boat { ..end, out, turn: start.turn + (end.turn - start.turn) * ease(part, 0.4, 1.0) }
 }

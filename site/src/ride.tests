@@ -1,7 +1,9 @@
+import math { pi }
 import ./approach { half_canal, road_width }
 import ./choice { Choice }
 import ./layout { Leg }
 import ./levels
+import ./tide_levels
 
 // Half the length of a bicycle, and half the length of a barge.
 const half_bicycle = 20.0
@@ -112,5 +114,23 @@ test "a barge keeps its count through a ride, and sails off just when it passes"
       expect is_in_sight == not bridge.barge.is_clear()
       expect end.crossings[at].lift == if bridge.is_up { 1.0 } else { 0.0 }
     }
+  }
+}
+
+test "a tide barge that's missed backs out of its canal and turns, while everybody still rides" {
+  before = layout.set_out(tide_levels.tour[0].legs).after(Move { raise: 0, lower: 1 })
+  watch(before, Move { raise: 2, lower: 0 })
+  ride = Ride(before, Move { raise: 2, lower: 0 })
+  boats = List.filled_by(61, frame => {
+    ride.scene_at(ride.duration() * F64(frame) / 60.0).crossings[3].boat else panic("it vanished")
+  })
+
+  expect (boats[0].out, boats[0].turn, boats[60].out, boats[60].turn) == (-140.0, 0.0, -262.0, pi)
+  for frame in 1..=60 {
+    (last, now) = (boats[frame - 1], boats[frame])
+    expect now.is_tide and 0.0 <= last.out - now.out < 15.0 and 0.0 <= now.turn - last.turn < 0.4
+
+    // The basin begins 223 units inside the road.
+    expect now.turn == 0.0 or now.out < -223.0
   }
 }

@@ -1,4 +1,5 @@
 // Where everything that can move is at one instant. This is all that the painters are told.
+import math { pi }
 import ./approach { Approach }
 import ./bridge { Barge }
 import ./circuit { Circuit }
@@ -9,8 +10,15 @@ import ./track { Spot }
 // `turn` is the angle between the rider and the road, and `distance` drives the pedals.
 pub data Cyclist { rider: Rider, spot: Spot, turn: F64 = 0.0, distance: F64 = 0.0 }
 
-// `wake` goes from 0 for a barge that's still to 1 for one at full speed.
-pub data Boat { out: F64, moves_away: Int = 0, wake: F64 = 0.0 }
+// `wake` goes from 0 for a barge that's still to 1 for one at full speed. `turn` is the
+// angle between its bow and its bridge.
+pub data Boat {
+  out: F64,
+  is_tide: Bool = false,
+  moves_away: Int = 0,
+  wake: F64 = 0.0,
+  turn: F64 = 0.0,
+}
 
 // A bridge and its barge. `lift` goes from 0 for a flat deck to 1 for one that's fully raised.
 pub data Crossing { along: F64, lift: F64, boat: Boat? }
@@ -96,11 +104,15 @@ const turning_place = -262.0
 
 fn moored(barge: Barge) -> Boat? {
   match barge {
-    :waiting | :tide_waiting(_) => Boat { out: barge_stop }
-    :coming(moves) | :tide_coming(moves, _) => {
-      Boat { out: barge_stop - 30.0 - 10.0 * F64(moves), moves_away: moves }
-    }
-    :turned_back => Boat { out: turning_place }
+    :waiting => Boat { out: barge_stop }
+    :coming(moves) => under_way(moves)
+    :tide_waiting(_) => Boat { out: barge_stop, is_tide: true }
+    :tide_coming(moves, _) => Boat { ..under_way(moves), is_tide: true }
+    :turned_back => Boat { out: turning_place, is_tide: true, turn: pi }
     :absent | :passed => none
   }
+}
+
+fn under_way(moves_away: Int) -> Boat {
+  Boat { out: barge_stop - 30.0 - 10.0 * F64(moves_away), moves_away }
 }

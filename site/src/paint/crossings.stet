@@ -7,6 +7,7 @@ import ./brush { Brush, ink, shadow }
 
 const timber = "#b98551"
 const white_paint = "#fbfaf4"
+const tide_purple = "#7b2fbe"
 
 pub fn paint(brush: Brush, crossing: Crossing, seconds: F64) {
   if crossing.boat is some(boat) { paint_boat(brush, crossing.along, boat, seconds) }
@@ -63,14 +64,14 @@ fn paint_barrier(brush: Brush, lift: F64) {
 fn paint_boat(brush: Brush, along: F64, boat: Boat, seconds: F64) {
   spot = Spot { along, out: boat.out + 1.5 * (seconds * 1.3 + along).sin() }
   brush.pen.global_alpha = 1.0 - ease(boat.out, scene.horizon - 120.0, scene.horizon)
-  brush.at_spot(spot, () => {
+  brush.at(spot.point(), spot.heading() + boat.turn, () => {
     for side in [-1.0, 1.0] {
       foam = "rgb(255 255 255 / {0.55 * boat.wake})"
       brush.line(foam, 3.0, (16.0 * side, -30.0), (25.0 * side, 40.0))
       brush.line(foam, 5.0, (5.0 * side, 48.0), (13.0 * side, 48.0 + 60.0 * boat.wake))
     }
 
-    paint_hull(brush)
+    if boat.is_tide { paint_tide_hull(brush) } else { paint_hull(brush) }
   })
 
   if boat.moves_away > 0 { brush.label("{boat.moves_away}", spot.point()) }
@@ -91,4 +92,15 @@ fn paint_hull(brush: Brush) {
 
   brush.box(white_paint, 0.0, 31.0, 24.0, 16.0, corner: 3.0)
   brush.disc(ink, 5.0, 31.0, 3.0)
+}
+
+// A tide barge differs in shape as well as color. It has a sharp bow, a square stern and a sail.
+fn paint_tide_hull(brush: Brush) {
+  hull = [(0.0, -50.0), (14.0, -32.0), (20.0, -12.0), (20.0, 50.0), (-20.0, 50.0), (-20.0, -12.0), (-14.0, -32.0)]
+  brush.polygon(shadow, hull.map(((x, y)) => (x + 2.0, y + 3.0)))
+  brush.polygon(tide_purple, hull)
+  brush.outline(white_paint, 3.0)
+  brush.polygon(white_paint, [(0.0, -26.0), (27.0, 34.0), (0.0, 28.0)])
+  brush.outline(ink, 1.5)
+  brush.line(ink, 3.0, (0.0, -26.0), (0.0, 38.0))
 }
