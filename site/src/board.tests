@@ -2,7 +2,7 @@
 import math { tau }
 import random
 import test_tabs { BoundingBox, BrowserTab, css, wait }
-import ./helpers { keep_it_up, open_game, open_level, play, press_keys, raised }
+import ./helpers { keep_it_up, open_game, open_level, play, press_keys, raised, two_tides }
 import ./words { bridge_letter }
 
 with test_tabs
@@ -178,14 +178,29 @@ const figures: List<Text> = [
 // There's none unless it's on a white disc.
 fn numeral(tab: BrowserTab, x: F64, y: F64) -> Int? {
   if [-13.0, 13.0].any(side => tab.color_at(css("canvas"), x + side, y).b != 255) { return none }
+  most_like(dots_around(tab, x, y, 1.0))
+}
+
+// The dots that make up a numeral, on a grid whose lines are `step` pixels apart.
+fn dots_around(
+  tab: BrowserTab,
+  x: F64,
+  y: F64,
+  step: F64,
+  is_light: Bool = false,
+) -> Set<(Int, Int)> {
   var dots = Set<(Int, Int)>()
   for row in -11..=10 {
     for column in -8..=8 {
-      pixel = tab.color_at(css("canvas"), x + F64(column), y + F64(row))
-      if pixel.r < 128 { dots.add((column, row)) }
+      pixel = tab.color_at(css("canvas"), x + step * F64(column), y + step * F64(row))
+      if (pixel.g >= 140) == is_light { dots.add((column, row)) }
     }
   }
 
+  dots
+}
+
+fn most_like(dots: Set<(Int, Int)>) -> Int? {
   [1, 2, 3, 4, 5, 6].min_by(figure => differences(dots, figure))
 }
 
@@ -239,6 +254,42 @@ test "each barge has its own numeral, which stays upright when the map is turned
   tab.resize(1270, 1310)
   wait(500ms)
   expect barges.map(((x, y)) => numeral(tab, 455.0 - y, 655.0 + x)) == [some(6), some(3), some(4)]
+}
+
+test "a tide barge's tag counts down only once it has arrived, and goes when it passes" {
+  set_time_limit(120s)
+  tab = open_level(two_tides)
+  tab.set_reduced_motion(true)
+  _ = at_full_size(tab)
+
+  // The tags for B and C are at (366, 119) and (-169, 195), with their numerals 9 units right.
+  for (letter, waits) in [("D", [3, 1]), ("A", [2, 1]), ("D", [1, 1])] {
+    shown = [(1030.0, 574.0), (495.0, 650.0)].filter_map(
+      ((x, y)) => most_like(dots_around(tab, x, y, 1.0, is_light: true))
+    )
+    expect shown == waits and color(tab, -189.0, 195.0) == purple
+    play(tab, letter)
+  }
+
+  expect color(tab, -189.0, 195.0) != purple
+  press_keys(tab, "RBDC")
+  wait(500ms)
+  expect color(tab, -189.0, 195.0) != purple
+}
+
+test "on a small phone, every figure on Two Tides can be read" {
+  set_time_limit(120s)
+  tab = open_level(two_tides)
+  tab.set_reduced_motion(true)
+  tab.resize(320, 568, pixel_ratio: 2.0)
+  wait(500ms)
+
+  // These are B's tag, C's tag and C's disc. A digit in 11-pixel type is 8 pixels high.
+  places = [(133.5, 245.0, true, 3), (125.5, 129.0, true, 1), (138.0, 148.5, false, 2)]
+  for (x, y, is_light, figure) in places {
+    dots = dots_around(tab, x, y, 0.5, is_light: is_light)
+    expect most_like(dots) == figure and Set.of(dots.map(it => it.1)).size >= 16
+  }
 }
 
 // The colors of a deck, its railings, the paving of the lanes and the places in them.

@@ -11,11 +11,12 @@ import ./track { Spot }
 pub data Cyclist { rider: Rider, spot: Spot, turn: F64 = 0.0, distance: F64 = 0.0 }
 
 // `wake` goes from 0 for a barge that's still to 1 for one at full speed. `turn` is the
-// angle between its bow and its bridge.
+// angle between its bow and its bridge. `wait` is 0 unless it's counting down to turning back.
 pub data Boat {
   out: F64,
   is_tide: Bool = false,
   moves_away: Int = 0,
+  wait: Int = 0,
   wake: F64 = 0.0,
   turn: F64 = 0.0,
 }
@@ -96,7 +97,7 @@ pub fn preview(circuit: Circuit, at: Int) -> List<Marker> {
 }
 
 // A barge waits a little inside the footbridge, and is out of sight by the horizon.
-const barge_stop = -140.0
+pub const barge_stop = -140.0
 pub const horizon = 380.0
 
 // There's just room for a barge to turn here, between the canal's mouth and the island.
@@ -106,8 +107,8 @@ fn moored(barge: Barge) -> Boat? {
   match barge {
     :waiting => Boat { out: barge_stop }
     :coming(moves) => under_way(moves)
-    :tide_waiting(_) => Boat { out: barge_stop, is_tide: true }
-    :tide_coming(moves, _) => Boat { ..under_way(moves), is_tide: true }
+    :tide_waiting(wait) => Boat { out: barge_stop, is_tide: true, wait }
+    :tide_coming(moves, wait) => Boat { ..under_way(moves), is_tide: true, wait }
     :turned_back => Boat { out: turning_place, is_tide: true, turn: pi }
     :absent | :passed => none
   }

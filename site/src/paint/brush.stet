@@ -6,7 +6,8 @@ import ../track { Point, Spot }
 pub const ink = "#22303a"
 pub const shadow = "rgb(20 45 40 / 0.24)"
 
-pub data Brush { pen: CanvasRenderingContext2D }
+// `unit` is the size of one of the map's units, in the page's pixels.
+pub data Brush { pen: CanvasRenderingContext2D, unit: F64 }
 
 // Paints with the origin at `point`, and with x running toward `heading`.
 pub fn Brush.at(self, point: Point, heading: F64, paint: fn()) {
@@ -65,17 +66,21 @@ pub fn Brush.trail(self, color: Str, width: F64, from: F64, to: F64, spot_at: fn
   @outline(color, width)
 }
 
-// A few characters on a white disc. They stay upright when the map is turned.
-pub fn Brush.label(self, text: Str, point: Point) {
+// Paints with the origin at `point`, `growth` times as large, and upright even if the map is turned.
+pub fn Brush.upright(self, point: Point, growth: F64, paint: fn()) {
   map = @pen.get_transform()
   @at(point, -map.b.atan2(map.a), () => {
-    @disc("#fff", 0.0, 0.0, 17.0)
-    @outline(ink, 2.0)
-    @pen.font = "bold 25px system-ui, sans-serif"
-    @pen.text_align = :center
-    @pen.fill_style = ink
-    @pen.fill_text(text, 0, 9)
+    @pen.scale(growth, growth)
+    paint()
   })
+}
+
+// A number whose middle is at x, and level with the origin.
+pub fn Brush.numeral(self, color: Str, number: Int, x: F64, size: F64) {
+  @pen.font = "bold {size}px system-ui, sans-serif"
+  @pen.text_align = :center
+  @pen.fill_style = color
+  @pen.fill_text("{number}", x, 0.36 * size)
 }
 
 // Draws round the shape that was painted last.

@@ -1,6 +1,7 @@
 // The drawbridges, the side paths' high footbridges, and the barges that pass under both.
 import browser
 import ../approach { half_canal, road_width, side_path_out }
+import ../figures { disc_radius, tag_height, tag_width, type_size }
 import ../scene { Boat, Crossing }
 import ../track { Spot, ease }
 import ./brush { Brush, ink, shadow }
@@ -61,8 +62,42 @@ fn paint_barrier(brush: Brush, lift: F64) {
   brush.outline(ink, 2.0)
 }
 
+// The two figures differ in shape, color and place, so that neither is taken for the other.
+pub fn paint_figures(brush: Brush, crossing: Crossing, seconds: F64) {
+  boat = crossing.boat else return
+  growth = figures.growth(brush.unit)
+  if boat.moves_away > 0 {
+    place = figures.disc_place(afloat(crossing.along, boat, seconds), growth)
+    brush.upright(place, growth, () => paint_disc(brush, boat.moves_away))
+  }
+
+  if boat.wait > 0 {
+    place = figures.tag_place(crossing.along, growth)
+    brush.upright(place, growth, () => paint_tag(brush, boat.wait))
+  }
+}
+
+fn paint_disc(brush: Brush, moves_away: Int) {
+  brush.disc("#fff", 0.0, 0.0, disc_radius)
+  brush.outline(ink, 2.0)
+  brush.numeral(ink, moves_away, 0.0, type_size)
+}
+
+// An hourglass, and then the number of moves.
+fn paint_tag(brush: Brush, wait: Int) {
+  brush.box(tide_purple, 0.0, 0.0, tag_width, tag_height, corner: 5.0)
+  brush.outline("#fff", 2.0)
+  brush.polygon("#ffe9a8", [(-18.0, -9.0), (-4.0, -9.0), (-18.0, 9.0), (-4.0, 9.0)])
+  brush.numeral("#fff", wait, 9.0, type_size)
+}
+
+// A barge drifts a little on the water.
+fn afloat(along: F64, boat: Boat, seconds: F64) -> Spot {
+  Spot { along, out: boat.out + 1.5 * (seconds * 1.3 + along).sin() }
+}
+
 fn paint_boat(brush: Brush, along: F64, boat: Boat, seconds: F64) {
-  spot = Spot { along, out: boat.out + 1.5 * (seconds * 1.3 + along).sin() }
+  spot = afloat(along, boat, seconds)
   brush.pen.global_alpha = 1.0 - ease(boat.out, scene.horizon - 120.0, scene.horizon)
   brush.at(spot.point(), spot.heading() + boat.turn, () => {
     for side in [-1.0, 1.0] {
@@ -74,7 +109,6 @@ fn paint_boat(brush: Brush, along: F64, boat: Boat, seconds: F64) {
     if boat.is_tide { paint_tide_hull(brush) } else { paint_hull(brush) }
   })
 
-  if boat.moves_away > 0 { brush.label("{boat.moves_away}", spot.point()) }
   brush.pen.global_alpha = 1.0
 }
 

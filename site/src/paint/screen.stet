@@ -24,12 +24,12 @@ pub fn Screen.begin_frame(self, circuit: Circuit) -> Brush? {
     else panic("board.css gives --unit as a length")
   scale = unit * F64(@canvas.width) / F64(@canvas.client_width)
   is_turned = style.get_property_value("--turned") == "yes"
-  brush = try brush_for(@canvas, scale, is_turned)
+  brush = try brush_for(@canvas, unit, scale, is_turned)
 
   // Whatever wipes a canvas resets its pen too, be it a new size or the browser restarting its
   // graphics. So the backdrop is good for just as long as its pen is set the way that this one is.
   if placing(try @backdrop.get_context("2d")) != placing(brush.pen) {
-    paint_backdrop(try brush_for(@backdrop, scale, is_turned), circuit)
+    paint_backdrop(try brush_for(@backdrop, unit, scale, is_turned), circuit)
   }
 
   brush.pen.save()
@@ -56,13 +56,13 @@ fn placing(pen: CanvasRenderingContext2D) -> (F64, F64, F64, F64) {
   (map.a, map.b, map.e, map.f)
 }
 
-fn brush_for(canvas: HTMLCanvasElement, scale: F64, is_turned: Bool) -> Brush? {
+fn brush_for(canvas: HTMLCanvasElement, unit: F64, scale: F64, is_turned: Bool) -> Brush? {
   pen = try canvas.get_context("2d")
   (width, height) = (F64(canvas.width), F64(canvas.height))
   pen.set_transform(scale, 0, 0, scale, width / 2.0, height / 2.0)
   if is_turned { pen.rotate(pi / 2.0) }
   pen.line_join = :round
-  Brush { pen }
+  Brush { pen, unit }
 }
 
 fn paint_backdrop(brush: Brush, circuit: Circuit) {
