@@ -34,7 +34,10 @@ pub Bookmark is Json
 pub fn Bookmark.new() -> Bookmark { Bookmark {} }
 
 fn Bookmark.game_in(self, choice: Choice) -> SavedGame {
-  if choice == @choice { return SavedGame { choice, moves: @moves, is_lost: @is_lost } }
+  if choice == @choice {
+    return SavedGame { choice, moves: @moves, is_lost: @is_lost }
+  }
+
   game_among(@set_aside, choice)
 }
 
@@ -48,9 +51,7 @@ spec fn Bookmark.marks_in(self, choice: Choice) -> (Bool, Bool) {
 // Every game that has been begun, apart from the one in `choice`.
 pub fn Bookmark.games_besides(self, choice: Choice) -> List<SavedGame> {
   var games = @set_aside.filter(game => game.choice != choice and game.choice != @choice)
-  if choice != @choice and not @moves.is_empty() {
-    games.insert(0, @game_in(@choice))
-  }
+  if choice != @choice and not @moves.is_empty() { games.insert(0, @game_in(@choice)) }
 
   games
 }
@@ -116,7 +117,8 @@ pub fn Bookmark.take_back_restart(edit self, choice: Choice) {
 
   // It never replaces a move that's on the board, and it works only once.
   claim if old @moves_in(choice).is_empty() and not old @thrown_away_in(choice).is_empty() {
-    @moves_in(choice) == old @thrown_away_in(choice) and @thrown_away_in(choice).is_empty()
+    @moves_in(choice) == old @thrown_away_in(choice)
+      and @thrown_away_in(choice).is_empty()
       and @marks_in(choice).0 == old @marks_in(choice).1
   } else {
     identical(self, old self)

@@ -1,7 +1,7 @@
 // What's done and what's left to do, and the cards that are shown when a game is over.
 import icons { Icon }
 import ./chips { ClubChip }
-import ./choice { any_scramble }
+import ./choice { any_scramble, any_tide_scramble }
 import ./game { stars }
 import ./goal
 import ./keeper
@@ -59,6 +59,10 @@ pub view WinCard() {
       <button on.click={keeper.restart()}>"Play again"</button>
       if keeper.choice.next() is some(next) {
         <button class="primary" autofocus on.click={keeper.open(next)}>"Next level"</button>
+      } else if keeper.choice.has_tides() {
+        <button class="primary" autofocus on.click={keeper.open(any_tide_scramble())}>
+          "New tide scramble"
+        </button>
       } else {
         <button class="primary" autofocus on.click={keeper.open(any_scramble())}>
           "New scramble"
@@ -70,6 +74,7 @@ pub view WinCard() {
 
 pub view LossCard() {
   missed = keeper.game.circuit.missed_bridges()
+
   if missed.is_empty() { return }
 
   <section class="ending loss" role="alert">

@@ -4,8 +4,15 @@ import time
 import ./levels { Level, TourIndex }
 import ./scramble
 import ./tide_levels { TideIndex }
+import ./tide_scramble
 
-pub type Choice = tour(TourIndex) | daily(time.Date) | scramble(u16) | tide_tour(TideIndex)
+pub type Choice =
+  | tour(TourIndex)
+  | daily(time.Date)
+  | scramble(u16)
+  | tide_tour(TideIndex)
+  | tide_scramble(u16)
+
 Choice is Json
 
 pub fn Choice.title(self) -> Text {
@@ -14,6 +21,7 @@ pub fn Choice.title(self) -> Text {
     :daily(date) => "Daily, {date}"
     :scramble(number) => "Scramble {number}"
     :tide_tour(index) => tide_levels.tour[index].title
+    :tide_scramble(number) => "Tide scramble {number}"
   }
 }
 
@@ -34,6 +42,11 @@ pub fn Choice.level(self) -> Level {
       "A friend can open this one by its number, in Levels. There's always a way to make par.",
     )
     :tide_tour(index) => tide_levels.tour[index]
+    :tide_scramble(number) => tide_scramble.level(
+      number,
+      @title(),
+      "A friend can open this one by typing T{number} in Levels. There's always a way to make par.",
+    )
   }
 }
 
@@ -46,4 +59,10 @@ pub fn Choice.next(self) -> Choice? {
   }
 }
 
-pub fn any_scramble() -> Choice { :scramble(u16(1 + Random.below(65_535))) }
+pub fn Choice.has_tides(self) -> Bool { self is :tide_tour(_) | :tide_scramble(_) }
+
+pub fn any_scramble() -> Choice { :scramble(any_number()) }
+
+pub fn any_tide_scramble() -> Choice { :tide_scramble(any_number()) }
+
+fn any_number() -> u16 { u16(1 + Random.below(65_535)) }

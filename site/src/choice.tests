@@ -38,6 +38,25 @@ test "a scramble is dealt just as it always was" {
   ]
 }
 
+test "a tide scramble is dealt just as it always was" {
+  seventh = Choice.tide_scramble(7).level()
+  expect (seventh.title, seventh.par) == ("Tide scramble 7", 6)
+  expect seventh.legs == [
+    Leg { riders: "TTC", lanes: (3, 2), barge: :tide_waiting(1) },
+    Leg { riders: "H", lanes: (2, 2) },
+    Leg { riders: "HH", lanes: (2, 4), barge: :tide_coming(3, 2) },
+    Leg { riders: "CTC", lanes: (1, 3) },
+    Leg { lanes: (3, 1), is_up: true },
+  ]
+
+  expect Choice.tide_scramble(65_535).level().legs == [
+    Leg { lanes: (1, 3), barge: :tide_coming(1, 2) },
+    Leg { riders: "TTHH", lanes: (2, 4), is_up: true, barge: :tide_waiting(3) },
+    Leg { riders: "CHC", lanes: (2, 3), is_up: true },
+    Leg { riders: "TC", lanes: (2, 2) },
+  ]
+}
+
 // Best scores are kept by title, and the map is only drawn afresh when the title changes.
 test "no two levels share a title" (one: Choice, other: Choice) {
   expect (one.level().title == other.level().title) == (one == other)

@@ -1,4 +1,5 @@
 import test_tabs { BrowserTab, css, open_tab, wait }
+import ./bridge { Barge }
 import ./circuit { Circuit }
 import ./goal
 import ./levels
@@ -12,6 +13,8 @@ pub fn can_win(circuit: Circuit, moves_left: Int) -> Bool {
   goal.is_won(circuit)
     or (moves_left > 0 and circuit.moves().any(it => can_win(circuit.after(it), moves_left - 1)))
 }
+
+pub fn is_tide(barge: Barge) -> Bool { barge is :tide_coming(_, _) | :tide_waiting(_) }
 
 pub fn open_game() -> BrowserTab {
   tab = open_tab("/")

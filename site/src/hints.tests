@@ -1,3 +1,4 @@
+import ./choice { Choice }
 import ./helpers { can_win }
 import ./levels
 
@@ -55,4 +56,25 @@ test "a hint undoes the bad moves, and none of the good ones" {
   }
 
   expect kept.keys().sorted() == [0, 1, 2, 3, 4]
+}
+
+test "following hints never loses, and gets a player out of a game that's lost" (
+  choice: Choice,
+  detour: [u8; 5],
+  length: u8,
+) {
+  set_time_limit(120s)
+  var game = Game(choice.level())
+  for pick in detour[..Int(length) % 6] {
+    moves = game.circuit.moves()
+    _ = game.play(moves[Int(pick) % moves.size])
+  }
+
+  if hint_for(game) is some(:undo(count)) { game = game.rewound(game.moves.size - count) }
+  while hint_for(game) is some(hint) {
+    :play(move, _) = hint else panic("a hint led the player astray")
+    expect game.play(move) and not game.is_lost()
+  }
+
+  expect game.is_won()
 }

@@ -4,7 +4,7 @@ import locale
 import time
 import widgets/dialog
 import ./checklist { Stars }
-import ./choice { Choice, any_scramble }
+import ./choice { Choice, any_scramble, any_tide_scramble }
 import ./game { stars }
 import ./keeper
 import ./levels { Level }
@@ -50,6 +50,9 @@ pub view LevelPicker(on.close) {
         <Icon name={icons.calendar}/>"Today's scramble"
       </button>
       <button on.click={choose(any_scramble())}><Icon name={icons.shuffle}/>"New scramble"</button>
+      <button on.click={choose(any_tide_scramble())}>
+        <Icon name={icons.hourglass}/>"New tide scramble"
+      </button>
       <button class="end" on.click={on.close()}>"Close"</button>
     </footer>
   </dialog.Dialog>

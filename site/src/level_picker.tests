@@ -105,15 +105,17 @@ test "the daily scramble changes at the player's own midnight" {
   expect title(tab) == "Daily, 2027-03-01" and puzzle(tab) != yesterday
 }
 
-test "New scramble deals another each time, and a reload keeps it" {
+test "either kind of new scramble is another each time, and a reload keeps it" {
+  set_time_limit(120s)
+  button = each("New scramble", "New tide scramble")
   tab = open_game()
   var titles = Set<Text>(), puzzles = Set<Text>()
   for _ in 0..5 {
-    deal(tab, "New scramble")
+    deal(tab, button)
     expect titles.add(title(tab)) and puzzles.add(puzzle(tab))
   }
 
-  play(tab, if raised(tab) == "A" { "B" } else { "A" })
+  play(tab, tab.texts(css(".bridge:not(.up)"))[0])
   before = (title(tab), score(tab), puzzle(tab))
   tab.reload()
   expect (title(tab), score(tab), puzzle(tab)) == before and score(tab).starts_with("1 move,")
@@ -128,10 +130,12 @@ test "Grand Tour leads on to the tide tour" {
   expect tab.texts(css(".brief small")) == ["1 of 3"]
 }
 
-test "winning a scramble leads on to another" {
+test "winning a scramble leads on to another of its kind" {
+  set_time_limit(120s)
+  (button, kind) = each(("New scramble", "Scramble "), ("New tide scramble", "Tide scramble "))
   tab = open_game()
-  deal(tab, "New scramble")
-  expect tab.texts(css(".brief h2"))[0].starts_with("Scramble ") and score(tab).starts_with("0 ")
+  deal(tab, button)
+  expect tab.texts(css(".brief h2"))[0].starts_with(kind) and score(tab).starts_with("0 ")
 
   first = title(tab)
   par = score(tab).cut_text("par ").1?.to_int() else panic("there's no par")
@@ -142,8 +146,8 @@ test "winning a scramble leads on to another" {
 
   wait(4s)
   expect tab.texts(css(".win p")) == ["{par} moves. It can't be done in fewer."]
-  tab.click("New scramble")
-  expect title(tab).starts_with("Scramble ") and title(tab) != first
+  tab.click(button)
+  expect title(tab).starts_with(kind) and title(tab) != first
 }
 
 test "a restart outlasts a reload" {

@@ -16,7 +16,7 @@ pub fn find_scramble(typed: Str, today: time.Date) -> Choice {
     match result {
       :scramble(number) => as_number == some(Int(number)) and number >= 1
       :daily(date) => as_date == some(date) and first_daily <= date <= today
-      :tour(_) | :tide_tour(_) => false
+      :tour(_) | :tide_tour(_) | :tide_scramble(_) => false
     }
   }
 

@@ -5,7 +5,7 @@
 // A saved game only names its seed. So this draws only by `below` and `sample`, which Stet keeps
 // the same from one release to the next.
 import random { Rng }
-import ./circuit { Circuit }
+import ./circuit { Circuit, Move }
 import ./goal
 import ./lanes { LaneCount, LaneLength }
 import ./layout { Leg }
@@ -13,21 +13,26 @@ import ./levels { Level }
 import ./riders { Club, Rider }
 import ./solver
 
-const bridge_count = 4
 const barge_count = 2
 const walk_length = 6
 const lowest_par = 4
 const lane_shapes: List<(LaneCount, LaneLength)> = [(2, 2), (2, 3), (3, 2), (3, 1), (1, 3), (2, 4)]
 
+// `moves` is the length of the walk.
+pub data Recipe { bridges: Int, bridges_up: Int, moves: Int, club_size: Int }
+
+// A circuit that has no barges yet, and the moves that win it.
+pub data Walk { legs: List<Leg>, moves: List<Move> }
+
 pub fn level(seed: Int, title: Str, advice: Str) -> Level {
   claim result.has_true_par() and lowest_par <= result.par <= walk_length
 
   var rng = random.new(seed)
-  club_size = 3 + rng.below(2)
+  recipe = Recipe { bridges: 4, bridges_up: 1, moves: walk_length, club_size: 3 + rng.below(2) }
   loop {
-    legs = try_deal(club_size, edit rng) else continue
+    legs = with_barges(try_walk(recipe, edit rng) else continue, edit rng)
     start = layout.set_out(legs)
-    if not is_well_mixed(start, club_size * Club.all.size) { continue }
+    if not is_well_mixed(start) { continue }
 
     // There may be a shorter way than the one that was walked.
     win = solver.shortest_win(start, walk_length) else panic("the walk itself wins")
@@ -35,46 +40,56 @@ pub fn level(seed: Int, title: Str, advice: Str) -> Level {
   }
 }
 
-fn is_well_mixed(circuit: Circuit, rider_count: Int) -> Bool {
+pub fn is_well_mixed(circuit: Circuit) -> Bool {
+  rider_count = circuit.stretches.sum(group => group.size)
   bunch_count = circuit.stretches.sum(group => goal.bunches(group).size)
   bunch_count * 3 > rider_count * 2 and not Club.all.any(club => goal.is_together(circuit, club))
 }
 
 // Returns none if the walk doesn't end in a position that could be a win.
-fn try_deal(club_size: Int, edit rng: Rng) -> List<Leg>? {
-  var legs = without_clubs(club_size * Club.all.size, edit rng)
+pub fn try_walk(recipe: Recipe, edit rng: Rng) -> Walk? {
+  club_size = recipe.club_size
+  var legs = without_clubs(recipe, edit rng)
   start = layout.set_out(legs)
-  var end = copy start, raised = List<Int>()
-  for _ in 0..walk_length {
+  var end = copy start, walked = List<Move>()
+  for _ in 0..recipe.moves {
     moves = end.moves()
     move = moves[rng.below(moves.size)]
     end = end.after(move)
-    raised.push(move.raise)
+    walked.push(move)
   }
 
   if end.bridges.any(bridge => not bridge.lanes.is_empty()) { return none }
   if end.stretches.any(group => group.size % club_size != 0) { return none }
   give_jerseys(edit legs, start, end.stretches.flat_map(group => group), club_size, edit rng)
+  Walk { legs, moves: walked }
+}
 
-  // Each barge arrives just in time for one of the closures.
+// Each barge arrives just in time for one of the closures.
+fn with_barges(walk: Walk, edit rng: Rng) -> List<Leg> {
+  var legs = walk.legs
   for _ in 0..barge_count {
     turn = rng.below(walk_length)
-    legs[raised[turn]].barge = if turn == 0 { :waiting } else { :coming(turn) }
+    legs[walk.moves[turn].raise].barge = if turn == 0 { :waiting } else { :coming(turn) }
   }
 
   legs
 }
 
 // Everyone starts as a Tulip, and about one in six is impatient.
-fn without_clubs(rider_count: Int, edit rng: Rng) -> List<Leg> {
+fn without_clubs(recipe: Recipe, edit rng: Rng) -> List<Leg> {
+  bridge_count = recipe.bridges
   var legs = rng.sample(lane_shapes, bridge_count).map(shape => Leg { lanes: shape })
   empty = rng.below(bridge_count)
-  for _ in 0..rider_count {
+  for _ in 0..recipe.club_size * Club.all.size {
     at = (empty + 1 + rng.below(bridge_count - 1)) % bridge_count
     legs[at].riders.add(if rng.below(6) == 0 { "t" } else { "T" })
   }
 
-  legs[rng.below(bridge_count)].is_up = true
+  while legs.count(leg => leg.is_up) < recipe.bridges_up {
+    legs[rng.below(bridge_count)].is_up = true
+  }
+
   legs
 }
 

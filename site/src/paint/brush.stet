@@ -66,7 +66,8 @@ pub fn Brush.trail(self, color: Str, width: F64, from: F64, to: F64, spot_at: fn
   @outline(color, width)
 }
 
-// Paints with the origin at `point`, `growth` times as large, and upright even if the map is turned.
+// Paints with the origin at `point`, `growth` times as large, and upright even if the map is
+// turned.
 pub fn Brush.upright(self, point: Point, growth: F64, paint: fn()) {
   map = @pen.get_transform()
   @at(point, -map.b.atan2(map.a), () => {

@@ -130,7 +130,10 @@ fn paint_hull(brush: Brush) {
 
 // A tide barge differs in shape as well as color. It has a sharp bow, a square stern and a sail.
 fn paint_tide_hull(brush: Brush) {
-  hull = [(0.0, -50.0), (14.0, -32.0), (20.0, -12.0), (20.0, 50.0), (-20.0, 50.0), (-20.0, -12.0), (-14.0, -32.0)]
+  hull = [
+    (0.0, -50.0), (14.0, -32.0), (20.0, -12.0), (20.0, 50.0), (-20.0, 50.0), (-20.0, -12.0),
+    (-14.0, -32.0),
+  ]
   brush.polygon(shadow, hull.map(((x, y)) => (x + 2.0, y + 3.0)))
   brush.polygon(tide_purple, hull)
   brush.outline(white_paint, 3.0)
