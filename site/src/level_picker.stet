@@ -109,7 +109,7 @@ view ScrambleField(on.open: Choice) {
       "Scramble number or date"
       <input
         value={edit @typed}
-        placeholder="123 or 2027-01-01"
+        placeholder="123, T123 or 2027-01-01"
         autocomplete="off"
         aria-invalid={@refusal is not none}
         aria-describedby="scramble-refusal"

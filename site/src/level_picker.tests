@@ -207,7 +207,8 @@ test "every kind of level shows the best score that's saved for it" {
 const field = "Scramble number or date"
 
 const accepted =
-  "Type a number from 1 to 65535, or a date from 2027-01-01 up to today, as YYYY-MM-DD."
+  "Type a number from 1 to 65535, or a date from 2027-01-01 up to today, as YYYY-MM-DD. "
+    + "For a tide scramble, put T directly before its number, as in T7."
 
 fn ask_for(tab: BrowserTab, text: Str) {
   tab.click("Levels")
@@ -228,6 +229,28 @@ test "a scramble that was won can be opened again by its number" {
   go_to_level(tab, 1)
   ask_for(tab, "65535")
   expect score(tab) == "0 moves, par 5" and tab.texts(css(".brief small")) == ["best 5"]
+}
+
+test "a tide scramble opens by T and its number, for everyone, and apart from the ordinary one" {
+  set_time_limit(120s)
+  (tab, theirs) = (open_game(), open_tab("/", browser: "friend"))
+  ask_for(tab, " t007 ")
+  ask_for(theirs, "T7")
+  expect title(tab) == "Tide scramble 7" and tab.screen() == theirs.screen()
+  expect tab.texts(css(".brief p"))
+    == ["A friend can open this one by typing T7 in Levels. There's always a way to make par."]
+  for _ in 0..6 {
+    tab.press("h")
+    tab.click(css(".suggested"))
+  }
+
+  wait(4s)
+  expect tab.texts(css(".win p")) == ["6 moves. It can't be done in fewer."]
+  ask_for(tab, "7")
+  expect (title(tab), score(tab)) == ("Scramble 7", "0 moves, par 6")
+  expect tab.texts(css(".brief small")).is_empty()
+  ask_for(tab, "T7")
+  expect tab.texts(css(".brief small")) == ["best 6"]
 }
 
 test "a scramble that's opened by its number has its unfinished game, and its Restart" {
@@ -264,7 +287,8 @@ test "anything else is refused, and Levels and the game stay as they were" {
   play(tab, "BA")
   before = (tab.screen(), tab.stored(:local, "bridge-up.bookmark"))
   tab.click("Levels")
-  for text in ["", "0", "65536", "-3", "1.5", "bread", "2027-1-5", "2026-12-31", "2027-02-30"] {
+  others = ["", "0", "65536", "-3", "1.5", "bread", "2027-1-5", "2026-12-31", "2027-02-30"]
+  for text in others[..] + ["T", "T0", "T65536", "T 7", "TT7", "T2027-01-01"] {
     tab.type(field, text)
     expect not tab.is_visible(accepted)
     tab.click("Open")

@@ -3,6 +3,9 @@ const today = time.Date { year: 2027, month: 3, day: 1 }
 test "every number opens its own scramble" {
   for number in 1..=65_535 {
     expect find_scramble("{number}", today) == :scramble(u16(number))
+    for letter in ["T", "t"] {
+      expect find_scramble("{letter}{number}", today) == :tide_scramble(u16(number))
+    }
   }
 }
 
@@ -10,6 +13,7 @@ test "spaces around a number or a date are ignored, and so are zeros before a nu
   space = each("", " ", "   ", "\t", "\u{a0}")
   zeros = "0".repeat(each(0, 1, 7, 40))
   expect find_scramble("{space}{zeros}120{space}", today) == :scramble(120)
+  expect find_scramble("{space}t{zeros}120{space}", today) == :tide_scramble(120)
   expect find_scramble("{space}2027-03-01{space}", today) == :daily(today)
 }
 
@@ -32,7 +36,12 @@ test "a date opens its daily from the first day of 2027 up to today" {
 test "nothing else is accepted" {
   numbers = ["0", "000", "65537", "18446744073709551617", "+3", "1e3", "0x10", "1 2", "1,000", "٣"]
   dates = ["20270101", "2027/01/01", "02027-01-01", "2027-02-29", "2027-13-01", "2027-01-01T00:00"]
-  for text in numbers[..] + dates + [" ", "Scramble 7"] {
+  tides = ["T", "T0", "T65536", "T 7", "TT7", "T2027-01-01", "7T", "0T7", "Tide scramble 7"]
+  for text in numbers[..] + dates + tides + [" ", "Scramble 7"] {
     expect find_scramble(text, today) fails Refusal.not_accepted
+  }
+
+  for text in numbers {
+    expect find_scramble("T{text}", today) fails Refusal.not_accepted
   }
 }
