@@ -348,12 +348,22 @@ test "Rush Hour's buttons are whole, and clear of its decks and lanes, on a smal
 
 test "every level's buttons are whole and clear, at the smallest sizes" {
   set_time_limit(120s)
-  tab = open_level(each(1..=12))
+  tab = open_level(each(1..=20))
+  expect button_faults(tab, 320, 568) + button_faults(tab, 844, 390) == []
+}
+
+// Each of these has five bridges, and between them they have three lanes at every one.
+test "a tide scramble's buttons are whole and clear, at the smallest sizes" {
+  set_time_limit(120s)
+  tab = open_game()
+  tab.store(:local, "bridge-up.bookmark", "\{\"choice\": \{\"tide_scramble\": {each(3, 7, 36)}}}")
+  tab.reload()
+  expect tab.count(css(".bridge")) == 5
   expect button_faults(tab, 320, 568) + button_faults(tab, 844, 390) == []
 }
 
 // The map depends only on the number of bridges and on their lanes. These levels have three, four
-// and five bridges, with the widest lanes on both straights and bends. A scramble has four.
+// and five bridges, with the widest lanes on both straights and bends. A scramble has four or five.
 test "the buttons are whole and clear in larger windows of any shape" {
   set_time_limit(120s)
   number = each(2, 8, 11, 12)

@@ -127,7 +127,16 @@ test "Grand Tour leads on to the tide tour" {
   expect tab.texts(css(".win p")) == ["7 moves. It can't be done in fewer."]
   tab.click("Next level")
   expect (title(tab), score(tab)) == ("Last Chance", "0 moves, par 3")
-  expect tab.texts(css(".brief small")) == ["1 of 3"]
+  expect tab.texts(css(".brief small")) == ["1 of 8"]
+}
+
+test "the last tide level leads on to a tide scramble" {
+  tab = open_level(20)
+  play(tab, "ADBABACD")
+  expect tab.texts(css(".win p")) == ["8 moves. It can't be done in fewer."]
+  expect tab.texts(css(".brief small")) == ["8 of 8 · best 8"]
+  tab.click("New tide scramble")
+  expect title(tab).starts_with("Tide scramble ") and score(tab).starts_with("0 ")
 }
 
 test "winning a scramble leads on to another of its kind" {

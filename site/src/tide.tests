@@ -25,7 +25,7 @@ test "a tide barge can pass at its last chance, and the tide tour has stars of i
   finish(tab, "DC")
   expect score(tab) == "3 moves, par 3" and tab.count(css(".win .earned")) == 3
   tab.click("Levels")
-  expect tab.texts(css(".picker h2")) == ["The tour 0 of 36 stars", "The tide tour 3 of 9 stars"]
+  expect tab.texts(css(".picker h2")) == ["The tour 0 of 36 stars", "The tide tour 3 of 24 stars"]
 }
 
 test "a tide barge's wait starts when it has arrived" {
@@ -69,7 +69,7 @@ test "a lost game earns nothing and takes no move, though every club is together
     "Barges 0 of 1 past, 1 turned back",
   ]
   expect barge_notes(tab)[3] == "tide barge turned back" and tab.count(css(".win, dt")) == 0
-  expect tab.texts(css(".brief small")) == ["1 of 3"] and tab.is_disabled("Raise bridge D")
+  expect tab.texts(css(".brief small")) == ["1 of 8"] and tab.is_disabled("Raise bridge D")
   press_keys(tab, "D")
   expect (raised(tab), score(tab)) == ("C", "2 moves, par 3")
   expect hint(tab) == "This game is lost. Undo 1 move to get back on par."
@@ -79,7 +79,7 @@ test "a lost game earns nothing and takes no move, though every club is together
   expect loss(tab) == "" and checklist(tab)[3] == "Barges 0 of 1 past" and tab.count(css("dt")) > 0
   finish(tab, "DA")
   expect tab.texts(css(".win p")) == ["3 moves. It can't be done in fewer."]
-  expect tab.texts(css(".brief small")) == ["1 of 3 · best 3"]
+  expect tab.texts(css(".brief small")) == ["1 of 8 · best 3"]
 }
 
 test "the card names each bridge whose barge turned back, and a hint may go back further" {

@@ -1,10 +1,10 @@
-// The levels of the tide tour, whose barges won't wait.
+// The eight levels of the tide tour, whose barges won't wait.
 import ./layout { Leg }
 import ./levels { Level }
 
-pub type TideIndex = Int where 0 <= it < 3
+pub type TideIndex = Int where 0 <= it < 8
 
-expect tour.size == 3
+expect tour.size == 8
 
 pub const tour: List<Level> = [
   Level {
@@ -41,6 +41,69 @@ pub const tour: List<Level> = [
       Leg { lanes: (3, 2), barge: :coming(2) },
       Leg { riders: "HH", lanes: (2, 3) },
       Leg { lanes: (3, 1), is_up: true },
+    ],
+  },
+  Level {
+    title: "Slack Water",
+    advice: "The green barge is here already, but it will wait all day. The two tide barges "
+      + "won't, so plan round them.",
+    par: 5,
+    legs: [
+      Leg { lanes: (2, 2), barge: :tide_waiting(2) },
+      Leg { riders: "TcTT", lanes: (2, 3), is_up: true, barge: :tide_coming(2, 2) },
+      Leg { riders: "HCH", lanes: (2, 4), barge: :waiting },
+      Leg { riders: "HC", lanes: (3, 2) },
+    ],
+  },
+  Level {
+    title: "Out of Turn",
+    advice: "There are five bridges now, and the tide barge that arrives second is the first "
+      + "to turn back.",
+    par: 6,
+    legs: [
+      Leg { riders: "TCCT", lanes: (1, 3) },
+      Leg { riders: "Th", lanes: (2, 4), is_up: true, barge: :tide_coming(1, 3) },
+      Leg { riders: "HH", lanes: (2, 3) },
+      Leg { lanes: (3, 1) },
+      Leg { riders: "C", lanes: (2, 2), barge: :tide_coming(2, 1) },
+    ],
+  },
+  // With six choices a move, a par above 6 would make a hint slow on a phone.
+  Level {
+    title: "Crosscurrents",
+    advice: "Two of the five bridges are up, and four barges want them. Only the green one will "
+      + "wait for you.",
+    par: 6,
+    legs: [
+      Leg { lanes: (3, 2), is_up: true, barge: :coming(2) },
+      Leg { lanes: (3, 1), barge: :tide_waiting(2) },
+      Leg { riders: "CTh", lanes: (2, 3) },
+      Leg { riders: "HH", lanes: (2, 2), barge: :tide_coming(4, 2) },
+      Leg { riders: "CTCT", lanes: (2, 4), is_up: true, barge: :tide_coming(2, 1) },
+    ],
+  },
+  Level {
+    title: "Same Tide",
+    advice: "Two tide barges have the same single chance. Both of their bridges have to be up "
+      + "in the fourth move.",
+    par: 7,
+    legs: [
+      Leg { lanes: (2, 4), is_up: true },
+      Leg { riders: "TCC", lanes: (3, 1), is_up: true },
+      Leg { riders: "CT", lanes: (2, 3), barge: :tide_coming(3, 1) },
+      Leg { riders: "HtHH", lanes: (1, 3), barge: :tide_coming(3, 1) },
+    ],
+  },
+  Level {
+    title: "Spring Tide",
+    advice: "Every bridge has a tide barge, and there are twelve riders to sort in between. It's "
+      + "the year's highest water.",
+    par: 8,
+    legs: [
+      Leg { riders: "CTCC", lanes: (2, 4), barge: :tide_coming(1, 3) },
+      Leg { lanes: (3, 2), barge: :tide_coming(3, 2) },
+      Leg { riders: "HttHH", lanes: (2, 2), barge: :tide_coming(6, 3) },
+      Leg { riders: "hCT", lanes: (2, 3), is_up: true, barge: :tide_waiting(2) },
     ],
   },
 ]
