@@ -1,4 +1,15 @@
-.picker { width: 42rem; }
+/* Only the choices scroll, so that the scrambles' buttons are always in view below them. */
+.picker[open] { display: flex; flex-direction: column; gap: 0; width: 42rem; padding: 0; }
+
+/* The scroll padding brings the whole of a focused tile into view, and not just its top. */
+.choices { margin: 0; padding: 1.25rem 1.5rem 0.5rem; overflow-y: auto; scroll-padding-bottom: 6rem; }
+
+footer {
+  margin: 0;
+  padding: 0.75rem 1.5rem;
+  border-top: 1px solid var(--rule);
+}
+
 h2 small { margin-left: 0.5rem; font: 400 0.875rem var(--font-sans); }
 
 .tiles {
@@ -42,6 +53,17 @@ h3 { font-size: 0.875rem; }
 .lookup p { grid-column: 1 / -1; scroll-margin: 0.5rem; font-size: 0.875rem; }
 
 @media (max-width: 30rem) {
+  .choices { padding-inline: 0.75rem; }
+
+  footer {
+    display: grid;
+    grid-template-columns: auto auto;
+    justify-content: stretch;
+    gap: 0.4rem;
+    padding: 0.6rem 0.75rem;
+  }
+
+  footer button { margin: 0; padding-inline: 0.3rem; gap: 0.25rem; font-size: 0.8125rem; }
   .tiles { grid-template-columns: 1fr 1fr; font-size: 0.8125rem; }
   .tile { gap: 0.1rem; padding: 0.35rem 0.45rem; }
 }

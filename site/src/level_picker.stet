@@ -31,20 +31,22 @@ pub view LevelPicker(on.close) {
   }
 
   <dialog.Dialog class="picker" aria-label="Levels" on.close={on.close()}>
-    <Tour title="The tour" choices={first_tour} on.open={choose(value)}/>
-    <Tour title="The tide tour" choices={tide_tour} on.open={choose(value)}/>
-    if not @set_aside.is_empty() {
-      <h3>"Games to go back to"</h3>
-      <div class="set-aside">
-        for i, other in @set_aside key i {
-          <button on.click={choose(other.choice)}>
-            "{other.choice.title()} · {other.moves.size.with_noun("move", "moves")}"
-            if other.is_lost { " · lost" }
-          </button>
-        }
-      </div>
-    }
-    <ScrambleField on.open={choose(value)}/>
+    <div class="choices">
+      <Tour title="The tour" choices={first_tour} on.open={choose(value)}/>
+      <Tour title="The tide tour" choices={tide_tour} on.open={choose(value)}/>
+      if not @set_aside.is_empty() {
+        <h3>"Games to go back to"</h3>
+        <div class="set-aside">
+          for i, other in @set_aside key i {
+            <button on.click={choose(other.choice)}>
+              "{other.choice.title()} · {other.moves.size.with_noun("move", "moves")}"
+              if other.is_lost { " · lost" }
+            </button>
+          }
+        </div>
+      }
+      <ScrambleField on.open={choose(value)}/>
+    </div>
     <footer>
       <button on.click={choose(:daily(today()))}>
         <Icon name={icons.calendar}/>"Today's scramble"
@@ -61,6 +63,13 @@ pub view LevelPicker(on.close) {
 view Tour(title: Str, choices: [Choice], on.open: Choice) {
   live total = choices.sum(choice => stars_earned(choice.level()))
 
+  // A scramble has no tile, so the first one takes the focus in its place.
+  live focused: Choice = if keeper.choice is :tour(_) | :tide_tour(_) {
+    keeper.choice
+  } else {
+    :tour(0)
+  }
+
   <section aria-label={title}>
     <h2>"{title} " <small>"{@total} of {3 * choices.size} stars"</small></h2>
     <div class="tiles">
@@ -70,7 +79,7 @@ view Tour(title: Str, choices: [Choice], on.open: Choice) {
         <button
           class="plain tile"
           aria-current={is_current}
-          autofocus={is_current}
+          autofocus={choice == @focused}
           on.click={on.open(choice)}
         >
           <b>"{index + 1}. {level.title}"</b>
@@ -109,7 +118,7 @@ view ScrambleField(on.open: Choice) {
       "Scramble number or date"
       <input
         value={edit @typed}
-        placeholder="123, T123 or 2027-01-01"
+        placeholder="12, T12 or 2027-01-01"
         autocomplete="off"
         aria-invalid={@refusal is not none}
         aria-describedby="scramble-refusal"

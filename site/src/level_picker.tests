@@ -1,4 +1,4 @@
-import test_tabs { BrowserTab, css, open_blank_tab, open_tab, wait }
+import test_tabs { BoundingBox, BrowserTab, css, open_blank_tab, open_tab, wait }
 import ./helpers { open_game, go_to_level, open_level, play, press_keys, raised, score }
 
 with test_tabs
@@ -354,11 +354,38 @@ test "on a phone, Levels leaves the keyboard down, and a refusal is in view" {
   tab.type(field, "2027-03-02")
 
   // The field is the last thing in view, so the sentence starts out below the edge.
-  (picker, input) = (tab.bounding_box(css(".picker")), tab.bounding_box(css(".lookup input")))
-  tab.scroll_by(css(".picker"), 0.0, input.y + input.height + 4.0 - picker.y - picker.height)
+  (picker, input) = (tab.bounding_box(css(".choices")), tab.bounding_box(css(".lookup input")))
+  tab.scroll_by(css(".choices"), 0.0, input.y + input.height + 4.0 - picker.y - picker.height)
   tab.press("enter")
   wait(500ms)
   refusal = tab.bounding_box(css(".lookup p"))
   expect picker.y <= refusal.y and refusal.y + refusal.height <= picker.y + picker.height
   expect not tab.overflows_horizontally(css(".picker"))
+  expect not tab.overflows_horizontally(css(".choices"))
+}
+
+fn is_within(inner: BoundingBox, outer: BoundingBox) -> Bool {
+  outer.x <= inner.x
+    and inner.x + inner.width <= outer.x + outer.width
+    and outer.y <= inner.y
+    and inner.y + inner.height <= outer.y + outer.height
+}
+
+test "on a phone, Levels opens with Today's scramble and the current level in view" {
+  set_time_limit(120s)
+  tab = open_level(each(1, 12, 20))
+  for (width, height) in [(320, 568), (844, 390)] {
+    tab.resize(width, height)
+    tab.click("Levels")
+    wait(500ms)
+    (picker, choices) = (tab.bounding_box(css(".picker")), tab.bounding_box(css(".choices")))
+    expect is_within(picker, BoundingBox { x: 0.0, y: 0.0, width: F64(width), height: F64(height) })
+    expect is_within(tab.bounding_box(css(".tile[aria-current=true]")), choices)
+    for label in ["Today's scramble", "New scramble", "New tide scramble", "Close"] {
+      expect is_within(tab.bounding_box(label), picker)
+        and not tab.bounding_box(label).overlaps(choices)
+    }
+
+    tab.click("Close")
+  }
 }
