@@ -42,6 +42,16 @@ pub view Help(on.close) {
         <b>"A barge passes when its bridge is up, "</b>
         "once its number has counted down and gone."
       </li>
+      <li>
+        <b>"A tide barge waits only 1, 2 or 3 moves. "</b>
+        "It's purple, with a sail. Its white disc says when it arrives, and the hourglass beside it "
+        "how long it then waits. It passes in the first of those moves that has its bridge up, and "
+        "a bridge that's coming down isn't up."
+      </li>
+      <li>
+        <b>"If a tide barge turns back, the game is lost, "</b>
+        "though you can still undo. A bridge has a warning sign when raising it would lose at once."
+      </li>
     </ul>
     <div class="wide-only"><shortcuts.Sheet commands={commands.commands}/></div>
     <footer><button class="primary" on.click={on.close()}>"Back to the bridges"</button></footer>

@@ -183,3 +183,10 @@ test "the warnings follow the bridge that comes down next" {
   press_keys(tab, "B")
   expect tab.is_visible("Bridge B comes down next") and warned(tab) == ""
 }
+
+test "How to play explains the tide barge, and how a game is lost" {
+  tab = open_level(last_chance)
+  tab.click("How to play")
+  expect tab.texts(css(".help li b"))[4..]
+    == ["A tide barge waits only 1, 2 or 3 moves.", "If a tide barge turns back, the game is lost,"]
+}

@@ -71,8 +71,8 @@ pub const tour: List<Level> = [
   // With six choices a move, a par above 6 would make a hint slow on a phone.
   Level {
     title: "Crosscurrents",
-    advice: "Two of the five bridges are up, and four barges want them. Only the green one will "
-      + "wait for you.",
+    advice: "Now two of the five bridges are up at once. Of the four barges, only the green one "
+      + "will wait as long as it must.",
     par: 6,
     legs: [
       Leg { lanes: (3, 2), is_up: true, barge: :coming(2) },
