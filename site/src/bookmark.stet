@@ -43,9 +43,11 @@ fn Bookmark.game_in(self, choice: Choice) -> SavedGame {
 
 pub fn Bookmark.moves_in(self, choice: Choice) -> List<Move> { @game_in(choice).moves }
 
-// Whether the level's game is marked as lost, and whether the one that was thrown away is.
+// Whether the level's game is marked as lost, and whether the one that was thrown away is. A game
+// with no moves is never listed, so it has no mark.
 spec fn Bookmark.marks_in(self, choice: Choice) -> (Bool, Bool) {
-  (@game_in(choice).is_lost, game_among(@thrown_away, choice).is_lost)
+  (kept, thrown) = (@game_in(choice), game_among(@thrown_away, choice))
+  (kept.is_lost and not kept.moves.is_empty(), thrown.is_lost and not thrown.moves.is_empty())
 }
 
 // Every game that has been begun, apart from the one in `choice`.
@@ -73,7 +75,7 @@ spec fn Bookmark.differs_only_in(self, choice: Choice, before: Bookmark) -> Bool
 
 pub fn Bookmark.keep(edit self, choice: Choice, game: Game) {
   claim @choice == choice and @moves_in(choice) == game.moves
-  claim @marks_in(choice).0 == game.is_lost()
+  claim @marks_in(choice).0 == (game.is_lost() and not game.moves.is_empty())
   claim @differs_only_in(choice, old self)
 
   // Of all that a player can do on the board, only a win forgets a Restart.

@@ -2,6 +2,8 @@
 import ./lanes { Lanes, lined_up }
 import ./riders { Rider }
 
+part proofs/tides
+
 pub type MovesAway = Int where 1 <= it
 
 // How many more moves a tide barge will wait at its bridge.
@@ -20,7 +22,7 @@ pub type Barge =
 
 pub fn Barge.is_clear(self) -> Bool { self is :absent | :passed }
 
-fn Barge.after_move(self, is_bridge_up: Bool) -> Barge {
+pub fn Barge.after_move(self, is_bridge_up: Bool) -> Barge {
   // A barge never passes a bridge that's down, and never misses one that's up.
   spec has_arrived = self is :waiting | :tide_waiting(_)
   claim (result == :passed) == (self == :passed or (has_arrived and is_bridge_up))

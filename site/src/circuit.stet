@@ -104,6 +104,11 @@ pub fn Circuit.after(self, move: Move) -> Circuit {
     result.bridges[at] == met.bridge and result.stretches[next] == met.over_deck + met.by_side_path
   }
 
+  // A barge goes by its bridge as the move leaves it, so one that comes down isn't up for it.
+  claim every at, bridge in @bridges {
+    result.bridges[at].barge == bridge.barge.after_move(result.bridges[at].is_up)
+  }
+
   // The animation is drawn from `passage`, which tells the same story.
   claim every at in 0..@bridges.size {
     result.bridges[at] == @passage(at, move).bridge

@@ -44,6 +44,27 @@ pub proof fn played_in_part(start: Circuit, moves: [Move], count: Int) {
   if count < moves.size { played_in_part(start, moves[..moves.size - 1], count) }
 }
 
+// A lost game is never won, however it goes on.
+pub proof fn lost_for_good(circuit: Circuit, count: Int) {
+  require is_lost(circuit)
+  claim not can_win_in(circuit, count)
+
+  prove every moves: List<Move> { not wins(circuit, moves) } by {
+    if not moves.is_empty() and played(circuit, moves) is not none {
+      played_in_part(circuit, moves, 1)
+    }
+  }
+}
+
+// So the first move of a win doesn't lose.
+pub proof fn begins_safely(start: Circuit, moves: [Move]) {
+  require wins(start, moves) and not moves.is_empty()
+  claim played(start, [moves[0]]) is some(next) and not is_lost(next)
+
+  played_in_part(start, moves, 1)
+  if moves.size > 1 { played_in_part(start, moves, 2) }
+}
+
 // None of the club is waiting, and any two of them share a stretch with no stranger in between.
 spec fn rides_together(circuit: Circuit, club: Club) -> Bool {
   nobody_waits = every bridge in circuit.bridges {

@@ -27,6 +27,15 @@ pub fn hint_for(game: Game) -> Hint? {
     }) and not can_win_in(game.circuit, moves_left - 1)
   }
 
+  // Following a hint never loses, and on a game that's lost it always says to undo.
+  claim if result is some(:play(move, _)) {
+    played(game.circuit, [move]) is some(next) and not goal.is_lost(next)
+  }
+
+  claim if game.is_lost() and not game.moves.is_empty() {
+    result is some(:undo(count)) and count >= 1
+  }
+
   // The player is only sent back if there's no quick win, and then never loses a good move.
   claim if result is some(:undo(count)) {
     kept = game.moves.size - count
@@ -37,6 +46,7 @@ pub fn hint_for(game: Game) -> Hint? {
   }
 
   if solver.shortest_win(game.circuit, max(game.level.par, foresight)) is some(moves) {
+    proof if not moves.is_empty() { goal.begins_safely(game.circuit, moves) }
     return :play(try moves.first(), moves.size)
   }
 

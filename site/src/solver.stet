@@ -18,7 +18,11 @@ pub fn shortest_win(start: Circuit, max_moves: Int) -> List<Move>? {
   claim terminates
 
   if goal.is_won(start) { return [] }
-  if goal.is_lost(start) { return none }
+  if goal.is_lost(start) {
+    proof goal.lost_for_good(start, max_moves)
+    return none
+  }
+
   var seen = Set.of([start])
   var frontier: List<Attempt> = [Attempt { circuit: start, moves: [] }]
   for depth in 0..max_moves {

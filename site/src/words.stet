@@ -51,8 +51,9 @@ pub fn about_loss(missed: [Int]) -> Text {
 expect about_loss([0, 2, 4]) == "The barges at A, C and E turned back."
 
 pub fn about_refusal(refusal: Refusal) -> Text {
-  accepted = "Type a number from 1 to 65535, or a date from {first_daily} up to today, as YYYY-MM-DD. "
-    + "For a tide scramble, put T directly before its number, as in T7."
+  accepted =
+    "Type a number from 1 to 65535, or a date from {first_daily} up to today, as YYYY-MM-DD. "
+      + "For a tide scramble, put T directly before its number, as in T7."
   match refusal {
     :not_accepted => accepted
     :not_out_yet => "That daily isn't out yet. {accepted}"
