@@ -61,7 +61,6 @@ pub proof fn begins_safely(start: Circuit, moves: [Move]) {
   require wins(start, moves) and not moves.is_empty()
   claim played(start, [moves[0]]) is some(next) and not is_lost(next)
 
-  played_in_part(start, moves, 1)
   if moves.size > 1 { played_in_part(start, moves, 2) }
 }
 
