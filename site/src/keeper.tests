@@ -4,7 +4,7 @@ import random
 import test_tabs { BrowserTab, css, wait }
 import ./circuit { Circuit }
 import ./goal
-import ./helpers { checklist, go_to_level, open_level, raised, score }
+import ./helpers { both_tours, checklist, go_to_level, keep_it_up, open_level, raised, score }
 import ./layout
 import ./levels
 import ./riders { Club }
@@ -32,7 +32,42 @@ fn Session.now(self) -> read Position { @history[@history.size - 1] }
 
 fn Session.lower(self) -> Int { @picked else @now().up[0] }
 
+// How many tide barges have been missed, in a game that had these bridges up after each move. It
+// goes by the timetables that they set out with.
+fn Session.missed_in(self, ups: [List<Int>]) -> Int {
+  var missed = 0
+  for at, bridge in @history[0].circuit.bridges {
+    (first, end) = match bridge.barge {
+      :tide_coming(away, wait) => (Int(away), Int(away) + wait)
+      :tide_waiting(wait) => (0, Int(wait))
+      else => continue
+    }
+
+    if ups.size >= end and not ups[first..end].any(up => up.has(at)) { missed += 1 }
+  }
+
+  missed
+}
+
+fn Session.ups(self) -> List<List<Int>> { @history[1..].map(position => position.up) }
+
+fn Session.missed(self) -> Int { @missed_in(@ups()) }
+
+fn Session.up_after(self, raise: Int) -> List<Int> {
+  @now().up.filter(it => it != @lower()) + [raise]
+}
+
+// The letters of the bridges that it would lose the game to raise.
+fn Session.warnings(self) -> List<Text> {
+  if @missed() > 0 { return [] }
+  List
+    .filled_by(@now().circuit.bridges.size, at => at)
+    .filter(at => not @now().up.has(at) and @missed_in(@ups() + [@up_after(at)]) > 0)
+    .map(at => "{bridge_letter(at)}")
+}
+
 fn Session.press(edit self, at: Int) {
+  if @missed() > 0 { return }
   if @now().up.has(at) {
     @picked = at
   } else if not goal.is_won(@now().circuit) {
@@ -43,7 +78,7 @@ fn Session.press(edit self, at: Int) {
       @before_restart = none
     }
 
-    @history.push(Position { circuit, up: @now().up.filter(it => it != lower) + [at] })
+    @history.push(Position { circuit, up: @up_after(at) })
     @keep(@history.size)
   }
 }
@@ -70,7 +105,7 @@ fn Session.keep(edit self, count: Int) {
   @has_hint = false
 }
 
-fn plain_checklist(circuit: Circuit) -> List<Text> {
+fn plain_checklist(circuit: Circuit, missed: Int) -> List<Text> {
   queued = circuit.bridges.flat_map(bridge => bridge.lanes.queues.flat_map(queue => queue))
   clubs = Club.all.map(club => {
     var groups = 0
@@ -88,15 +123,18 @@ fn plain_checklist(circuit: Circuit) -> List<Text> {
   })
 
   barges = circuit.bridges.map(bridge => bridge.barge).filter(barge => barge != :absent)
-  clubs + ["Barges {barges.count(it => it == :passed)} of {barges.size} past"]
+  turned_back: Text = if missed > 0 { ", {missed} turned back" } else { "" }
+  clubs + ["Barges {barges.count(it => it == :passed)} of {barges.size} past{turned_back}"]
 }
 
 fn compare(tab: BrowserTab, session: Session, par: Int) {
   expect score(tab) == "{(session.history.size - 1).with_noun("move", "moves")}, par {par}"
   expect raised(tab) == session.now().up.sorted().map(at => bridge_letter(at)).join("")
   expect tab.texts(css(".bridge.next")) == [bridge_letter(session.lower())]
-  expect checklist(tab) == plain_checklist(session.now().circuit)
-  expect tab.is_enabled("Undo") == (session.history.size > 1 or session.before_restart is not none)
+  expect checklist(tab) == plain_checklist(session.now().circuit, session.missed())
+  expect tab.texts(css(".bridge.losing")) == session.warnings()
+  expect tab.is_enabled(css(".controls button", text: "Undo"))
+    == (session.history.size > 1 or session.before_restart is not none)
   expect tab.count(css(".restarted"))
     == Int(session.history.size == 1 and session.before_restart is not none)
 }
@@ -180,7 +218,7 @@ fn take_step(tab: BrowserTab, edit session: Session, step: Step, bridge: Int) {
 }
 
 fn play_at_random(number: Int) {
-  level = levels.tour[number - 1]
+  level = both_tours[number - 1]
   tab = open_level(number)
   var session = Session(level), rng = random.new(number)
   for _ in 0..120 {
@@ -207,6 +245,13 @@ test "a session with two of four bridges up goes as the plain account says" {
 test "a session with two of five bridges up goes as the plain account says" {
   set_time_limit(120s)
   play_at_random(11)
+}
+
+test "a session with tide barges goes as the plain account says" {
+  set_time_limit(120s)
+
+  // Level 18 is Crosscurrents, which has five bridges and three tide barges.
+  play_at_random(each(keep_it_up, 18))
 }
 
 // Each level has one game, whichever tab it's played in. Leaving a game that's won starts it again.
