@@ -118,7 +118,7 @@ def restart_graphics(browser):
     assert browser.becomes_true(SHOWS_WATER), "the map is gone after a restart of the graphics"
 
 
-def main():
+def with_browser(*checks):
     program = os.environ.get("CHROME_PATH") or shutil.which("chromium") or skip("no Chromium")
     files = functools.partial(http.server.SimpleHTTPRequestHandler, directory=os.environ["SITE"])
     server = http.server.ThreadingHTTPServer(("127.0.0.1", 0), files)
@@ -126,10 +126,11 @@ def main():
     with tempfile.TemporaryDirectory(ignore_cleanup_errors=True) as profile:
         browser = Browser(program, profile, f"http://127.0.0.1:{server.server_port}/")
         try:
-            wipe_every_canvas(browser)
-            restart_graphics(browser)
+            for check in checks:
+                check(browser)
         finally:
             browser.close()
 
 
-main()
+if __name__ == "__main__":
+    with_browser(wipe_every_canvas, restart_graphics)

@@ -1,0 +1,58 @@
+#!/usr/bin/env python3
+"""Opening a tide scramble, or any hint, takes a second at most.
+
+A page test's clock is simulated, so this times the built page in Chromium. The cases were among the
+slowest in a one-off run, which dealt every tide scramble and asked for hints in games on each.
+"""
+import json
+import sys
+
+sys.dont_write_bytecode = True
+from graphics_reset import with_browser
+
+SLOW_DEALS = [932, 33573, 59221, 34835]
+
+# A move is the bridge that's raised and the one that's lowered. None of these games has a quick
+# win, so the hint has to try everything.
+SLOW_HINTS = [
+    ({"tide_scramble": 49401}, "ED CA BC CE AC CB"),
+    ({"tide_scramble": 50619}, "EB AC DE CA EC AE CA"),
+    ({"tide_tour": 5}, "BA AB DA BE EB CD DE EC BE CB"),
+    ({"tide_tour": 6}, "DB CD DC CA BD DB BC CB BD"),
+    ({"tide_tour": 7}, "CD DC AD BA CB DC AD CA"),
+]
+
+
+def check_press(browser, label, selector, words):
+    """Presses a button, which has a second to put these words on the page."""
+    browser.run(f"""
+      window.started = performance.now();
+      [...document.querySelectorAll("button")].find(it => it.textContent == "{label}").click();
+    """)
+    assert browser.becomes_true(
+        f'document.querySelector("{selector}")?.textContent.includes("{words}")'), words
+    took = browser.run("performance.now() - started")
+    assert took <= 1000, f"{label} took {took:.0f} ms to show: {words}"
+
+
+def open_slow_deals(browser):
+    for number in SLOW_DEALS:
+        browser.open_game()
+        browser.run('document.querySelector("[aria-label=Levels]").click()')
+        assert browser.becomes_true('document.querySelector(".lookup input") != null')
+        browser.run('document.querySelector(".lookup input").focus()')
+        browser.call("Input.insertText", browser.tab, text=f"T{number}")
+        check_press(browser, "Open", ".brief h2", f"Tide scramble {number}")
+
+
+def ask_for_slow_hints(browser):
+    for choice, game in SLOW_HINTS:
+        moves = [{"raise": "ABCDE".index(up), "lower": "ABCDE".index(down)}
+                 for up, down in game.split()]
+        bookmark = json.dumps({"choice": choice, "moves": moves})
+        browser.run(f"sessionStorage.clear(); localStorage['bridge-up.bookmark'] = '{bookmark}'")
+        browser.open_game()
+        check_press(browser, "Hint", ".hint", "no quick way")
+
+
+with_browser(open_slow_deals, ask_for_slow_hints)
