@@ -11,7 +11,7 @@ tour of twelve, a tide tour of eight, a daily scramble and random ones with or w
 any scramble by its number or date. The browser remembers your games and your best scores.
 
     stet run --watch    # serves it at http://127.0.0.1:8080
-    stet test --scripts # the page's tests need Chromium, and the script needs Python too
+    stet test --scripts # the page's tests need Chromium, and the scripts need Python too
     stet prove
 
 It's written in Stet, whose pages are experimental. It has only been tried in Chromium.
@@ -73,7 +73,10 @@ It's written in Stet, whose pages are experimental. It has only been tried in Ch
   38 pixels across, and clear of the decks and lanes. A small map shrinks to make room for them.
 - In those windows a barge's figures are in type of 11 pixels or more, and cover no rider, deck or
   lane. Today's scramble is in view when Levels opens.
-- Opening a tide scramble, or any hint, takes a second at most.
+- Opening a tide scramble, or any hint, takes a second at most. The slowest found took under 0.2 s on a
+  server. To keep it so, a circuit with five bridges and two up has a par of 6 at most.
+- A build from before the tides can't read a bookmark that names a tide level. A tab that's still on
+  such a build may then save over the unfinished games. Best scores are safe.
 
 ## Where the brief was silent
 
@@ -108,21 +111,25 @@ These are proved, for every circuit and every move:
 | Each bridge meets the whole of its own stretch, in order. Whoever gets past ends on the next stretch, in the order that they went. | `Circuit.after` |
 | No move loses or duplicates a rider. In any game, everyone who set out is there just once. | `Circuit.after`, `Game` |
 | A barge comes one move nearer each time, and passes just when it has arrived and its bridge is up. | `Barge.after_move` |
+| A tide barge passes just when its bridge is up in one of the moves that it waits, and turns back just when the last of them goes by without that. A bridge that comes down in a move isn't up for it. | `bridge.keeps_its_tide`, `Circuit.after` |
 | The game is won just when every club is together and every barge has passed. It then takes no more moves. | `goal.is_won`, `Game.play` |
+| The game is lost just when a barge has turned back. It then takes no more moves, and is never won. | `goal.is_lost`, `goal.lost_for_good`, `Game.play` |
+| A move is one to warn of just when it can be made, and leaves a tide barge's bridge down at its last chance. | `forecast.would_lose` |
 | Playing a move, and searching for a win, always come to an end without a panic. | `Game.play`, `solver.shortest_win` |
 | A game's position is always the one that its moves lead to. Rewinding it keeps just the moves asked for, and playing its moves again gives all of it back. | `Game`, `Game.rewound`, `Game.new` |
 | Saving a game, restarting it or taking that back leaves every other level's moves and Restart as they were. | `Bookmark.keep`, `.restart`, `.take_back_restart` |
 | Restart keeps the moves that it throws away, in place of any that it kept before. It keeps none of a won game, and changes nothing that's saved at 0 moves. Saving a later game forgets them just when that game is won. | `Bookmark.restart`, `Bookmark.keep` |
 | A Restart is taken back only at 0 moves, and only once. It gives back just those moves, and on their own level they make exactly the game that was thrown away. | `Bookmark.take_back_restart`, `game.comes_back_from_its_moves` |
-| What's typed is accepted just when it's a number from 1 to 65535, or a date from the first daily up to the day that's given as today. It then names that very scramble. | `lookup.find_scramble` |
-| A scramble, daily or not, can be won in its par and can't be won in fewer. | `Choice.level`, `solver.shortest_win` |
-| A hint's move begins a shortest win, which takes as many moves as the hint says. | `hints.hint_for` |
+| A saved game with any moves is marked as lost just when it was, and the mark goes with it through a Restart and back. | `Bookmark.keep`, `.restart`, `.take_back_restart` |
+| What's typed is accepted just when it's a number from 1 to 65535, with or without a T or t before it, or a date from the first daily up to the day that's given as today. It then names that very scramble. | `lookup.find_scramble` |
+| A scramble of any kind can be won in its par and can't be won in fewer. A tide scramble's par is 5 to 7. | `Choice.level`, `tide_scramble.level`, `solver.shortest_win` |
+| A hint's move begins a shortest win, which takes as many moves as the hint says. It never loses, and after a move that has lost, the hint is to undo. | `hints.hint_for` |
 | A hint says to undo only if there's no win within five more moves, or within par if that's more. It then goes back to the last position from which par could be made, provided that the level's par is right. | `hints.hint_for` |
 
 The proofs stop short of the page. It's only tested that the page gives these rules the right game,
 and shows what they answer. Outside a move and the search, they don't rule out a panic, or a call that
-never ends, as dealing a scramble might. A one-off run dealt every numbered scramble, and every daily
-one from 2027 to 2126, and met neither.
+never ends, as dealing a scramble might. One-off runs dealt every numbered scramble, with tides and
+without, and every daily one from 2027 to 2126, and met neither.
 
 These are checked on every call, and a panic follows if one fails: a circuit has at least two bridges
 and starts with empty lanes, `Circuit.after` is given an allowed move, and a game is only rewound to a
@@ -130,10 +137,15 @@ move that it has.
 
 These are only tested:
 
-- Each tour level's par is right, by a search of every shorter game.
+- The par of each level in both tours is right, by a search of every shorter game. Each tide level has
+  a game that would make par if barges waited, and is lost.
 - A level's letters give its riders their clubs and pennants.
 - Each day and each press of New scramble deals another puzzle, which is well mixed and has a barge.
-  Two deals are written out in full, since a saved game only names its scramble.
+  Four deals are written out in full, since a saved game only names its scramble.
+- Tide scrambles have two or more tide barges, and come in every shape and par. The slowest deals and
+  hints that a one-off run found are timed in the built page.
+- A lost game at the page: its card, its notes, its lack of a score, and its mark in Levels. Which
+  bridges warn is compared with the plainer account below.
 - The keys, Undo, Restart, a reload, the checklist, the best scores, and which bridge comes down next.
   Long sessions at the page, in one tab and in three, are compared with a plainer account of them.
 - That a held U stops at 0 moves, and that a Restart outlasts a reload and is shared between tabs.
@@ -143,24 +155,26 @@ These are only tested:
 - The animation keeps the rules too. In sampled frames of generated games, nobody jumps, collides or is
   on a deck that isn't flat, and no barge is under a deck that isn't fully up.
 - The numeral on a barge counts down, and stays upright when the map is turned. It's read back from
-  the canvas's pixels, as are some of the riders, their jerseys and the decks.
+  the canvas's pixels, as are some of the riders, their jerseys and the decks. So are a tide barge, its
+  turning back and its tag, and the size of the figures on Two Tides at 320x568.
+- By their outlines, no figure covers another, or anywhere that a rider can be, at a sample of scales.
 - The buttons turn with the map at any zoom, and the map comes back if the browser wipes its canvases.
-- The buttons are whole and clear of the decks and lanes: on every tour level at the two smallest
-  sizes, and on four of them in a sample of larger windows.
+- The buttons are whole and clear of the decks and lanes: on every level of both tours and three tide
+  scrambles at the two smallest sizes, and on four levels in a sample of larger windows.
 - The rest of the page: its words, the stars, saving, and the layout on a phone.
 
 The scenery was only checked by eye. Nobody has listened to the sounds.
 
 ## The code
 
-It's all in site/src, apart from one script in test/.
+It's all in site/src, apart from two scripts in test/.
 
 | Part | Files |
 |-|-|
 | The rules, with no vars or views | riders, lanes, bridge, circuit, goal, game, forecast, bookmark |
-| Levels and hints | layout, levels, scramble, choice, lookup, solver, hints |
-| Why the solver misses no win | proofs/solver |
-| Where things are, and how they move | track, approach, scene, ride |
+| Levels and hints | layout, levels, tide_levels, scramble, tide_scramble, choice, lookup, solver, hints |
+| Why the solver misses no win, and a tide barge keeps to its wait | proofs/ |
+| Where things are, and how they move | track, approach, scene, figures, ride |
 | Painting | paint/ |
 | State and sound | keeper, playback, saved, commands, sounds |
 | Views and their words | app, board, checklist, logbook, chips, level_picker, help, words |
