@@ -8,7 +8,8 @@ Press a bridge, or its letter, to raise it. The bridge with the dark button come
 rides one stretch. Where two are up, press one to make it the next to come down. The notes beside the
 map say what each closure would do, and there's Undo (U), Restart (R) and a Hint (H). Levels (L) has a
 tour of twelve, a tide tour of eight, a daily scramble and random ones with or without tides, and opens
-any scramble by its number or date. The browser remembers your games and your best scores.
+any scramble by its number or date. Share (S) copies a link for a friend. The browser remembers your
+games and your best scores.
 
     stet run --watch    # serves it at http://127.0.0.1:8080
     stet test --scripts # the page's tests need Chromium, and the scripts need Python too
@@ -66,6 +67,25 @@ It's written in Stet, whose pages are experimental. It has only been tried in Ch
 - Typing there works no shortcut. The field doesn't take the focus when Levels opens, so a phone's
   keyboard stays down.
 
+## Sending a link
+
+- Share, or S, copies a line of text, a space and a link, and says "Copied". If the browser won't copy,
+  a dialog shows both. The card of a won game has Share too. It changes no game.
+- An unfinished game's link, lost or not, opens its level with those moves on the board, and play goes
+  on as in any game. A hint or the pick of a bridge isn't sent.
+- A won game's link, and one at 0 moves, has no moves. It opens the level as Levels does, with any
+  unfinished game that the player has there.
+- If a link's moves take the place of an unfinished game, that game is kept as a Restart keeps it, and
+  a line says so. It comes back by Undo at 0 moves, until a later Restart, link or win on that level
+  forgets it. If the link only carries that game further, nothing is given up, so nothing is kept.
+- A link acts once, as it's opened, and then leaves the address. It never earns a star or a best score.
+- A link changes nothing if it names no level, has been cut short, or has moves that can't all be
+  played or that win. The page then says "That link isn't a game." until the position changes.
+- A link opens a daily once that date has begun anywhere on Earth, since a friend's today may be the
+  player's tomorrow. A later date, or one before 2027-01-01, names no level.
+- A link is the page's own address, in whatever folder, and then a part such as `#tour/12/3/BAABCA`.
+  That's the level, the number of moves, and the bridges that each move raised and lowered.
+
 ## Limits
 
 - A browser that's killed may forget its last minute of moves and scores.
@@ -73,6 +93,8 @@ It's written in Stet, whose pages are experimental. It has only been tried in Ch
   38 pixels across, and clear of the decks and lanes. A small map shrinks to make room for them.
 - In those windows a barge's figures are in type of 11 pixels or more, and cover no rider, deck or
   lane. Today's scramble is in view when Levels opens.
+- At 320x568 with a touch screen, the three buttons at the top, Hint and Share are whole and in view.
+  A hint's words are scrolled into view when it's asked for.
 - Opening a tide scramble, or any hint, takes a second at most. The slowest found took under 0.2 s on a
   server. To keep it so, a circuit with five bridges and two up has a par of 6 at most.
 - A build from before the tides can't read a bookmark that names a tide level. A tab that's still on
