@@ -68,8 +68,9 @@ dialog { background: var(--paper); color: var(--ink); }
 }
 
 .controls button { padding-inline: 0.55rem; gap: 0.3rem; }
-.controls [role="status"] { flex-basis: 100%; }
-.controls .hint { margin-top: 0.5rem; padding: 0.4rem 0.6rem; border-radius: 8px; background: #ffe9a8; }
+.controls [role="status"] { flex-basis: 100%; scroll-margin: 0.5rem; }
+.controls :is(.hint, .link-notice) { margin-top: 0.5rem; padding: 0.4rem 0.6rem; border-radius: 8px; background: #ffe9a8; }
+.controls .link-notice { background: #d5e7ec; }
 .controls .restarted { margin-top: 0.2rem; font-size: 0.875rem; }
 .score { flex: 1; display: grid; line-height: 1.15; white-space: nowrap; }
 

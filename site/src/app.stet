@@ -1,5 +1,6 @@
 // The page's frame. The rules start in circuit.stet, and the state is in keeper.stet.
 import icons { Icon }
+import router
 import widgets/shortcuts
 import widgets/tooltips
 import ./board { Board }
@@ -38,6 +39,18 @@ fn hear_key(event: KeyEvent) {
   // A held U stops at 0 moves, or it would take back a Restart and then undo that game too.
   if event.repeat and wanted == :undo and keeper.game.moves.is_empty() { return }
   run(wanted)
+}
+
+// A link is taken out of the address as it's opened, so that a reload doesn't open it again.
+task follow_link {
+  restart on router.fragment()
+
+  fragment = router.fragment()
+  if fragment.is_empty() { return }
+  router.replace(Href.on_this_site(router.url.cut('#').0) else "#")
+  @overlay = none
+  keeper.open_link(fragment)
+  if keeper.link_notice is not none { Window.scroll_into_view("status") }
 }
 
 view Page() {
@@ -115,7 +128,10 @@ view Controls() {
     <button disabled={keeper.game.is_won()} on.click={keeper.ask_for_hint()}>
       <Icon name={icons.lightbulb}/>"Hint"
     </button>
-    <div role="status">
+    <div id="status" role="status">
+      if keeper.link_notice is some(notice) {
+        <p class="link-notice">{words.about_link(notice)}</p>
+      }
       if keeper.can_take_back_restart { <p class="restarted">"Undo brings your game back."</p> }
       if keeper.hint is some(hint) {
         <p class="hint">{words.about_hint(hint, keeper.game.is_lost())}</p>

@@ -131,6 +131,26 @@ pub fn Bookmark.take_back_restart(edit self, choice: Choice) {
   @set_thrown_away(SavedGame { choice })
 }
 
+// Takes in the game from a link. Returns true if an unfinished game of the player's had to make
+// way, which is then kept as a Restart keeps it.
+pub fn Bookmark.receive(edit self, choice: Choice, shared: Game) -> Bool {
+  own = Game(shared.level, moves: @moves_in(choice))
+  if own.is_won() or shared.moves.starts_with(own.moves) {
+    @keep(choice, shared)
+    return false
+  }
+
+  // A link that has no moves just opens the level.
+  if shared.moves.is_empty() {
+    @keep(choice, own)
+    return false
+  }
+
+  @restart(choice, own)
+  @keep(choice, shared)
+  true
+}
+
 fn Bookmark.set_game(edit self, game: SavedGame) {
   @set_aside = @games_besides(game.choice)
   @choice = game.choice

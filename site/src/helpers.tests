@@ -22,6 +22,15 @@ pub fn open_game() -> BrowserTab {
   tab
 }
 
+// Opens a link in another browser, which starts with nothing saved.
+pub fn open_link(address: Str) -> BrowserTab {
+  tab = open_tab(address, browser: "friend")
+  tab.set_frame_rate(4)
+  tab
+}
+
+pub fn title(tab: BrowserTab) -> Text { tab.texts(css(".brief h2")).join("") }
+
 pub fn score(tab: BrowserTab) -> Text { tab.texts(css(".score > *")).join(", ") }
 
 // The letters of the bridges that are up.

@@ -4,6 +4,7 @@ import ./circuit { Move }
 import ./forecast
 import ./game { Game }
 import ./hints { Hint }
+import ./link { Link, Notice, last_daily_at }
 import ./playback
 import ./ride { Ride }
 import ./saved
@@ -96,6 +97,22 @@ pub fn open(chosen: Choice) {
   save()
 }
 
+// Like a hint, it stays until the position changes.
+pub var link_notice: Notice? = none
+
+pub fn open_link(fragment: Str) {
+  @link_notice = :not_a_game
+  sent = Link.parse(fragment) else return
+  shared = sent.game(last_daily_at(Clock.now())) else return
+
+  if @game.is_won() { restart() }
+  has_made_way = saved.receive(sent.choice, shared)
+  @choice = sent.choice
+  @watched = none
+  show(Game(shared.level, moves: saved.moves_in(sent.choice)))
+  @link_notice = if has_made_way { :own_game_kept } else { none }
+}
+
 // Tabs on the same level share one game, so that neither saves over the other's moves.
 task follow_other_tabs {
   restart on saved.moves_in(@choice)
@@ -113,6 +130,7 @@ fn show(take other: Game) {
 fn forget_plans() {
   @hint = none
   @picked_to_lower = none
+  @link_notice = none
 }
 
 fn save() { saved.keep(@choice, @game) }

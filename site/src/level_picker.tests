@@ -1,5 +1,5 @@
 import test_tabs { BoundingBox, BrowserTab, css, open_blank_tab, open_tab, wait }
-import ./helpers { open_game, go_to_level, open_level, play, press_keys, raised, score }
+import ./helpers { open_game, go_to_level, open_level, play, press_keys, raised, score, title }
 
 with test_tabs
 
@@ -7,8 +7,6 @@ fn deal(tab: BrowserTab, button: Str) {
   tab.click("Levels")
   tab.click(button)
 }
-
-fn title(tab: BrowserTab) -> Text { tab.texts(css(".brief h2")).join("") }
 
 // The lanes, the barges and the riders, as the notes give them.
 fn puzzle(tab: BrowserTab) -> Text {

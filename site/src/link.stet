@@ -10,6 +10,9 @@ import ./tide_levels { TideIndex }
 
 pub data Link { choice: Choice, moves: List<Move> = [] }
 
+// What a player has to be told about a link that they've opened.
+pub type Notice = not_a_game | own_game_kept
+
 // A won game gives no moves away.
 pub fn Link.to(choice: Choice, game: Game) -> Link {
   claim result.choice == choice
@@ -18,7 +21,10 @@ pub fn Link.to(choice: Choice, game: Game) -> Link {
   if game.is_won() { Link { choice } } else { Link { choice, moves: game.moves } }
 }
 
-// The game that the link opens. `last_daily` is the latest that anyone can have been dealt.
+// The latest daily that anyone can have been dealt. The first midnight is 14 hours ahead of UTC.
+pub fn last_daily_at(now: Moment) -> time.Date { time.date(now + 14h) }
+
+// The game that the link opens, if it's a game at all.
 pub fn Link.game(self, last_daily: time.Date) -> Game? {
   if not is_dealt(@choice, last_daily) { return none }
   game = Game(@choice.level(), moves: @moves)

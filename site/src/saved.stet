@@ -52,6 +52,12 @@ pub fn take_back_restart(choice: Choice) {
   @tab_choice_slot.set(choice)
 }
 
+// Returns true if a game of the player's had to make way.
+pub fn receive(choice: Choice, shared: Game) -> Bool {
+  @tab_choice_slot.set(choice)
+  @bookmark_slot.change(it => it.receive(choice, shared))
+}
+
 pub fn best(title: Str) -> Int? { @records_slot.value.best.get(title) }
 
 pub fn record_win(title: Str, moves: Int) {

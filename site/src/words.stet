@@ -3,6 +3,7 @@ import ./bridge { Bridge }
 import ./choice { Choice }
 import ./hints { Hint }
 import ./levels
+import ./link { Notice }
 import ./lookup { Refusal, first_daily }
 import ./tide_levels
 
@@ -58,6 +59,11 @@ pub fn about_refusal(refusal: Refusal) -> Text {
     :not_accepted => accepted
     :not_out_yet => "That daily isn't out yet. {accepted}"
   }
+}
+
+pub table about_link(notice: Notice) -> Str {
+  :not_a_game    => "That link isn't a game."
+  :own_game_kept => "To get your own game back, undo to 0 moves and then once more."
 }
 
 pub fn about_hint(hint: Hint, is_lost: Bool) -> Text {
