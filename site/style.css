@@ -43,6 +43,9 @@
 .masthead button { color: inherit; }
 .masthead button:hover { background: #3b4d59; }
 
+/* At the bottom, a toast would cover a phone's buttons. */
+.toasts { --toasts-inset: 3.5rem 1rem auto auto; }
+
 dialog { background: var(--paper); color: var(--ink); }
 
 .brief {
@@ -67,7 +70,8 @@ dialog { background: var(--paper); color: var(--ink); }
   border-block: 1px solid var(--rule);
 }
 
-.controls button { padding-inline: 0.55rem; gap: 0.3rem; }
+/* With each icon above its word, the score and four buttons fit on one line of a small phone. */
+.controls button { flex-direction: column; gap: 0.1rem; padding: 0.25rem 0.5rem; font-size: 0.8125rem; line-height: 1; }
 .controls [role="status"] { flex-basis: 100%; scroll-margin: 0.5rem; }
 .controls :is(.hint, .link-notice) { margin-top: 0.5rem; padding: 0.4rem 0.6rem; border-radius: 8px; background: #ffe9a8; }
 .controls .link-notice { background: #d5e7ec; }

@@ -2,6 +2,7 @@
 import icons { Icon }
 import router
 import widgets/shortcuts
+import widgets/toasts
 import widgets/tooltips
 import ./board { Board }
 import ./checklist { Checklist, LossCard, WinCard }
@@ -11,6 +12,7 @@ import ./keeper
 import ./level_picker { LevelPicker }
 import ./logbook { Logbook }
 import ./saved
+import ./sharing { CopyByHand }
 import ./sounds
 import ./words
 
@@ -25,6 +27,7 @@ fn run(wanted: Action) {
     :undo => keeper.undo()
     :restart => keeper.restart()
     :hint => keeper.ask_for_hint()
+    :share => sharing.share()
     :levels => @overlay = :levels
     :help => @overlay = :help
   }
@@ -35,6 +38,9 @@ fn hear_key(event: KeyEvent) {
 
   // A held key presses its bridge once, or it would raise it and then pick it to come down.
   if event.repeat and wanted is :press(_) { return }
+
+  // A held S copies once, or it would pile up notices.
+  if event.repeat and wanted == :share { return }
 
   // A held U stops at 0 moves, or it would take back a Restart and then undo that game too.
   if event.repeat and wanted == :undo and keeper.game.moves.is_empty() { return }
@@ -69,6 +75,8 @@ view Page() {
     </div>
     if @overlay == :levels { <LevelPicker on.close={@overlay = none}/> }
     if @overlay == :help { <Help on.close={@overlay = none}/> }
+    <CopyByHand/>
+    <toasts.ToastList/>
     <tooltips.Tooltips/>
   </main>
 }
@@ -128,6 +136,7 @@ view Controls() {
     <button disabled={keeper.game.is_won()} on.click={keeper.ask_for_hint()}>
       <Icon name={icons.lightbulb}/>"Hint"
     </button>
+    <button on.click={sharing.share()}><Icon name={icons.share_2}/>"Share"</button>
     <div id="status" role="status">
       if keeper.link_notice is some(notice) {
         <p class="link-notice">{words.about_link(notice)}</p>

@@ -6,6 +6,7 @@ import ./game { stars }
 import ./goal
 import ./keeper
 import ./riders { Club }
+import ./sharing
 import ./sounds
 import ./words
 
@@ -57,6 +58,7 @@ pub view WinCard() {
     </p>
     <div class="row">
       <button on.click={keeper.restart()}>"Play again"</button>
+      <button on.click={sharing.share()}>"Share"</button>
       if keeper.choice.next() is some(next) {
         <button class="primary" autofocus on.click={keeper.open(next)}>"Next level"</button>
       } else if keeper.choice.has_tides() {

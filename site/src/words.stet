@@ -1,6 +1,7 @@
 // How the page names things.
 import ./bridge { Bridge }
 import ./choice { Choice }
+import ./game { Game }
 import ./hints { Hint }
 import ./levels
 import ./link { Notice }
@@ -58,6 +59,19 @@ pub fn about_refusal(refusal: Refusal) -> Text {
   match refusal {
     :not_accepted => accepted
     :not_out_yet => "That daily isn't out yet. {accepted}"
+  }
+}
+
+// The line that goes before a link to the game.
+pub fn invitation(game: Game) -> Text {
+  (title, par) = (game.level.title, game.level.par)
+  moves = game.moves.size.with_noun("move", "moves")
+  if game.is_won() {
+    "{title}: won in {moves} (par {par}). Can you match it?"
+  } else if game.moves.is_empty() {
+    "{title}: par {par}. Can you make it?"
+  } else {
+    "{title}: {moves} in. Can you finish it?"
   }
 }
 

@@ -1,0 +1,40 @@
+// Hands the player a line of text and a link to their game.
+import browser
+import widgets/dialog
+import widgets/toasts
+import ./keeper
+import ./link { Link }
+import ./words
+
+// What the browser wouldn't copy.
+var uncopied: Text? = none
+
+pub action share() {
+  restart if running
+
+  page = window.location.href.cut('#').0
+  message =
+    "{words.invitation(keeper.game)} {page}#{Link.to(keeper.choice, keeper.game).fragment()}"
+  if await Clipboard.write(message) {
+    toasts.show("Copied", kind: :success)
+  } else {
+    @uncopied = message
+  }
+}
+
+pub view CopyByHand() {
+  message = @uncopied else return
+
+  <dialog.Dialog aria-label="Share" on.close={@uncopied = none}>
+    <h2>"Share"</h2>
+    <p>"This browser won't copy for you. Copy this by hand, and send it to a friend."</p>
+    <blockquote
+      tabindex="0"
+      autofocus
+      on.mount={window.get_selection()?.select_all_children(element)}
+    >
+      {message}
+    </blockquote>
+    <footer><button class="primary" on.click={@uncopied = none}>"Close"</button></footer>
+  </dialog.Dialog>
+}
