@@ -43,8 +43,8 @@
 .masthead button { color: inherit; }
 .masthead button:hover { background: #3b4d59; }
 
-/* At the bottom, a toast would cover a phone's buttons. */
-.toasts { --toasts-inset: 3.5rem 1rem auto auto; }
+/* A toast goes over the level's words, where it hides no button. */
+.toasts { --toasts-inset: 3.5rem auto auto 0.75rem; }
 
 dialog { background: var(--paper); color: var(--ink); }
 
@@ -72,7 +72,7 @@ dialog { background: var(--paper); color: var(--ink); }
 
 /* With each icon above its word, the score and four buttons fit on one line of a small phone. */
 .controls button { flex-direction: column; gap: 0.1rem; padding: 0.25rem 0.5rem; font-size: 0.8125rem; line-height: 1; }
-.controls [role="status"] { flex-basis: 100%; scroll-margin: 0.5rem; }
+.controls [role="status"] { flex-basis: 100%; scroll-margin: 0.25rem; }
 .controls :is(.hint, .link-notice) { margin-top: 0.5rem; padding: 0.4rem 0.6rem; border-radius: 8px; background: #ffe9a8; }
 .controls .link-notice { background: #d5e7ec; }
 .controls .restarted { margin-top: 0.2rem; font-size: 0.875rem; }
@@ -104,4 +104,15 @@ dialog { background: var(--paper); color: var(--ink); }
   .brief { padding-block: 0.5rem; }
   .brief h2 { font-size: 1.25rem; }
   .brief p { font-size: 0.875rem; }
+
+  /* Everything down to the buttons has to fit in the 14rem that the map leaves. */
+  .masthead { padding-block: 0.125rem; }
+  .controls { padding-block: 0.25rem; }
+}
+
+/* On the smallest phones the name gives way to its buttons, and the margins to the words. */
+@media (max-width: 22.5rem) {
+  .masthead { padding-inline: 0.625rem 0.125rem; }
+  .masthead h1 { font-size: 1.0625rem; white-space: normal; }
+  .brief, .controls { padding-inline: 0.625rem; }
 }

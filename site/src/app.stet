@@ -26,7 +26,10 @@ fn run(wanted: Action) {
     :press(bridge) => keeper.press(bridge)
     :undo => keeper.undo()
     :restart => keeper.restart()
-    :hint => keeper.ask_for_hint()
+    :hint => {
+      keeper.ask_for_hint()
+      if keeper.hint is not none { Window.scroll_into_view("status") }
+    }
     :share => sharing.share()
     :levels => @overlay = :levels
     :help => @overlay = :help
@@ -133,7 +136,7 @@ view Controls() {
     <button disabled={@is_at_start} on.click={keeper.restart()}>
       <Icon name={icons.rotate_ccw}/>"Restart"
     </button>
-    <button disabled={keeper.game.is_won()} on.click={keeper.ask_for_hint()}>
+    <button disabled={keeper.game.is_won()} on.click={run(:hint)}>
       <Icon name={icons.lightbulb}/>"Hint"
     </button>
     <button on.click={sharing.share()}><Icon name={icons.share_2}/>"Share"</button>

@@ -1,4 +1,4 @@
-import test_tabs { BrowserTab, css, open_tab, wait }
+import test_tabs { BoundingBox, BrowserTab, css, open_tab, wait }
 import ./bridge { Barge }
 import ./circuit { Circuit }
 import ./goal
@@ -47,6 +47,13 @@ pub fn press_keys(tab: BrowserTab, letters: Str) {
 }
 
 pub fn checklist(tab: BrowserTab) -> List<Text> { tab.texts(css(".checklist li")) }
+
+pub fn is_within(inner: BoundingBox, outer: BoundingBox) -> Bool {
+  outer.x <= inner.x
+    and inner.x + inner.width <= outer.x + outer.width
+    and outer.y <= inner.y
+    and inner.y + inner.height <= outer.y + outer.height
+}
 
 // Levels are numbered from 1, as they are on the page, and the tide tour's go on from 13.
 pub fn go_to_level(tab: BrowserTab, number: Int) {

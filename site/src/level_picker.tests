@@ -1,5 +1,7 @@
 import test_tabs { BoundingBox, BrowserTab, css, open_blank_tab, open_tab, wait }
-import ./helpers { open_game, go_to_level, open_level, play, press_keys, raised, score, title }
+import ./helpers {
+  is_within, open_game, go_to_level, open_level, play, press_keys, raised, score, title,
+}
 
 with test_tabs
 
@@ -360,13 +362,6 @@ test "on a phone, Levels leaves the keyboard down, and a refusal is in view" {
   expect picker.y <= refusal.y and refusal.y + refusal.height <= picker.y + picker.height
   expect not tab.overflows_horizontally(css(".picker"))
   expect not tab.overflows_horizontally(css(".choices"))
-}
-
-fn is_within(inner: BoundingBox, outer: BoundingBox) -> Bool {
-  outer.x <= inner.x
-    and inner.x + inner.width <= outer.x + outer.width
-    and outer.y <= inner.y
-    and inner.y + inner.height <= outer.y + outer.height
 }
 
 test "on a phone, Levels opens with Today's scramble and the current level in view" {
