@@ -6,7 +6,7 @@
   <title>Bridge Up, Riders Wait</title>
   <meta name="description" content="Raise drawbridges to sort three cycling clubs, and let the barges through.">
   <meta name="theme-color" content="#22303a">
-  <link rel="icon" href="/icon.svg">
+  <link rel="icon" href="icon.svg">
   %SCRIPTS%
   %STYLES%
 </head>

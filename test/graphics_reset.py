@@ -118,9 +118,9 @@ def restart_graphics(browser):
     assert browser.becomes_true(SHOWS_WATER), "the map is gone after a restart of the graphics"
 
 
-def with_browser(*checks):
+def with_browser(*checks, handler=http.server.SimpleHTTPRequestHandler):
     program = os.environ.get("CHROME_PATH") or shutil.which("chromium") or skip("no Chromium")
-    files = functools.partial(http.server.SimpleHTTPRequestHandler, directory=os.environ["SITE"])
+    files = functools.partial(handler, directory=os.environ["SITE"])
     server = http.server.ThreadingHTTPServer(("127.0.0.1", 0), files)
     threading.Thread(target=server.serve_forever, daemon=True).start()
     with tempfile.TemporaryDirectory(ignore_cleanup_errors=True) as profile:

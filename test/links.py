@@ -1,8 +1,10 @@
 #!/usr/bin/env python3
-"""Share works in a browser that won't copy.
+"""Share works in a browser that won't copy, and wherever the page is served.
 
-A page test's clipboard never refuses, so this drives the built page in Chromium.
+A page test's clipboard never refuses, and its page is always at the top of its site. So this drives
+the built page in Chromium.
 """
+import http.server
 import sys
 
 sys.dont_write_bytecode = True
@@ -13,6 +15,21 @@ REFUSALS = [
     'navigator.clipboard.writeText = () => Promise.reject(new DOMException("", "NotAllowedError"))',
     "delete Navigator.prototype.clipboard",
 ]
+
+FOLDER = "games/bridge%20up/"
+
+
+class InFolder(http.server.SimpleHTTPRequestHandler):
+    """Serves the site in FOLDER, and nothing outside it."""
+
+    def translate_path(self, path):
+        _, found, rest = path.partition(FOLDER)
+        return super().translate_path(rest if found else "missing")
+
+
+def open_page(browser, address):
+    browser.call("Page.navigate", browser.tab, url="about:blank")
+    browser.call("Page.navigate", browser.tab, url=address)
 
 
 def press(browser, label):
@@ -40,4 +57,23 @@ def copy_by_hand(browser):
         assert browser.becomes_true('document.querySelector("dialog") == null')
 
 
+def share_from_a_folder(browser):
+    for path in [FOLDER, f"{FOLDER}index.html", f"{FOLDER}?page=a%26b+c", f"/{FOLDER}"]:
+        page = browser.address + path
+        link = f"{page}#tour/12/3/BAABCA"
+        open_page(browser, link)
+        assert shows(browser, ".score strong", "3 moves"), path
+        assert browser.run("location.href").rstrip("#") == page, browser.run("location.href")
+        browser.run("navigator.clipboard.writeText = async text => { window.copied = text }")
+        press(browser, "Share")
+        assert browser.becomes_true('document.body.textContent.includes("Copied")')
+        assert browser.run("copied") == f"Grand Tour: 3 moves in. Can you finish it? {link}"
+
+        press(browser, "Undo")
+        assert shows(browser, ".score strong", "2 moves")
+        browser.run("window.isOld = true; location.reload()")
+        assert browser.becomes_true("!window.isOld") and shows(browser, ".score strong", "2 moves")
+
+
 with_browser(copy_by_hand)
+with_browser(share_from_a_folder, handler=InFolder)

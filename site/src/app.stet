@@ -1,6 +1,7 @@
 // The page's frame. The rules start in circuit.stet, and the state is in keeper.stet.
 import icons { Icon }
 import router
+import site
 import widgets/shortcuts
 import widgets/toasts
 import widgets/tooltips
@@ -15,6 +16,9 @@ import ./saved
 import ./sharing { CopyByHand }
 import ./sounds
 import ./words
+
+// The page, and so its links, work in any folder.
+const config = site.Config { base: "./" }
 
 type Overlay = levels | help
 
