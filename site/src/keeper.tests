@@ -21,6 +21,8 @@ data Session {
   picked: Int? = none,
   has_hint: Bool = false,
   best: Int? = none,
+  // The last link that was shared, and the positions that it should bring.
+  sent: (Text, List<Position>)? = none,
 }
 
 fn Session.new(level: levels.Level) -> Session {
@@ -98,6 +100,16 @@ fn Session.restart(edit self) {
   @keep(1)
 }
 
+fn Session.receive(edit self, history: [Position]) {
+  if goal.is_won(@now().circuit) { @restart() }
+  if history.size > 1 {
+    if not history.starts_with(@history) { @restart() }
+    @history = history
+  }
+
+  @keep(@history.size)
+}
+
 // Goes on from the last of the first `count` positions, with no pick and no hint.
 fn Session.keep(edit self, count: Int) {
   @history.truncate(count)
@@ -150,6 +162,8 @@ type Step =
   | hint
   | follow_hint
   | pause
+  | share
+  | open_link
 
 // Most steps make a move, so that games get long.
 const steps: List<Step> = List.filled(6, Step.press)
@@ -214,6 +228,17 @@ fn take_step(tab: BrowserTab, edit session: Session, step: Step, bridge: Int) {
       if step == :follow_hint { take_step(tab, edit session, :press, raise) }
     }
     :pause => wait(1s)
+    :share => {
+      tab.press("s")
+      fragment = tab.copied()?.cut('#').1 else panic("no link was copied")
+      count = if goal.is_won(session.now().circuit) { 1 } else { session.history.size }
+      session.sent = ("/#{fragment}", session.history[..count])
+    }
+    :open_link => {
+      (address, history) = copy session.sent else return
+      tab.visit(address)
+      session.receive(history)
+    }
   }
 }
 
