@@ -134,6 +134,25 @@ pub fn Bookmark.take_back_restart(edit self, choice: Choice) {
 // Takes in the game from a link. Returns true if an unfinished game of the player's had to make
 // way, which is then kept as a Restart keeps it.
 pub fn Bookmark.receive(edit self, choice: Choice, shared: Game) -> Bool {
+  spec before = Game(shared.level, moves: old @moves_in(choice))
+  claim @choice == choice and @differs_only_in(choice, old self)
+  claim if shared.moves.is_empty() and not before.is_won() {
+    @moves_in(choice) == before.moves
+  } else {
+    @moves_in(choice) == shared.moves
+  }
+
+  // No link costs the player an unfinished game. Its moves are still on the board, or Undo can take
+  // them back. An earlier Restart is forgotten only to make room for that.
+  claim if not shared.is_won() {
+    if result {
+      @thrown_away_in(choice) == before.moves and not @moves_in(choice).starts_with(before.moves)
+    } else {
+      @thrown_away_in(choice) == old @thrown_away_in(choice)
+        and (before.is_won() or @moves_in(choice).starts_with(before.moves))
+    }
+  }
+
   own = Game(shared.level, moves: @moves_in(choice))
   if own.is_won() or shared.moves.starts_with(own.moves) {
     @keep(choice, shared)

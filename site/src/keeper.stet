@@ -101,6 +101,8 @@ pub fn open(chosen: Choice) {
 pub var link_notice: Notice? = none
 
 pub fn open_link(fragment: Str) {
+  claim never uses saved.record_win
+
   @link_notice = :not_a_game
   sent = Link.parse(fragment) else return
   shared = sent.game(last_daily_at(Clock.now())) else return

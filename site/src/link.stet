@@ -4,6 +4,8 @@ import time
 import ./choice { Choice }
 import ./circuit { Move }
 import ./game { Game }
+import ./goal { played, wins }
+import ./layout { set_out }
 import ./levels { TourIndex }
 import ./lookup { first_daily }
 import ./tide_levels { TideIndex }
@@ -26,6 +28,15 @@ pub fn last_daily_at(now: Moment) -> time.Date { time.date(now + 14h) }
 
 // The game that the link opens, if it's a game at all.
 pub fn Link.game(self, last_daily: time.Date) -> Game? {
+  claim if result is some(game) {
+    game.level == @choice.level() and game.moves == @moves and not game.is_won()
+  }
+
+  claim (result is not none)
+    == (is_dealt(@choice, last_daily)
+      and played(set_out(@choice.level().legs), @moves) is not none
+      and not wins(set_out(@choice.level().legs), @moves))
+
   if not is_dealt(@choice, last_daily) { return none }
   game = Game(@choice.level(), moves: @moves)
   if game.moves.size < @moves.size or game.is_won() { none } else { game }
@@ -40,8 +51,9 @@ fn is_dealt(choice: Choice, last_daily: time.Date) -> Bool {
 }
 
 pub fn Link.fragment(self) -> Text {
-  level = name_of(@choice)
-  if @moves.is_empty() { "{level}/0" } else { "{level}/{@moves.size}/{letters_of(@moves)}" }
+  (kind, which) = name_of(@choice)
+  start = "{kind}/{which}/{@moves.size}"
+  if @moves.is_empty() { start } else { "{start}/{letters_of(@moves)}" }
 }
 
 pub fn Link.parse(fragment: Str) -> Link? {
@@ -53,14 +65,48 @@ pub fn Link.parse(fragment: Str) -> Link? {
   Link { choice: try choice_named(kind, which), moves }
 }
 
+// A link reads back as it was written.
+pub proof fn reads_back(link: Link) {
+  claim if link.fragment() returns fragment { Link.parse(fragment) == some(link) }
+
+  if link.fragment() returns fragment {
+    (kind, which) = name_of(link.choice)
+    (count, letters) = ("{link.moves.size}", letters_of(link.moves))
+    tail = if link.moves.is_empty() { count.bytes } else { count.bytes + ['/'] + letters.bytes }
+    prove fragment.bytes == kind.bytes + ['/'] + (which.bytes + ['/'] + tail)
+    proof cut_join(kind, '/', which.bytes + ['/'] + tail)
+    proof cut_join(which, '/', tail)
+    proof number_reads_back(link.moves.size, 0)
+    proof cut_join(count, '/', letters)
+    prove moves_from(letters) == some(link.moves)
+  }
+}
+
+// From one player to the other: an unfinished game, lost or not, opens as the very same game.
+pub proof fn arrives_whole(choice: Choice, game: Game, last_daily: time.Date) {
+  require choice.level() returns _ and game.level == choice.level()
+  require is_dealt(choice, last_daily) and not game.is_won()
+  claim if Link.to(choice, game).fragment() returns fragment {
+    Link.parse(fragment) is some(link)
+      and link.choice == choice
+      and if link.game(last_daily) returns opened { opened == some(game) }
+  }
+
+  reads_back(Link.to(choice, game))
+}
+
 // A tour's levels are numbered from 1, as they are on the page.
-fn name_of(choice: Choice) -> Text {
+fn name_of(choice: Choice) -> (Text, Text) {
+  claim choice_named(result.0, result.1) == some(choice)
+  claim not result.0.has('/') and not result.1.has('/')
+
+  proof if choice is :daily(date) { time.date_text_round_trip(date, []) }
   match choice {
-    :tour(index) => "tour/{index + 1}"
-    :daily(date) => "daily/{date}"
-    :scramble(number) => "scramble/{number}"
-    :tide_tour(index) => "tide-tour/{index + 1}"
-    :tide_scramble(number) => "tide-scramble/{number}"
+    :tour(index) => ("tour", "{index + 1}")
+    :daily(date) => ("daily", "{date}")
+    :scramble(number) => ("scramble", "{number}")
+    :tide_tour(index) => ("tide-tour", "{index + 1}")
+    :tide_scramble(number) => ("tide-scramble", "{number}")
   }
 }
 
@@ -76,9 +122,19 @@ fn choice_named(kind: Str, which: Str) -> Choice? {
   }
 }
 
+spec fn spells(letters: [u8], moves: [Move]) -> Bool {
+  letters.size == 2 * moves.size and every at, move in moves {
+    letters[2 * at] == Int('A') + move.raise and letters[2 * at + 1] == Int('A') + move.lower
+  }
+}
+
 fn letters_of(moves: [Move]) -> Text {
+  claim spells(result, moves)
+
   var letters = ""
-  for move in moves {
+  for at, move in moves {
+    invariant spells(letters, moves[..at])
+
     letters.push(u8(Int('A') + move.raise))
     letters.push(u8(Int('A') + move.lower))
   }
