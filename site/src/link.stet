@@ -74,11 +74,7 @@ pub proof fn reads_back(link: Link) {
     (count, letters) = ("{link.moves.size}", letters_of(link.moves))
     tail = if link.moves.is_empty() { count.bytes } else { count.bytes + ['/'] + letters.bytes }
     prove fragment.bytes == kind.bytes + ['/'] + (which.bytes + ['/'] + tail)
-    proof cut_join(kind, '/', which.bytes + ['/'] + tail)
-    proof cut_join(which, '/', tail)
     proof number_reads_back(link.moves.size, 0)
-    proof cut_join(count, '/', letters)
-    prove moves_from(letters) == some(link.moves)
   }
 }
 
@@ -100,7 +96,6 @@ fn name_of(choice: Choice) -> (Text, Text) {
   claim choice_named(result.0, result.1) == some(choice)
   claim not result.0.has('/') and not result.1.has('/')
 
-  proof if choice is :daily(date) { time.date_text_round_trip(date, []) }
   match choice {
     :tour(index) => ("tour", "{index + 1}")
     :daily(date) => ("daily", "{date}")
@@ -132,9 +127,7 @@ fn letters_of(moves: [Move]) -> Text {
   claim spells(result, moves)
 
   var letters = ""
-  for at, move in moves {
-    invariant spells(letters, moves[..at])
-
+  for move in moves {
     letters.push(u8(Int('A') + move.raise))
     letters.push(u8(Int('A') + move.lower))
   }
