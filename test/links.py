@@ -56,6 +56,12 @@ def copy_by_hand(browser):
         press(browser, "Close")
         assert browser.becomes_true('document.querySelector("dialog") == null')
 
+    # A link that's opened in this tab isn't left behind the dialog.
+    press(browser, "Share")
+    assert shows(browser, "dialog blockquote", message)
+    browser.call("Page.navigate", browser.tab, url=f"{browser.address}#tour/2/0")
+    assert browser.becomes_true('document.querySelector("dialog") == null')
+
 
 def share_from_a_folder(browser):
     for path in [FOLDER, f"{FOLDER}index.html", f"{FOLDER}?page=a%26b+c", f"/{FOLDER}"]:

@@ -62,6 +62,7 @@ task follow_link {
   if fragment.is_empty() { return }
   router.replace(Href.on_this_site(router.url.cut('#').0) else "#")
   @overlay = none
+  sharing.close()
   keeper.open_link(fragment)
   if keeper.link_notice is not none { Window.scroll_into_view("status") }
 }

@@ -22,10 +22,12 @@ pub action share() {
   }
 }
 
+pub fn close() { @uncopied = none }
+
 pub view CopyByHand() {
   message = @uncopied else return
 
-  <dialog.Dialog aria-label="Share" on.close={@uncopied = none}>
+  <dialog.Dialog aria-label="Share" on.close={close()}>
     <h2>"Share"</h2>
     <p>"This browser won't copy for you. Copy this by hand, and send it to a friend."</p>
     <blockquote
@@ -35,6 +37,6 @@ pub view CopyByHand() {
     >
       {message}
     </blockquote>
-    <footer><button class="primary" on.click={@uncopied = none}>"Close"</button></footer>
+    <footer><button class="primary" on.click={close()}>"Close"</button></footer>
   </dialog.Dialog>
 }
