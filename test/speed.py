@@ -45,6 +45,16 @@ def open_slow_deals(browser):
         check_press(browser, "Open", ".brief h2", f"Tide scramble {number}")
 
 
+def open_slow_links(browser):
+    links = [(f"tide-scramble/{number}/0", f"Tide scramble {number}") for number in SLOW_DEALS]
+    for fragment, words in links + [("tour/12/10000/" + "BAAB" * 5000, "10,000 moves")]:
+        browser.open_game()
+        browser.run(f"window.started = performance.now(); location.hash = '{fragment}'")
+        assert browser.becomes_true(f'document.body.textContent.includes("{words}")'), words
+        took = browser.run("performance.now() - started")
+        assert took <= 1000, f"a link took {took:.0f} ms to show: {words}"
+
+
 def ask_for_slow_hints(browser):
     for choice, game in SLOW_HINTS:
         moves = [{"raise": "ABCDE".index(up), "lower": "ABCDE".index(down)}
@@ -55,4 +65,4 @@ def ask_for_slow_hints(browser):
         check_press(browser, "Hint", ".hint", "no quick way")
 
 
-with_browser(open_slow_deals, ask_for_slow_hints)
+with_browser(open_slow_deals, ask_for_slow_hints, open_slow_links)
