@@ -17,6 +17,13 @@ games and your best scores.
 
 It's written in Stet, whose pages are experimental. It has only been tried in Chromium.
 
+## Open questions
+
+- What should a link do to the player's own unfinished game on its level? For now the link's game takes
+  the board, and the player's is kept as a Restart, of which a level has only one.
+- May a link open a daily before the player's own midnight? For now it may, if that date has begun
+  anywhere. The field in Levels still waits.
+
 ## Tide barges
 
 - A tide barge arrives as any other does, and then waits only 1, 2 or 3 moves. It passes in the first
@@ -76,8 +83,9 @@ It's written in Stet, whose pages are experimental. It has only been tried in Ch
 - A won game's link, and one at 0 moves, has no moves. It opens the level as Levels does, with any
   unfinished game that the player has there.
 - If a link's moves take the place of an unfinished game, that game is kept as a Restart keeps it, and
-  a line says so. It comes back by Undo at 0 moves, until a later Restart, link or win on that level
-  forgets it. If the link only carries that game further, nothing is given up, so nothing is kept.
+  a line says how to get it back: by Undo at 0 moves. A level keeps only one such game, so this one
+  replaces an earlier Restart's, and a later Restart, win or link that takes a game's place forgets it.
+  If the link only carries the player's game further, nothing is given up, so nothing is kept.
 - A link acts once, as it's opened, and then leaves the address. It never earns a star or a best score.
 - A link changes nothing if it names no level, has been cut short, or has moves that can't all be
   played or that win. The page then says "That link isn't a game." until the position changes.
@@ -143,6 +151,10 @@ These are proved, for every circuit and every move:
 | Restart keeps the moves that it throws away, in place of any that it kept before. It keeps none of a won game, and changes nothing that's saved at 0 moves. Saving a later game forgets them just when that game is won. | `Bookmark.restart`, `Bookmark.keep` |
 | A Restart is taken back only at 0 moves, and only once. It gives back just those moves, and on their own level they make exactly the game that was thrown away. | `Bookmark.take_back_restart`, `game.comes_back_from_its_moves` |
 | A saved game with any moves is marked as lost just when it was, and the mark goes with it through a Restart and back. | `Bookmark.keep`, `.restart`, `.take_back_restart` |
+| An unfinished game, lost or not, comes out of its link as the very same game. A won game's link has no moves. | `Link.to`, `link.reads_back`, `link.arrives_whole` |
+| A link that can be read opens just when its level is one that's dealt, and its moves can all be played and don't win. The game then has exactly that level and those moves. | `Link.game` |
+| Saving a link's game puts exactly its moves on its level, or leaves the unfinished game there if it has none. An unfinished game that it doesn't carry further is kept as a Restart. Other levels stay as they were. | `Bookmark.receive` |
+| Opening a link never calls the one function that records a score, from which all stars come. The compiler checks this one. | `keeper.open_link` |
 | What's typed is accepted just when it's a number from 1 to 65535, with or without a T or t before it, or a date from the first daily up to the day that's given as today. It then names that very scramble. | `lookup.find_scramble` |
 | A scramble of any kind can be won in its par and can't be won in fewer. A tide scramble's par is 5 to 7. | `Choice.level`, `tide_scramble.level`, `solver.shortest_win` |
 | A hint's move begins a shortest win, which takes as many moves as the hint says. It never loses, and after a move that has lost, the hint is to undo. | `hints.hint_for` |
@@ -172,6 +184,12 @@ These are only tested:
   Long sessions at the page, in one tab and in three, are compared with a plainer account of them.
 - That a held U stops at 0 moves, and that a Restart outlasts a reload and is shared between tabs.
 - The field in Levels: which day is today, the wording of a refusal, the focus, and the keys.
+- Share at the page: its words, "Copied", a browser that won't copy, and a page that's served in a folder.
+- That a link acts once, that one that's cut short or misspelt can't be read, and which daily is the
+  latest that it may name. Links are among the steps of the long sessions. One of 10,000 moves, and the
+  slowest tide scrambles' links, are timed in the built page.
+- At 320x568 with a touch screen, the buttons are in view on every level of both tours and one scramble
+  of each kind. That depends on the fonts, and only the test machine's were tried.
 - The way back to an unfinished game, and that pressing whatever glows follows the hint.
 - The notes and the markers on the map come true, in generated games.
 - The animation keeps the rules too. In sampled frames of generated games, nobody jumps, collides or is
@@ -189,21 +207,22 @@ The scenery was only checked by eye. Nobody has listened to the sounds.
 
 ## The code
 
-It's all in site/src, apart from two scripts in test/.
+It's all in site/src, apart from three scripts in test/.
 
 | Part | Files |
 |-|-|
-| The rules, with no vars or views | riders, lanes, bridge, circuit, goal, game, forecast, bookmark |
+| The rules, with no vars or views | riders, lanes, bridge, circuit, goal, game, forecast, bookmark, link |
 | Levels and hints | layout, levels, tide_levels, scramble, tide_scramble, choice, lookup, solver, hints |
 | Why the solver misses no win, and a tide barge keeps to its wait | proofs/ |
 | Where things are, and how they move | track, approach, scene, figures, ride |
 | Painting | paint/ |
 | State and sound | keeper, playback, saved, commands, sounds |
-| Views and their words | app, board, checklist, logbook, chips, level_picker, help, words |
+| Views and their words | app, board, checklist, logbook, chips, level_picker, sharing, help, words |
 
-It uses Stet's look, icons, dialog, tooltips and shortcuts. It leaves out these parts:
+It uses Stet's look, icons, dialog, toasts, tooltips and shortcuts. It leaves out these parts:
 
 - extra/undo, since a game is already a list of moves, which is saved so that Undo outlasts a reload.
-- widgets/toasts, since a hint has to stay until the position changes, and go as soon as it does.
+- widgets/toasts for anything but "Copied", since a hint or a line about a link has to stay until the
+  position changes, and go as soon as it does.
 - extra/zoomable and extra/panes, since the map always fits its window and is needed whole.
 - extra/data_table, since the notes on the bridges are a short list in the circuit's own order.
