@@ -185,8 +185,8 @@ These are only tested:
 - That a held U stops at 0 moves, and that a Restart outlasts a reload and is shared between tabs.
 - The field in Levels: which day is today, the wording of a refusal, the focus, and the keys.
 - Share at the page: its words, "Copied", a browser that won't copy, and a page that's served in a folder.
-- That a link acts once, that one that's cut short or misspelt can't be read, and which daily is the
-  latest that it may name. Links are among the steps of the long sessions. One of 10,000 moves, and the
+- That a link acts once, that one that's cut short or misspelt can't be read, and which numbers and
+  dates count as dealt. Links are among the steps of the long sessions. One of 10,000 moves, and the
   slowest tide scrambles' links, are timed in the built page.
 - At 320x568 with a touch screen, the buttons are in view on every level of both tours and one scramble
   of each kind. That depends on the fonts, and only the test machine's were tried.
