@@ -128,48 +128,64 @@ It's written in Stet, whose pages are experimental. It has only been tried in Ch
 
 ## The rules that it keeps
 
-These are proved, for every circuit and every move:
+These rules of play are proved, for every circuit and every move:
 
 | Rule | Where |
 |-|-|
 | A rider who joins a lane goes to the back of the shortest, which is the nearest on a tie. | `Lanes.join` |
 | Riders leave lane by lane, each lane in the order that they entered it, and ahead of those who are just arriving. They keep their places while the bridge is up. | `Lanes.release`, `Bridge.meet` |
 | Nobody crosses a raised bridge, and nobody is held at a lowered one. | `Bridge.meet` |
-| A raised bridge takes its arrivals leader first. Each rider with no pennant joins a lane while any lane has a place left. | `Bridge.meet` |
-| The side path takes just the riders with a pennant and those who came too late for a place, in the order that they came. | `Bridge.meet` |
-| A move can raise any bridge that's down and lower any that's up, and no others. The rest stay as they were. | `Circuit.allows`, `Circuit.after` |
-| Each bridge meets the whole of its own stretch, in order. Whoever gets past ends on the next stretch, in the order that they went. | `Circuit.after` |
+| Riders reach a raised bridge leader first. Each one with no pennant joins a lane, if any lane has room. | `Bridge.meet` |
+| Only riders with a pennant, and those who find the lanes full, take the side path. They keep their order. | `Bridge.meet` |
+| A move raises any one bridge that's down, and lowers any one that's up. The rest stay as they were. | `Circuit.allows`, `Circuit.after` |
+| In a move, everyone on a stretch rides up to its bridge. Those who get past end on the next stretch, in the order that they went. | `Circuit.after` |
 | No move loses or duplicates a rider. In any game, everyone who set out is there just once. | `Circuit.after`, `Game` |
-| A barge comes one move nearer each time, and passes just when it has arrived and its bridge is up. | `Barge.after_move` |
-| A tide barge passes just when its bridge is up in one of the moves that it waits, and turns back just when the last of them goes by without that. A bridge that comes down in a move isn't up for it. | `bridge.keeps_its_tide`, `Circuit.after` |
-| The game is won just when every club is together and every barge has passed. It then takes no more moves. | `goal.is_won`, `Game.play` |
-| The game is lost just when a barge has turned back. It then takes no more moves, and is never won. | `goal.is_lost`, `goal.lost_for_good`, `Game.play` |
-| A move is one to warn of just when it can be made, and leaves a tide barge's bridge down at its last chance. | `forecast.would_lose` |
-| Playing a move, and searching for a win, always come to an end without a panic. | `Game.play`, `solver.shortest_win` |
-| A game's position is always the one that its moves lead to. Rewinding it keeps just the moves asked for, and playing its moves again gives all of it back. | `Game`, `Game.rewound`, `Game.new` |
-| Saving a game, restarting it or taking that back leaves every other level's moves and Restart as they were. | `Bookmark.keep`, `.restart`, `.take_back_restart` |
-| Restart keeps the moves that it throws away, in place of any that it kept before. It keeps none of a won game, and changes nothing that's saved at 0 moves. Saving a later game forgets them just when that game is won. | `Bookmark.restart`, `Bookmark.keep` |
-| A Restart is taken back only at 0 moves, and only once. It gives back just those moves, and on their own level they make exactly the game that was thrown away. | `Bookmark.take_back_restart`, `game.comes_back_from_its_moves` |
-| A saved game with any moves is marked as lost just when it was, and the mark goes with it through a Restart and back. | `Bookmark.keep`, `.restart`, `.take_back_restart` |
-| An unfinished game, lost or not, comes out of its link as the very same game. A won game's link has no moves. | `Link.to`, `link.reads_back`, `link.arrives_whole` |
-| A link that can be read opens just when its level is one that's dealt, and its moves can all be played and don't win. The game then has exactly that level and those moves. | `Link.game` |
-| Saving a link's game puts exactly its moves on its level, or leaves the unfinished game there if it has none. An unfinished game that it doesn't carry further is kept as a Restart. Other levels stay as they were. | `Bookmark.receive` |
-| Opening a link never calls the one function that records a score, from which all stars come. The compiler checks this one. | `keeper.open_link` |
-| What's typed is accepted just when it's a number from 1 to 65535, with or without a T or t before it, or a date from the first daily up to the day that's given as today. It then names that very scramble. | `lookup.find_scramble` |
-| A scramble of any kind can be won in its par and can't be won in fewer. A tide scramble's par is 5 to 7. | `Choice.level`, `tide_scramble.level`, `solver.shortest_win` |
-| A hint's move begins a shortest win, which takes as many moves as the hint says. It never loses, and after a move that has lost, the hint is to undo. | `hints.hint_for` |
-| A hint says to undo only if there's no win within five more moves, or within par if that's more. It then goes back to the last position from which par could be made, provided that the level's par is right. | `hints.hint_for` |
+| A barge comes nearer with each move. Once it has arrived, it passes in the first move that has its bridge up. | `Barge.after_move` |
+| A tide barge passes if its bridge is up in one of the moves that it waits. If not, it turns back in the last of them. A bridge that comes down in a move isn't up for it. | `bridge.keeps_its_tide`, `Circuit.after` |
+| The game is won exactly when every club is together and every barge has passed. It then takes no more moves. | `goal.is_won`, `Game.play` |
+| The game is lost exactly when a barge has turned back. It then takes no more moves, and is never won. | `goal.is_lost`, `goal.lost_for_good`, `Game.play` |
+| A move gets a warning exactly when it would lose the game at once. | `forecast.would_lose` |
+| Playing a move, and searching for a win, always finish without a crash. | `Game.play`, `solver.shortest_win` |
+| A game's position is always the one that its moves lead to, after Undo too. Playing those moves again gives the same game. | `Game`, `Game.rewound`, `Game.new` |
 
-The proofs stop short of the page. It's only tested that the page gives these rules the right game,
-and shows what they answer. Outside a move and the search, they don't rule out a panic, or a call that
-never ends, as dealing a scramble might. One-off runs dealt every numbered scramble, with tides and
+These are proved of scrambles and hints:
+
+| Rule | Where |
+|-|-|
+| The field in Levels accepts a number from 1 to 65535, with or without a T or t before it, or a date from the first daily up to today, and nothing else. It finds the scramble that was typed. | `lookup.find_scramble` |
+| A scramble of any kind can be won in its par and can't be won in fewer. A tide scramble's par is 5 to 7. | `Choice.level`, `tide_scramble.level`, `solver.shortest_win` |
+| A hint's move begins a shortest win, which takes as many moves as the hint says. That move never loses. On a lost game, the hint is to undo. | `hints.hint_for` |
+| A hint says to undo only if there's no win within five more moves, or within par if that's more. It points back to the last position from which par could be made. That relies on the level's par, which in the tours is only tested. | `hints.hint_for` |
+
+These are proved of saved games and links:
+
+| Rule | Where |
+|-|-|
+| Saving a game, restarting it, taking a Restart back or receiving a link's game changes no other level's game or Restart. | `Bookmark.keep`, `.restart`, `.take_back_restart`, `.receive` |
+| Restart keeps the unfinished game that it throws away, in place of any that it kept before. Playing on doesn't forget that game, but a win does. Restart keeps nothing of a won game, and does nothing at 0 moves. | `Bookmark.restart`, `Bookmark.keep` |
+| A Restart can be taken back only at 0 moves, and only once. That gives back exactly the game that was thrown away. | `Bookmark.take_back_restart`, `game.comes_back_from_its_moves` |
+| A saved game is marked "lost" exactly when it's lost, also after a Restart is taken back. | `Bookmark.keep`, `.restart`, `.take_back_restart` |
+| An unfinished game, lost or not, comes out of its link as the very same game. A won game's link has no moves. | `Link.to`, `link.reads_back`, `link.arrives_whole` |
+| A well-formed link opens if its level is available, and its moves can all be played and don't win. No other does. The game has exactly that level and those moves. | `Link.game` |
+| A link's moves become its level's saved game. A link with no moves leaves the player's unfinished game as it was. | `Bookmark.receive` |
+| If a link replaces the player's unfinished game, that game is kept as the level's one Restart, in place of any earlier one. It isn't kept for good: the next Restart, win or such link on that level forgets it. | `Bookmark.receive`, `.restart`, `.keep` |
+| Opening a link never calls the function that records a score. That no star comes by another way is only tested. | `keeper.open_link` |
+
+The proofs cover the rules, and not the page or the browser. These parts are only tested:
+
+- The page gives the rules the right game, move and date, and shows what they answer.
+- Games and scores reach the browser's storage, and come back after a reload or in another tab.
+- A link gets to the clipboard and back from the address bar. The proofs cover only what follows its #.
+
+Outside a move and the search, the proofs don't rule out a crash, or a wait that never ends. Dealing a
+scramble is where that might happen. One-off runs dealt every numbered scramble, with tides and
 without, and every daily one from 2027 to 2126, and met neither.
 
-These are checked on every call, and a panic follows if one fails: a circuit has at least two bridges
-and starts with empty lanes, `Circuit.after` is given an allowed move, and a game is only rewound to a
-move that it has.
+These are checked on every call, and the page crashes if one fails: a circuit has at least two bridges
+and starts with empty lanes, only an allowed move is made, and Undo only goes back to a move that the
+game has.
 
-These are only tested:
+These are only tested too:
 
 - The par of each level in both tours is right, by a search of every shorter game. Each tide level has
   a game that would make par if barges waited, and is lost.
@@ -186,7 +202,7 @@ These are only tested:
 - The field in Levels: which day is today, the wording of a refusal, the focus, and the keys.
 - Share at the page: its words, "Copied", a browser that won't copy, and a page that's served in a folder.
 - That a link acts once, that one that's cut short or misspelt can't be read, and which numbers and
-  dates count as dealt. Links are among the steps of the long sessions. One of 10,000 moves, and the
+  dates are available. Links are among the steps of the long sessions. One of 10,000 moves, and the
   slowest tide scrambles' links, are timed in the built page.
 - At 320x568 with a touch screen, the buttons are in view on every level of both tours and one scramble
   of each kind. That depends on the fonts, and only the test machine's were tried.
