@@ -46,8 +46,11 @@ class Browser:
         self.count, self.unread = 0, b""
         self.watchdog = threading.Timer(120, self.process.kill)
         self.watchdog.start()
-        target = self.call("Target.createTarget", url="about:blank")["targetId"]
-        self.tab = self.call("Target.attachToTarget", targetId=target, flatten=True)["sessionId"]
+        self.tab = self.new_tab("about:blank")
+
+    def new_tab(self, address, **options):
+        target = self.call("Target.createTarget", url=address, **options)["targetId"]
+        return self.call("Target.attachToTarget", targetId=target, flatten=True)["sessionId"]
 
     def call(self, method, tab=None, **params):
         self.count += 1
@@ -65,17 +68,24 @@ class Browser:
             if reply.get("id") == self.count:
                 return reply.get("result", {})
 
-    def run(self, script):
-        reply = self.call("Runtime.evaluate", self.tab, expression=script, returnByValue=True)
+    def run(self, script, tab=None):
+        reply = self.call(
+            "Runtime.evaluate", tab or self.tab, expression=script, returnByValue=True)
         return reply.get("result", {}).get("value")
 
-    def becomes_true(self, script):
+    def becomes_true(self, script, tab=None):
         deadline = time.monotonic() + 20
         while time.monotonic() < deadline:
-            if self.run(script) is True:
+            if self.run(script, tab) is True:
                 return True
             time.sleep(0.1)
         return False
+
+    def press_keys(self, letters, tab=None):
+        for key in letters.lower():
+            for kind in ["keyDown", "keyUp"]:
+                self.call("Input.dispatchKeyEvent", tab or self.tab, type=kind, key=key,
+                          code=f"Key{key.upper()}")
 
     def open_game(self):
         self.run("window.isOld = true")

@@ -1,0 +1,79 @@
+#!/usr/bin/env python3
+"""A tab that's loading a link takes no moves from another tab.
+
+Tabs in a page test take turns. In Chromium they run at once, and one that's busy hears nothing of
+the others' saves. Two links are opened together three times, or as often as an argument says.
+"""
+import contextlib
+import http.server
+import sys
+import time
+
+sys.dont_write_bytecode = True
+from graphics_reset import with_browser
+
+POSITION = """[".brief h2", ".score strong"]
+  .map(it => document.querySelector(it)?.textContent).join(": ")"""
+
+
+class SlowScript(http.server.SimpleHTTPRequestHandler):
+    """Takes 2 s to send the page's script, which may be cached. So tabs get it together."""
+
+    def end_headers(self):
+        if self.path.endswith(".js"):
+            time.sleep(2)
+            self.send_header("Cache-Control", "max-age=3600")
+        super().end_headers()
+
+
+@contextlib.contextmanager
+def fresh_profile(browser):
+    """Gives a way to open tabs that start with nothing saved or cached."""
+    profile = browser.call("Target.createBrowserContext")["browserContextId"]
+    yield lambda link, **options: browser.new_tab(
+        f"{browser.address}#{link}", browserContextId=profile, **options)
+    browser.call("Target.disposeBrowserContext", browserContextId=profile)
+
+
+def wait_for(browser, tab, position):
+    assert browser.becomes_true(f'!window.isOld && {POSITION} == "{position}"', tab), (
+        f"{browser.run(POSITION, tab)}, and not {position}")
+
+
+def check_kept(browser, positions):
+    """Each tab comes to its position, stays there, and has it again after a reload."""
+    for _ in range(2):
+        for tab, position in positions.items():
+            wait_for(browser, tab, position)
+        time.sleep(0.3)
+    for tab in positions:
+        browser.run("window.isOld = true; location.reload()", tab)
+    for tab, position in positions.items():
+        wait_for(browser, tab, position)
+
+
+def open_two_links(browser):
+    for _ in range(int(sys.argv[1]) if sys.argv[1:] else 3):
+        with fresh_profile(browser) as open_link:
+            first = open_link("tour/12/3/BAABCA", background=True)
+            time.sleep(1)
+            second = open_link("tide-tour/2/1/BA", background=True)
+            check_kept(browser, {first: "Grand Tour: 3 moves", second: "Two Tides: 1 move"})
+
+
+def move_while_a_link_loads(browser):
+    for delay in [0.06, 0.1, 0.14, 0.18]:
+        with fresh_profile(browser) as open_link:
+            first = open_link("tour/12/0")
+            wait_for(browser, first, "Grand Tour: 0 moves")
+            browser.press_keys("CDA", first)
+            wait_for(browser, first, "Grand Tour: 3 moves")
+            second = open_link("tide-scramble/932/0", background=True)
+            time.sleep(delay)
+            browser.press_keys("B", first)
+            check_kept(
+                browser, {second: "Tide scramble 932: 0 moves", first: "Grand Tour: 4 moves"})
+
+
+with_browser(open_two_links, handler=SlowScript)
+with_browser(move_while_a_link_loads)
