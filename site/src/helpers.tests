@@ -46,6 +46,16 @@ pub fn press_keys(tab: BrowserTab, letters: Str) {
   for letter in letters.lower_ascii().chars { tab.press("{letter}") }
 }
 
+// Undoes all that can be, and gives each position on the way. "3C" is 3 moves, with C up.
+pub fn undo_all(tab: BrowserTab) -> Text {
+  var positions = List<Text>()
+  loop {
+    positions.push("{score(tab).cut(' ').0}{raised(tab)}")
+    if tab.is_disabled(css(".controls button", text: "Undo")) { return positions.join(" ") }
+    tab.press("u")
+  }
+}
+
 pub fn checklist(tab: BrowserTab) -> List<Text> { tab.texts(css(".checklist li")) }
 
 pub fn is_within(inner: BoundingBox, outer: BoundingBox) -> Bool {
