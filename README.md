@@ -105,8 +105,12 @@ It's written in Stet, whose pages are experimental. It has only been tried in Ch
   A hint's words are scrolled into view when it's asked for.
 - Opening a tide scramble, or any hint, takes a second at most. The slowest found took under 0.2 s on a
   server. To keep it so, a circuit with five bridges and two up has a par of 6 at most.
-- A build from before the tides can't read a bookmark that names a tide level. A tab that's still on
-  such a build may then save over the unfinished games. Best scores are safe.
+- If two tabs change the same level at the same instant, either change may stand. An instant is a few
+  milliseconds, or for as long as a tab is busy with loading or dealing, which is a fraction of a second.
+  No timing lets a tab change an unfinished game or a Restart on another level.
+- Games and Restarts that earlier builds saved still open. But a tab that's still on such a build doesn't
+  see the games that are saved now, and its own moves on a level don't count once this build has saved one there.
+- If there's no room to save a game, play goes on, and the page says so until it has been saved.
 
 ## Where the brief was silent
 
@@ -161,20 +165,23 @@ These are proved of saved games and links:
 
 | Rule | Where |
 |-|-|
-| Saving a game, restarting it, taking a Restart back or receiving a link's game changes no other level's game or Restart. | `Bookmark.keep`, `.restart`, `.take_back_restart`, `.receive` |
-| Restart keeps the unfinished game that it throws away, in place of any that it kept before. Playing on doesn't forget that game, but a win does. Restart keeps nothing of a won game, and does nothing at 0 moves. | `Bookmark.restart`, `Bookmark.keep` |
-| A Restart can be taken back only at 0 moves, and only once. That gives back exactly the game that was thrown away. | `Bookmark.take_back_restart`, `game.comes_back_from_its_moves` |
-| A saved game is marked "lost" exactly when it's lost, also after a Restart is taken back. | `Bookmark.keep`, `.restart`, `.take_back_restart` |
+| No two levels are saved under the same key. That a tab writes only the key of the level that changed is only tested. | `shelf.key_names_its_level` |
+| Restart keeps the unfinished game that it throws away, in place of any that it kept before. Playing on doesn't forget that game, but a win does. Restart keeps nothing of a won game, and does nothing at 0 moves. | `Progress.restart`, `Progress.keep` |
+| A Restart can be taken back only at 0 moves, and only once. That gives back exactly the game that was thrown away. | `Progress.take_back_restart`, `game.comes_back_from_its_moves` |
+| A saved game is marked "lost" exactly when it's lost, also after a Restart is taken back. | `Progress.keep`, `.restart`, `.take_back_restart` |
 | An unfinished game, lost or not, comes out of its link as the very same game. A won game's link has no moves. | `Link.to`, `link.reads_back`, `link.arrives_whole` |
 | A well-formed link opens if its level is available, and its moves can all be played and don't win. No other does. The game has exactly that level and those moves. | `Link.game` |
-| A link's moves become its level's saved game. A link with no moves leaves the player's unfinished game as it was. | `Bookmark.receive` |
-| If a link replaces the player's unfinished game, that game is kept as the level's one Restart, in place of any earlier one. It isn't kept for good: the next Restart, win or such link on that level forgets it. | `Bookmark.receive`, `.restart`, `.keep` |
+| A link's moves become its level's saved game. A link with no moves leaves the player's unfinished game as it was. | `Progress.receive` |
+| If a link replaces the player's unfinished game, that game is kept as the level's one Restart, in place of any earlier one. It isn't kept for good: the next Restart, win or such link on that level forgets it. | `Progress.receive`, `.restart`, `.keep` |
 | Opening a link never calls the function that records a score. That no star comes by another way is only tested. | `keeper.open_link` |
 
 The proofs cover the rules, and not the page or the browser. These parts are only tested:
 
 - The page gives the rules the right game, move and date, and shows what they answer.
-- Games and scores reach the browser's storage, and come back after a reload or in another tab.
+- Games and scores reach the browser's storage, and come back after a reload or in another tab. So do
+  those that earlier builds saved.
+- Tabs that act at once on different levels keep their games and Restarts. Each kind of save is tried
+  on top of one that it hasn't heard of, and links are loaded side by side in the built page.
 - A link gets to the clipboard and back from the address bar. The proofs cover only what follows its #.
 
 Outside a move and the search, the proofs don't rule out a crash, or a wait that never ends. Dealing a
@@ -223,22 +230,24 @@ The scenery was only checked by eye. Nobody has listened to the sounds.
 
 ## The code
 
-It's all in site/src, apart from three scripts in test/.
+It's all in site/src, apart from the scripts in test/.
 
 | Part | Files |
 |-|-|
-| The rules, with no vars or views | riders, lanes, bridge, circuit, goal, game, forecast, bookmark, link |
+| The rules, with no vars or views | riders, lanes, bridge, circuit, goal, game, forecast, progress, bookmark, link |
 | Levels and hints | layout, levels, tide_levels, scramble, tide_scramble, choice, lookup, solver, hints |
 | Why the solver misses no win, and a tide barge keeps to its wait | proofs/ |
 | Where things are, and how they move | track, approach, scene, figures, ride |
 | Painting | paint/ |
-| State and sound | keeper, playback, saved, commands, sounds |
+| State and sound | keeper, playback, saved, shelf, commands, sounds |
 | Views and their words | app, board, checklist, logbook, chips, level_picker, sharing, help, words |
 
 It uses Stet's look, icons, dialog, toasts, tooltips and shortcuts. It leaves out these parts:
 
 - extra/undo, since a game is already a list of moves, which is saved so that Undo outlasts a reload.
-- widgets/toasts for anything but "Copied", since a hint or a line about a link has to stay until the
-  position changes, and go as soon as it does.
+- widgets/toasts for a hint or a line about a link, since that has to stay until the position changes,
+  and go as soon as it does.
+- storage.records for the games, since it reads and saves a moment later. The page would open without
+  its game, and a move could miss a quick reload.
 - extra/zoomable and extra/panes, since the map always fits its window and is needed whole.
 - extra/data_table, since the notes on the bridges are a short list in the circuit's own order.

@@ -60,7 +60,8 @@ def ask_for_slow_hints(browser):
         moves = [{"raise": "ABCDE".index(up), "lower": "ABCDE".index(down)}
                  for up, down in game.split()]
         bookmark = json.dumps({"choice": choice, "moves": moves})
-        browser.run(f"sessionStorage.clear(); localStorage['bridge-up.bookmark'] = '{bookmark}'")
+        browser.run("sessionStorage.clear(); localStorage.clear()")
+        browser.run(f"localStorage['bridge-up.bookmark'] = '{bookmark}'")
         browser.open_game()
         check_press(browser, "Hint", ".hint", "no quick way")
 

@@ -14,6 +14,7 @@ import ./level_picker { LevelPicker }
 import ./logbook { Logbook }
 import ./saved
 import ./sharing { CopyByHand }
+import ./shelf
 import ./sounds
 import ./words
 
@@ -65,6 +66,16 @@ task follow_link {
   sharing.close()
   keeper.open_link(fragment)
   if keeper.link_notice is not none { Window.scroll_into_view("status") }
+}
+
+// It goes by itself once a save has worked.
+task report_unsaved_games {
+  run while shelf.has_failed
+
+  warning = "Your changes couldn't be saved on this device."
+  while await toasts.show_with_button(warning, "Try again", kind: :error, duration: 0s) {
+    shelf.try_again()
+  }
 }
 
 view Page() {

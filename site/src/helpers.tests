@@ -56,6 +56,11 @@ pub fn undo_all(tab: BrowserTab) -> Text {
   }
 }
 
+// All that the browser keeps for the page.
+pub fn stored(tab: BrowserTab) -> Map<Text, Text?> {
+  Map.of(tab.stored_keys(:local), key => (copy key, tab.stored(:local, key)))
+}
+
 pub fn checklist(tab: BrowserTab) -> List<Text> { tab.texts(css(".checklist li")) }
 
 pub fn is_within(inner: BoundingBox, outer: BoundingBox) -> Bool {

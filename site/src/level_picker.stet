@@ -37,10 +37,10 @@ pub view LevelPicker(on.close) {
       if not @set_aside.is_empty() {
         <h3>"Games to go back to"</h3>
         <div class="set-aside">
-          for i, other in @set_aside key i {
-            <button on.click={choose(other.choice)}>
-              "{other.choice.title()} · {other.moves.size.with_noun("move", "moves")}"
-              if other.is_lost { " · lost" }
+          for i, (other, game) in @set_aside key i {
+            <button on.click={choose(other)}>
+              "{other.title()} · {game.moves.size.with_noun("move", "moves")}"
+              if game.is_lost { " · lost" }
             </button>
           }
         </div>

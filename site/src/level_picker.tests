@@ -1,6 +1,6 @@
 import test_tabs { BoundingBox, BrowserTab, css, open_blank_tab, open_tab, wait }
 import ./helpers {
-  is_within, open_game, go_to_level, open_level, play, press_keys, raised, score, title,
+  stored, is_within, open_game, go_to_level, open_level, play, press_keys, raised, score, title,
 }
 
 with test_tabs
@@ -294,7 +294,7 @@ test "a daily can be opened by its date, and today's is the same game as Today's
 test "anything else is refused, and Levels and the game stay as they were" {
   tab = open_level(12)
   play(tab, "BA")
-  before = (tab.screen(), tab.stored(:local, "bridge-up.bookmark"))
+  before = (tab.screen(), stored(tab))
   tab.click("Levels")
   others = ["", "0", "65536", "-3", "1.5", "bread", "2027-1-5", "2026-12-31", "2027-02-30"]
   for text in others[..] + ["T", "T0", "T65536", "T 7", "TT7", "T2027-01-01"] {
@@ -308,7 +308,7 @@ test "anything else is refused, and Levels and the game stay as they were" {
   tab.press("enter")
   expect tab.is_visible("That daily isn't out yet. {accepted}") and tab.value(field) == "2027-03-02"
   tab.click("Close")
-  expect (tab.screen(), tab.stored(:local, "bridge-up.bookmark")) == before
+  expect (tab.screen(), stored(tab)) == before
 }
 
 test "a daily comes out at the player's own midnight, even while Levels is open" {

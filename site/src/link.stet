@@ -92,7 +92,7 @@ pub proof fn arrives_whole(choice: Choice, game: Game, last_daily: time.Date) {
 }
 
 // A tour's levels are numbered from 1, as they are on the page.
-fn name_of(choice: Choice) -> (Text, Text) {
+pub fn name_of(choice: Choice) -> (Text, Text) {
   claim choice_named(result.0, result.1) == some(choice)
   claim not result.0.has('/') and not result.1.has('/')
 
@@ -105,7 +105,7 @@ fn name_of(choice: Choice) -> (Text, Text) {
   }
 }
 
-fn choice_named(kind: Str, which: Str) -> Choice? {
+pub fn choice_named(kind: Str, which: Str) -> Choice? {
   if kind == "daily" { return :daily(try time.Date.parse(which)) }
   number = try which.parse_digits(10)
   match kind {

@@ -1,6 +1,8 @@
 // Opening a link, at the page. The clock starts at 09:00 UTC on 1 March 2027.
 import test_tabs { BrowserTab, css, open_blank_tab, open_tab, wait }
-import ./helpers { go_to_level, open_game, open_level, open_link, press_keys, raised, score, title }
+import ./helpers {
+  stored, go_to_level, open_game, open_level, open_link, press_keys, raised, score, title,
+}
 
 with test_tabs
 
@@ -60,10 +62,10 @@ test "a link that isn't a game earns nothing, and the page opens as usual" {
 test "a link that isn't a game leaves the player's game alone, and its line goes at the next move" {
   tab = open_level(12)
   press_keys(tab, "BRCD")
-  before = tab.stored(:local, "bridge-up.bookmark")
+  before = stored(tab)
   tab.visit("/#tour/12/3/BAABCB")
   expect position(tab) == "Grand Tour: 2 moves, par 7, D up" and notices(tab) == [refusal]
-  expect tab.stored(:local, "bridge-up.bookmark") == before
+  expect stored(tab) == before
   press_keys(tab, "A")
   expect notices(tab) == []
 }

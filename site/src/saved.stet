@@ -1,61 +1,75 @@
 // What the browser remembers between visits.
 import json { Json }
 import storage
-import ./bookmark { Bookmark, SavedGame }
 import ./choice { Choice }
 import ./circuit { Move }
 import ./game { Game }
+import ./progress { KeptGame }
+import ./shelf
 
 // The fewest moves that each level has been won in, by its title.
 data Records { best: Map<Text, Int> = Map() }
 Records is Json
 
-live bookmark_slot = storage.slot("bridge-up.bookmark", Bookmark())
 live records_slot = storage.slot("bridge-up.records", Records {})
 
+// The level that was last played or opened, and then the others that have a game, newest first.
+// Tabs may save over each other here, which costs only the order.
+live recent_slot = storage.slot("bridge-up.recent", List<Choice>(), shows_notice: false)
+
 // A reload comes back to this tab's own level, whatever other tabs have opened since.
-live tab_choice_slot = storage.slot("bridge-up.choice", Choice.tour(0), area: :tab)
+live tab_choice_slot =
+  storage.slot("bridge-up.choice", Choice.tour(0), area: :tab, shows_notice: false)
 
-// A tab that's frozen, or kept for the Back button, hears of no saves until it looks again. But if
-// its own last save failed, what it holds is newer than what's stored.
-task catch_up {
-  loop {
-    await Window.wait_for(["visibilitychange", "pageshow"])
-    if not @bookmark_slot.has_failed { @bookmark_slot.read_again() }
+pub fn last_choice() -> Choice {
+  @tab_choice_slot.found else @recent_slot.value.first() else shelf.bookmark.choice
+}
+
+fn visit(choice: Choice) {
+  @tab_choice_slot.set(choice)
+  @recent_slot.read_again()
+  if @recent_slot.value.first() != choice { @recent_slot.set([choice] + begun_besides(choice)) }
+}
+
+fn begun_besides(choice: Choice) -> List<Choice> {
+  var begun = List<Choice>()
+  for other in Set.of(@recent_slot.value + shelf.choices()) {
+    if other != choice and not moves_in(other).is_empty() { begun.push(other) }
   }
+
+  begun
 }
 
-pub fn last_choice() -> Choice { @tab_choice_slot.found else @bookmark_slot.value.choice }
-
-pub fn moves_in(choice: Choice) -> List<Move> { @bookmark_slot.value.moves_in(choice) }
-
-pub fn games_besides(choice: Choice) -> List<SavedGame> {
-  @bookmark_slot.value.games_besides(choice)
+// Every game that has been begun, apart from the one in `choice`, newest first.
+pub fn games_besides(choice: Choice) -> List<(Choice, KeptGame)> {
+  begun_besides(choice).map(other => (other, shelf.progress_in(other).game))
 }
+
+pub fn moves_in(choice: Choice) -> List<Move> { shelf.progress_in(choice).game.moves }
 
 pub fn keep(choice: Choice, game: Game) {
-  @bookmark_slot.change(it => it.keep(choice, game))
-  @tab_choice_slot.set(choice)
+  shelf.change(choice, it => it.keep(game))
+  visit(choice)
 }
 
 pub fn restart(choice: Choice, game: Game) {
-  @bookmark_slot.change(it => it.restart(choice, game))
-  @tab_choice_slot.set(choice)
+  shelf.change(choice, it => it.restart(game))
+  visit(choice)
 }
 
 pub fn can_take_back_restart(choice: Choice) -> Bool {
-  @bookmark_slot.value.can_take_back_restart(choice)
+  shelf.progress_in(choice).can_take_back_restart()
 }
 
 pub fn take_back_restart(choice: Choice) {
-  @bookmark_slot.change(it => it.take_back_restart(choice))
-  @tab_choice_slot.set(choice)
+  shelf.change(choice, it => it.take_back_restart())
+  visit(choice)
 }
 
 // Returns true if a game of the player's had to make way.
 pub fn receive(choice: Choice, shared: Game) -> Bool {
-  @tab_choice_slot.set(choice)
-  @bookmark_slot.change(it => it.receive(choice, shared))
+  visit(choice)
+  shelf.change(choice, it => it.receive(shared))
 }
 
 pub fn best(title: Str) -> Int? { @records_slot.value.best.get(title) }

@@ -1,6 +1,8 @@
 // A game that's under way is only ever given up by Undo or Restart.
-import test_tabs { css }
-import ./helpers { go_to_level, open_game, open_level, play, raised, score }
+import test_tabs { css, wait }
+import ./helpers {
+  go_to_level, open_game, open_level, play, press_keys, raised, score, stored, title, undo_all,
+}
 
 with test_tabs
 
@@ -75,6 +77,84 @@ test "a bookmark that holds no Restarts is still read, with all of its games" {
   expect (raised(tab), score(tab)) == ("C", "1 move, par 5")
 }
 
+// The last build that saved a bookmark wrote this one.
+const last_bookmark = `{"choice":{"tour":1},"moves":[{"raise":3,"lower":2}],`
+  + `"is_lost":false,"set_aside":[{"choice":{"tide_tour":1},"moves":[{"raise":1,"lower":0},`
+  + `{"raise":3,"lower":1},{"raise":1,"lower":3}],"is_lost":true},{"choice":{"tour":11},`
+  + `"moves":[{"raise":2,"lower":0},{"raise":3,"lower":2}],"is_lost":false}],`
+  + `"thrown_away":[{"choice":{"tour":11},"moves":[{"raise":3,"lower":0},{"raise":2,"lower":3},`
+  + `{"raise":1,"lower":2}],"is_lost":false}]}`
+
+test "a bookmark's games and Restarts still open, and don't come back once they're undone" {
+  tab = open_game()
+  tab.store(:local, "bridge-up.bookmark", last_bookmark)
+  tab.reload()
+  expect (title(tab), score(tab)) == ("Three Abreast", "1 move, par 3")
+  press_keys(tab, "B")
+  go_to_level(tab, 1)
+  tab.click("Levels")
+  expect tab.texts(css(".set-aside button"))
+    == ["Three Abreast · 2 moves", "Two Tides · 3 moves · lost", "Grand Tour · 2 moves"]
+  tab.click("Grand Tour · 2 moves")
+  expect undo_all(tab) == "2D 1C 0A 3B 2C 1D 0A"
+  tab.reload()
+  expect title(tab) == "Grand Tour" and undo_all(tab) == "0A"
+  expect tab.stored(:local, "bridge-up.bookmark") == last_bookmark
+}
+
+test "damage to one level's saved game does no harm to another's" {
+  tab = open_level(12)
+  press_keys(tab, "BA")
+  go_to_level(tab, 1)
+  for text in [`{"game": {"moves": [{"raise": -1, "lower": 7}]}}`, `{"game": 7}`, "?"] {
+    for name in ["tour/1", "tour/99", "tour"] { tab.store(:local, "bridge-up.level/{name}", text) }
+    tab.reload()
+    expect (raised(tab), score(tab)) == ("B", "0 moves, par 2")
+  }
+
+  go_to_level(tab, 12)
+  expect undo_all(tab) == "2A 1B 0A"
+}
+
+test "a level with no game and no Restart takes no room" {
+  tab = open_game()
+  press_keys(tab, "CRAC")
+  go_to_level(tab, 2)
+  press_keys(tab, "DU")
+  expect stored(tab).keys() == ["bridge-up.recent", "bridge-up.records"]
+}
+
+test "the page says when a game isn't saved, until there's room for it" {
+  warning = "Your changes couldn't be saved on this device."
+  tab = open_level(12)
+  tab.set_storage_full(true)
+  press_keys(tab, "BA")
+  go_to_level(tab, 2)
+  tab.click("Try again")
+  expect tab.is_visible(warning)
+  tab.set_storage_full(false)
+  if each(true, false) { tab.click("Try again") } else { press_keys(tab, "D") }
+  wait(1s)
+  expect not tab.is_visible(warning)
+  tab.reload()
+  go_to_level(tab, 12)
+  expect undo_all(tab) == "2A 1B 0A"
+}
+
+const one_move = `{"game": {"moves": [{"raise": 1, "lower": 0}]}}`
+
+test "a game that couldn't be saved is never saved later over another tab's" {
+  tab = open_level(12)
+  tab.set_storage_full(true)
+  press_keys(tab, "CD")
+  go_to_level(tab, 2)
+  tab.set_storage_full(false)
+  tab.store(:local, "bridge-up.level/tour/12", one_move, is_heard: false)
+  press_keys(tab, "D")
+  go_to_level(tab, 12)
+  expect undo_all(tab) == "1B 0A"
+}
+
 test "a game goes on when there's no room to save it" {
   tab = open_level(12)
   play(tab, "B")
@@ -103,7 +183,8 @@ test "a tab that slept through another's moves catches up when it's shown" {
   tab = open_level(12)
   tab.hide()
   bookmark = `{"choice": {"tour": 11}, "moves": [{"raise": 1, "lower": 0}]}`
-  tab.store(:local, "bridge-up.bookmark", bookmark, is_heard: false)
+  (key, text) = each(("bridge-up.level/tour/12", one_move), ("bridge-up.bookmark", bookmark))
+  tab.store(:local, key, text, is_heard: false)
   tab.show()
   expect (raised(tab), score(tab)) == ("B", "1 move, par 7")
 }

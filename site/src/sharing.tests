@@ -2,8 +2,8 @@
 // won't copy.
 import test_tabs { BrowserTab, css, wait }
 import ./helpers {
-  checklist, go_to_level, keep_it_up, open_game, open_level, open_link, press_keys, raised, score,
-  title, two_tides,
+  stored, checklist, go_to_level, keep_it_up, open_game, open_level, open_link, press_keys, raised,
+  score, title, two_tides,
 }
 
 with test_tabs
@@ -111,10 +111,10 @@ test "typing s in the field in Levels shares nothing" {
 test "sharing changes no game, and sends neither the hint nor the pick of a bridge" {
   tab = open_level(9)
   press_keys(tab, "AHA")
-  before = tab.stored(:local, "bridge-up.bookmark")
+  before = stored(tab)
   press_keys(tab, "S")
   expect tab.is_visible("Bridge A comes down next") and tab.count(css(".hint")) == 1
-  expect tab.stored(:local, "bridge-up.bookmark") == before and tab.address() == "/"
+  expect stored(tab) == before and tab.address() == "/"
   theirs = follow(tab.copied(), "Double Duty: 1 move in. Can you finish it?")
   expect theirs.is_visible("Bridge D comes down next") and theirs.count(css(".hint")) == 0
 }

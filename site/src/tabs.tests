@@ -1,15 +1,11 @@
 // Two tabs that act at once. A tab that's busy or loading hears nothing of another's saves, so it
 // works from what was stored before them, and its own saves then land on top.
 import test_tabs { BrowserTab, open_tab }
-import ./helpers { go_to_level, open_game, open_level, press_keys, undo_all }
+import ./helpers { go_to_level, open_game, open_level, press_keys, stored, undo_all }
 
 with test_tabs
 
 type Errand = keys(Text) | open(level: Int) | link_here(Text) | link_in_new_tab(Text)
-
-fn stored(tab: BrowserTab) -> Map<Text, Text?> {
-  Map.of(tab.stored_keys(:local), key => (copy key, tab.stored(:local, key)))
-}
 
 // Runs `steps`, and gives each key that they changed, with what it then holds.
 fn saves_of(tab: BrowserTab, steps: fn()) -> Map<Text, Text?> {

@@ -1,0 +1,100 @@
+// How far the player has got on one level. Only the moves are kept. They're played again through
+// the rules, so no saved text can put the circuit in a position that it couldn't reach.
+import json { Json }
+import ./circuit { Move }
+import ./game { Game }
+
+// `is_lost` is only a label for Levels, which would otherwise have to deal every scramble it lists.
+pub data KeptGame { moves: List<Move> = [], is_lost: Bool = false }
+pub KeptGame is Json
+
+fn KeptGame.of(game: Game) -> KeptGame {
+  claim result.moves == game.moves and result.is_lost == game.is_lost()
+
+  KeptGame { moves: game.moves, is_lost: game.is_lost() }
+}
+
+// `thrown_away` is the game that the last Restart gave up. It has no moves if it can't come back.
+pub data Progress { game: KeptGame = KeptGame {}, thrown_away: KeptGame = KeptGame {} }
+pub Progress is Json { is_saved = true }
+
+pub fn Progress.keep(edit self, game: Game) {
+  claim @game == KeptGame.of(game)
+
+  // Of all that a player can do on the board, only a win forgets a Restart.
+  claim if game.is_won() { @thrown_away.moves.is_empty() } else { @thrown_away == old @thrown_away }
+
+  @game = KeptGame.of(game)
+  if game.is_won() { @thrown_away = KeptGame {} }
+}
+
+// `game` is the one that's given up.
+pub fn Progress.restart(edit self, game: Game) {
+  claim if game.moves.is_empty() {
+    identical(self, old self)
+  } else {
+    @game == KeptGame {}
+      and if game.is_won() {
+        @thrown_away == KeptGame {}
+      } else {
+        @thrown_away == KeptGame.of(game)
+      }
+  }
+
+  if game.moves.is_empty() { return }
+  @game = KeptGame {}
+  @thrown_away = if game.is_won() { KeptGame {} } else { KeptGame.of(game) }
+}
+
+pub fn Progress.can_take_back_restart(self) -> Bool {
+  @game.moves.is_empty() and not @thrown_away.moves.is_empty()
+}
+
+pub fn Progress.take_back_restart(edit self) {
+  // It never replaces a move that's on the board, and it works only once.
+  claim if old @game.moves.is_empty() and not old @thrown_away.moves.is_empty() {
+    @game == old @thrown_away and @thrown_away.moves.is_empty()
+  } else {
+    identical(self, old self)
+  }
+
+  if @can_take_back_restart() { @game = replace(edit @thrown_away, KeptGame {}) }
+}
+
+// Takes in the game from a link. Returns true if an unfinished game of the player's had to make
+// way, which is then kept as a Restart keeps it.
+pub fn Progress.receive(edit self, shared: Game) -> Bool {
+  spec before = Game(shared.level, moves: old @game.moves)
+  claim if shared.moves.is_empty() and not before.is_won() {
+    @game.moves == before.moves
+  } else {
+    @game.moves == shared.moves
+  }
+
+  // No link costs the player an unfinished game. Its moves are still on the board, or Undo can take
+  // them back. An earlier Restart is forgotten only to make room for that.
+  claim if not shared.is_won() {
+    if result {
+      @thrown_away.moves == before.moves and not @game.moves.starts_with(before.moves)
+    } else {
+      @thrown_away == old @thrown_away
+        and (before.is_won() or @game.moves.starts_with(before.moves))
+    }
+  }
+
+  own = Game(shared.level, moves: @game.moves)
+  if own.is_won() or shared.moves.starts_with(own.moves) {
+    @keep(shared)
+    return false
+  }
+
+  // A link that has no moves just opens the level.
+  if shared.moves.is_empty() {
+    @keep(own)
+    return false
+  }
+
+  @restart(own)
+  @keep(shared)
+  true
+}
