@@ -1,5 +1,5 @@
 // A game that's under way is only ever given up by Undo or Restart.
-import test_tabs { css, wait }
+import test_tabs { BrowserTab, css, open_tab, wait }
 import ./helpers {
   go_to_level, open_game, open_level, play, press_keys, raised, score, stored, title, undo_all,
 }
@@ -53,6 +53,32 @@ test "the games to go back to are those that were begun and not won, newest firs
 
   tab.click("Levels")
   expect tab.texts(css(".set-aside button")) == ["Grand Tour · 1 move", "Three Abreast · 2 moves"]
+}
+
+fn listed(tab: BrowserTab) -> List<Text> {
+  tab.click("Levels")
+  games = tab.texts(css(".set-aside button"))
+  tab.click("Close")
+  games
+}
+
+test "a game that was won in a tab that has closed isn't one to go back to" {
+  first = open_level(12)
+  press_keys(first, "C")
+  second = open_tab("/#tour/1/1/AB")
+  expect listed(first) == ["First Closure · 1 move"]
+  press_keys(second, "C")
+  second.close()
+  expect listed(first) == []
+  first.click("Levels")
+  expect first.count(css(".tile:first-child .earned")) == 3
+}
+
+test "a game that another tab has won isn't listed, and that tab keeps its card" {
+  (first, second) = (open_game(), open_level(2))
+  play(first, "AC")
+  press_keys(second, "D")
+  expect listed(second) == [] and first.is_visible("All together now!")
 }
 
 test "a bookmark that holds just one game is still read, and its game is kept" {
