@@ -77,6 +77,14 @@ pub fn go_to_level(tab: BrowserTab, number: Int) {
   tab.click(css(".picker section:nth-of-type({tour}) .tile:nth-child({tile})"))
 }
 
+// The games to go back to.
+pub fn listed(tab: BrowserTab) -> List<Text> {
+  tab.click("Levels")
+  games = tab.texts(css(".set-aside button"))
+  tab.click("Close")
+  games
+}
+
 pub const last_chance = 13
 pub const two_tides = 14
 pub const keep_it_up = 15

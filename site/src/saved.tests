@@ -1,7 +1,7 @@
 // A game that's under way is only ever given up by Undo or Restart.
-import test_tabs { BrowserTab, css, open_tab, wait }
+import test_tabs { css, open_tab, wait }
 import ./helpers {
-  go_to_level, open_game, open_level, play, press_keys, raised, score, stored, title, undo_all,
+  go_to_level, listed, open_game, open_level, play, press_keys, raised, score, stored, title, undo_all,
 }
 
 with test_tabs
@@ -53,13 +53,6 @@ test "the games to go back to are those that were begun and not won, newest firs
 
   tab.click("Levels")
   expect tab.texts(css(".set-aside button")) == ["Grand Tour · 1 move", "Three Abreast · 2 moves"]
-}
-
-fn listed(tab: BrowserTab) -> List<Text> {
-  tab.click("Levels")
-  games = tab.texts(css(".set-aside button"))
-  tab.click("Close")
-  games
 }
 
 test "a game that was won in a tab that has closed isn't one to go back to" {
