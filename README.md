@@ -126,7 +126,7 @@ It's written in Stet, whose pages are experimental. It has only been tried in Ch
   other win earns one. Undo and hints cost nothing.
 - The **daily** scramble changes at the player's own midnight.
 - Each level keeps its own **game**, which every tab on that level shares. If you leave one unfinished,
-  Levels has a way back to it. Leaving one that's won keeps only its score.
+  Levels has a way back to it. One that's won is never listed, and leaving it keeps only its score.
 - A double click or a held key is one **press** of a bridge. Holding U goes on undoing, down to
   0 moves.
 
@@ -168,7 +168,7 @@ These are proved of saved games and links:
 | No two levels are saved under the same key. That a tab writes only the key of the level that changed is only tested. | `shelf.key_names_its_level` |
 | Restart keeps the unfinished game that it throws away, in place of any that it kept before. Playing on doesn't forget that game, but a win does. Restart keeps nothing of a won game, and does nothing at 0 moves. | `Progress.restart`, `Progress.keep` |
 | A Restart can be taken back only at 0 moves, and only once. That gives back exactly the game that was thrown away. | `Progress.take_back_restart`, `game.comes_back_from_its_moves` |
-| A saved game is marked "lost" exactly when it's lost, also after a Restart is taken back. | `Progress.keep`, `.restart`, `.take_back_restart` |
+| A saved game is marked "lost" exactly when it's lost, and as won exactly when it's won, also after a Restart is taken back. | `Progress.keep`, `.restart`, `.take_back_restart` |
 | An unfinished game, lost or not, comes out of its link as the very same game. A won game's link has no moves. | `Link.to`, `link.reads_back`, `link.arrives_whole` |
 | A well-formed link opens if its level is available, and its moves can all be played and don't win. No other does. The game has exactly that level and those moves. | `Link.game` |
 | A link's moves become its level's saved game. A link with no moves leaves the player's unfinished game as it was. | `Progress.receive` |
@@ -213,7 +213,9 @@ These are only tested too:
   slowest tide scrambles' links, are timed in the built page.
 - At 320x568 with a touch screen, the buttons are in view on every level of both tours and one scramble
   of each kind. That depends on the fonts, and only the test machine's were tried.
-- The way back to an unfinished game, and that pressing whatever glows follows the hint.
+- The way back to an unfinished game, and that a won one isn't listed, on each kind of level. Earlier
+  builds marked no wins, so a scramble that one of them saved is taken for unfinished if it has no score.
+- That pressing whatever glows follows the hint.
 - The notes and the markers on the map come true, in generated games.
 - The animation keeps the rules too. In sampled frames of generated games, nobody jumps, collides or is
   on a deck that isn't flat, and no barge is under a deck that isn't fully up.

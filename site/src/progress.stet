@@ -4,14 +4,12 @@ import json { Json }
 import ./circuit { Move }
 import ./game { Game }
 
-// `is_lost` is only a label for Levels, which would otherwise have to deal every scramble it lists.
-pub data KeptGame { moves: List<Move> = [], is_lost: Bool = false }
+// The marks are only for Levels, which would otherwise have to deal every scramble it might list.
+pub data KeptGame { moves: List<Move> = [], is_lost: Bool = false, is_won: Bool = false }
 pub KeptGame is Json
 
 fn KeptGame.of(game: Game) -> KeptGame {
-  claim result.moves == game.moves and result.is_lost == game.is_lost()
-
-  KeptGame { moves: game.moves, is_lost: game.is_lost() }
+  KeptGame { moves: game.moves, is_lost: game.is_lost(), is_won: game.is_won() }
 }
 
 // `thrown_away` is the game that the last Restart gave up. It has no moves if it can't come back.
@@ -19,7 +17,8 @@ pub data Progress { game: KeptGame = KeptGame {}, thrown_away: KeptGame = KeptGa
 pub Progress is Json { is_saved = true }
 
 pub fn Progress.keep(edit self, game: Game) {
-  claim @game == KeptGame.of(game)
+  claim @game.moves == game.moves
+  claim @game.is_lost == game.is_lost() and @game.is_won == game.is_won()
 
   // Of all that a player can do on the board, only a win forgets a Restart.
   claim if game.is_won() { @thrown_away.moves.is_empty() } else { @thrown_away == old @thrown_away }

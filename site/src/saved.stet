@@ -40,9 +40,20 @@ fn begun_besides(choice: Choice) -> List<Choice> {
   begun
 }
 
-// Every game that has been begun, apart from the one in `choice`, newest first.
+// Every unfinished game, apart from the one in `choice`, newest first.
 pub fn games_besides(choice: Choice) -> List<(Choice, KeptGame)> {
-  begun_besides(choice).map(other => (other, shelf.progress_in(other).game))
+  begun_besides(choice)
+    .filter(other => not is_won(other))
+    .map(other => (other, shelf.progress_in(other).game))
+}
+
+fn is_won(choice: Choice) -> Bool {
+  if not shelf.is_from_bookmark(choice) { return shelf.progress_in(choice).game.is_won }
+
+  // A bookmark marks no wins, so the game is played again. But a scramble takes a while to deal,
+  // and one that has no score can't have been won.
+  may_be_won = choice is :tour(_) | :tide_tour(_) or @records_slot.value.best.has(choice.title())
+  may_be_won and Game(choice.level(), moves: moves_in(choice)).is_won()
 }
 
 pub fn moves_in(choice: Choice) -> List<Move> { shelf.progress_in(choice).game.moves }

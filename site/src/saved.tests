@@ -1,7 +1,8 @@
 // A game that's under way is only ever given up by Undo or Restart.
 import test_tabs { css, open_tab, wait }
 import ./helpers {
-  go_to_level, listed, open_game, open_level, play, press_keys, raised, score, stored, title, undo_all,
+  go_to_level, listed, open_game, open_level, play, press_keys, raised, score, stored, title,
+  undo_all,
 }
 
 with test_tabs

@@ -67,6 +67,8 @@ fn read_entries(known: Map<Choice, Entry>) -> Map<Choice, Entry> {
 // Every level that may have a game. Some may come twice.
 pub fn choices() -> List<Choice> { @entries.keys() + @bookmark.choices() }
 
+pub fn is_from_bookmark(choice: Choice) -> Bool { not @entries.has(choice) }
+
 pub fn progress_in(choice: Choice) -> Progress {
   @entries.get(choice)?.progress else @bookmark.progress_in(choice)
 }
