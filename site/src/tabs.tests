@@ -1,11 +1,20 @@
 // Two tabs that act at once. A tab that's busy or loading hears nothing of another's saves, so it
 // works from what was stored before them, and its own saves then land on top.
 import test_tabs { BrowserTab, open_tab }
-import ./helpers { go_to_level, open_game, open_level, press_keys, stored, undo_all }
+import ./helpers { go_to_level, open_game, open_level, play, press_keys, stored, undo_all }
 
 with test_tabs
 
 type Errand = keys(Text) | open(level: Int) | link_here(Text) | link_in_new_tab(Text)
+
+fn run(tab: BrowserTab, errand: Errand) {
+  match errand {
+    :keys(letters) => press_keys(tab, letters)
+    :open(level) => go_to_level(tab, level)
+    :link_here(link) => tab.visit(link)
+    :link_in_new_tab(link) => open_tab(link).close()
+  }
+}
 
 // Runs `steps`, and gives each key that they changed, with what it then holds.
 fn saves_of(tab: BrowserTab, steps: fn()) -> Map<Text, Text?> {
@@ -24,13 +33,7 @@ fn race(player: BrowserTab, keys: Str, other: BrowserTab, errand: Errand) {
   player.close()
   for key, _ in early { other.store(:local, key, before.get(key) else none) }
 
-  late = saves_of(other, () => match errand {
-    :keys(letters) => press_keys(other, letters)
-    :open(level) => go_to_level(other, level)
-    :link_here(link) => other.visit(link)
-    :link_in_new_tab(link) => open_tab(link).close()
-  })
-
+  late = saves_of(other, () => run(other, errand))
   for key, text in early {
     if not late.has(key) { other.store(:local, key, text) }
   }
@@ -67,6 +70,38 @@ test "nothing that's done on another level takes a move, whatever the timing" {
 test "nothing that's done on another level takes a Restart, whatever the timing" {
   set_time_limit(120s)
   expect left_after("CB", "R", errands[each(0..errands.size)]) == "0B 2B 1C 0B"
+}
+
+test "nothing that's done on another level takes a game whose win has just been undone" {
+  set_time_limit(120s)
+  expect left_after("AC", "U", errands[each(0..errands.size)]) == "1A 0B"
+}
+
+test "a link that's opened over a win takes no move from that level" {
+  (player, other) = (open_game(), open_game())
+  press_keys(player, "AC")
+  race(player, "U", other, :link_here("/#tour/12/0"))
+  go_to_level(other, 1)
+  expect undo_all(other) == "1A 0B"
+}
+
+test "a tab that's showing a win keeps its card until there's another move on its level" {
+  set_time_limit(120s)
+  errand = each(
+    Errand.open(1),
+    Errand.open(2),
+    Errand.link_here("/#tour/1/0"),
+    Errand.link_in_new_tab("/#tour/12/3/BAABCA"),
+  )
+
+  (player, other) = (open_game(), open_game())
+  play(player, "AC")
+  run(other, errand)
+  expect player.is_visible("All together now!")
+  go_to_level(other, 1)
+  expect undo_all(other) == "0B" and player.is_visible("All together now!")
+  press_keys(other, "C")
+  expect undo_all(player) == "1C 0B"
 }
 
 test "a tab that only opens a level, or leaves it, takes no move from it" {
