@@ -127,6 +127,7 @@ It's written in Stet, whose pages are experimental. It has only been tried in Ch
 - The **daily** scramble changes at the player's own midnight.
 - Each level keeps its own **game**, which every tab on that level shares. If you leave one unfinished,
   Levels has a way back to it. One that's won is never listed, and leaving it keeps only its score.
+  A tab that's showing the win keeps its card, until it leaves or there's another move on that level.
 - A double click or a held key is one **press** of a bridge. Holding U goes on undoing, down to
   0 moves.
 

@@ -6,8 +6,10 @@ import ./game { Game }
 import ./hints { Hint }
 import ./link { Link, Notice, last_daily_at }
 import ./playback
+import ./progress { Progress }
 import ./ride { Ride }
 import ./saved
+import ./shelf
 import ./sounds
 
 pub var choice = saved.last_choice()
@@ -90,11 +92,17 @@ pub fn restart() {
 
 // The game that's left can be taken up again later, unless it's won.
 pub fn open(chosen: Choice) {
-  if @game.is_won() { restart() }
+  if @game.is_won() { saved.forget_win(@choice, @game.level) }
+  arrive(chosen, Game(chosen.level()))
+}
+
+// This changes no level but `chosen`. A tab that's loading may be out of date on any other.
+fn arrive(chosen: Choice, shared: Game) {
+  has_made_way = saved.receive(chosen, shared)
   @choice = chosen
   @watched = none
-  show(resumed(chosen))
-  save()
+  show(Game(shared.level, moves: saved.moves_in(chosen)))
+  @link_notice = if has_made_way { :own_game_kept } else { none }
 }
 
 // Like a hint, it stays until the position changes.
@@ -106,21 +114,17 @@ pub fn open_link(fragment: Str) {
   @link_notice = :not_a_game
   sent = Link.parse(fragment) else return
   shared = sent.game(last_daily_at(Clock.now())) else return
-
-  if @game.is_won() { restart() }
-  has_made_way = saved.receive(sent.choice, shared)
-  @choice = sent.choice
-  @watched = none
-  show(Game(shared.level, moves: saved.moves_in(sent.choice)))
-  @link_notice = if has_made_way { :own_game_kept } else { none }
+  arrive(sent.choice, shared)
 }
 
-// Tabs on the same level share one game, so that neither saves over the other's moves.
+// Tabs on the same level share one game, so that neither saves over the other's moves. But a win
+// keeps its card until there's something else on its level to show.
 task follow_other_tabs {
-  restart on saved.moves_in(@choice)
+  restart on shelf.progress_in(@choice)
 
-  moves = saved.moves_in(@choice)
-  if moves != @game.moves { show(Game(@game.level, moves: moves)) }
+  progress = shelf.progress_in(@choice)
+  if @game.is_won() and progress == Progress {} { return }
+  if progress.game.moves != @game.moves { show(Game(@game.level, moves: progress.game.moves)) }
 }
 
 fn show(take other: Game) {

@@ -279,26 +279,37 @@ test "a session with tide barges goes as the plain account says" {
   play_at_random(each(keep_it_up, 18))
 }
 
-// Each level has one game, whichever tab it's played in. Leaving a game that's won starts it again.
+// Each level has one game, whichever tab it's played in. Leaving or opening a game that's won
+// starts it again, but other tabs keep their cards until there's a move.
 test "three tabs that wander among three levels never lose a move" {
   set_time_limit(5m)
   var sessions = levels.tour[..3].map(level => Session(level)), rng = random.new(1)
-  var showing = [0, 1, 2]
+  var showing = [0, 1, 2], cards: List<Session?> = [none, none, none]
   tabs = showing.map(level => open_level(level + 1))
   for _ in 0..60 {
     at = rng.below(tabs.size)
-    edit session = sessions[showing[at]]
-    if goal.is_won(session.now().circuit) or rng.below(4) == 0 {
-      if goal.is_won(session.now().circuit) { session.keep(1) }
-      showing[at] = rng.below(3)
-      go_to_level(tabs[at], showing[at] + 1)
+    if cards[at] is not none or rng.below(4) == 0 {
+      next = rng.below(3)
+      for level in [showing[at], next] {
+        if goal.is_won(sessions[level].now().circuit) { sessions[level].keep(1) }
+      }
+
+      showing[at] = next
+      cards[at] = none
+      go_to_level(tabs[at], next + 1)
     } else {
+      edit session = sessions[showing[at]]
       step = steps[rng.below(steps.size)]
       take_step(tabs[at], edit session, step, rng.below(session.now().circuit.bridges.size))
     }
 
     for i, tab in tabs {
-      compare(tab, sessions[showing[i]], levels.tour[showing[i]].par)
+      session = sessions[showing[i]]
+      if session.history.size > 1 {
+        cards[i] = if goal.is_won(session.now().circuit) { session } else { none }
+      }
+
+      compare(tab, cards[i] else session, levels.tour[showing[i]].par)
     }
   }
 }

@@ -3,6 +3,7 @@
 import json { Json }
 import ./circuit { Move }
 import ./game { Game }
+import ./levels { Level }
 
 // The marks are only for Levels, which would otherwise have to deal every scramble it might list.
 pub data KeptGame { moves: List<Move> = [], is_lost: Bool = false, is_won: Bool = false }
@@ -43,6 +44,17 @@ pub fn Progress.restart(edit self, game: Game) {
   if game.moves.is_empty() { return }
   @game = KeptGame {}
   @thrown_away = if game.is_won() { KeptGame {} } else { KeptGame.of(game) }
+}
+
+// It goes by what's saved, since another tab may have played on.
+pub fn Progress.forget_win(edit self, level: Level) {
+  claim if Game(level, moves: old @game.moves).is_won() {
+    @game == KeptGame {} and @thrown_away == old @thrown_away
+  } else {
+    identical(self, old self)
+  }
+
+  if Game(level, moves: @game.moves).is_won() { @game = KeptGame {} }
 }
 
 pub fn Progress.can_take_back_restart(self) -> Bool {

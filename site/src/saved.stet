@@ -4,6 +4,7 @@ import storage
 import ./choice { Choice }
 import ./circuit { Move }
 import ./game { Game }
+import ./levels { Level }
 import ./progress { KeptGame }
 import ./shelf
 
@@ -67,6 +68,8 @@ pub fn restart(choice: Choice, game: Game) {
   shelf.change(choice, it => it.restart(game))
   visit(choice)
 }
+
+pub fn forget_win(choice: Choice, level: Level) { shelf.change(choice, it => it.forget_win(level)) }
 
 pub fn can_take_back_restart(choice: Choice) -> Bool {
   shelf.progress_in(choice).can_take_back_restart()
