@@ -82,6 +82,12 @@ pub fn Progress.receive(edit self, shared: Game) -> Bool {
     @game.moves == shared.moves
   }
 
+  // Unasked, a link leaves every move of an unfinished game on the board, and the Restart as it
+  // was.
+  claim if not shared.is_won() {
+    (before.is_won() or @game.moves.starts_with(before.moves)) and @thrown_away == old @thrown_away
+  }
+
   // No link costs the player an unfinished game. Its moves are still on the board, or Undo can take
   // them back. An earlier Restart is forgotten only to make room for that.
   claim if not shared.is_won() {
