@@ -17,13 +17,6 @@ games and your best scores.
 
 It's written in Stet, whose pages are experimental. It has only been tried in Chromium.
 
-## Open questions
-
-- What should a link do to the player's own unfinished game on its level? For now the link's game takes
-  the board, and the player's is kept as a Restart, of which a level has only one.
-- May a link open a daily before the player's own midnight? For now it may, if that date has begun
-  anywhere. The field in Levels still waits.
-
 ## Tide barges
 
 - A tide barge arrives as any other does, and then waits only 1, 2 or 3 moves. It passes in the first
@@ -82,15 +75,21 @@ It's written in Stet, whose pages are experimental. It has only been tried in Ch
   on as in any game. A hint or the pick of a bridge isn't sent.
 - A won game's link, and one at 0 moves, has no moves. It opens the level as Levels does, with any
   unfinished game that the player has there.
-- If a link's moves take the place of an unfinished game, that game is kept as a Restart keeps it, and
-  a line says how to get it back: by Undo at 0 moves. A level keeps only one such game, so this one
-  replaces an earlier Restart's, and a later Restart, win or link that takes a game's place forgets it.
-  If the link only carries the player's game further, nothing is given up, so nothing is kept.
+- A link asks first if its moves would replace an unfinished game, lost or not, and don't just repeat
+  it or carry it further. The dialog names the level and both counts of moves, and says how long the
+  player's game would be kept. If a game is already kept there, it says that that one would go at once.
+  Other links ask nothing, and leave any Restart as it was.
+- "Keep my game", Escape, a click outside or a reload leaves everything as it was, and the tab on its
+  own level. The dialog follows what other tabs do meanwhile, and a yes is for just what it shows.
+- After "Open the link", the player's game is kept as a Restart keeps it, and a line says how to get it
+  back: by Undo at 0 moves. A level keeps only one such game, so this one replaces an earlier Restart's,
+  and a later Restart, win or link that takes a game's place forgets it.
 - A link acts once, as it's opened, and then leaves the address. It never earns a star or a best score.
 - A link changes nothing if it names no level, has been cut short, or has moves that can't all be
   played or that win. The page then says "That link isn't a game." until the position changes.
 - A link opens a daily once that date has begun anywhere on Earth, since a friend's today may be the
-  player's tomorrow. A later date, or one before 2027-01-01, names no level.
+  player's tomorrow. A later date, or one before 2027-01-01, names no level. The field in Levels still
+  waits for the player's own midnight.
 - A link is the page's own address, in whatever folder, and then a part such as `#tour/12/3/BAABCA`.
   That's the level, the number of moves, and the bridges that each move raised and lowered.
 
@@ -172,9 +171,12 @@ These are proved of saved games and links:
 | A saved game is marked "lost" exactly when it's lost, and as won exactly when it's won, also after a Restart is taken back. | `Progress.keep`, `.restart`, `.take_back_restart` |
 | An unfinished game, lost or not, comes out of its link as the very same game. A won game's link has no moves. | `Link.to`, `link.reads_back`, `link.arrives_whole` |
 | A well-formed link opens if its level is available, and its moves can all be played and don't win. No other does. The game has exactly that level and those moves. | `Link.game` |
-| A link's moves become its level's saved game. A link with no moves leaves the player's unfinished game as it was. | `Progress.receive` |
+| Unless the player has agreed, a link leaves every move of their unfinished game on the board, and their Restart as it was. A yes counts only while the level's game and Restart are the ones that it was given for. | `Progress.receive` |
+| A link asks exactly when it has moves, and they don't begin with all those of the player's unfinished game. Until there's a yes, it changes nothing. | `Progress.receive`, `.game_replaced_by` |
+| Once a link opens, its moves become its level's saved game. A link with no moves leaves the player's unfinished game as it was. | `Progress.receive` |
 | If a link replaces the player's unfinished game, that game is kept as the level's one Restart, in place of any earlier one. It isn't kept for good: the next Restart, win or such link on that level forgets it. | `Progress.receive`, `.restart`, `.keep` |
-| Opening a link never calls the function that records a score. That no star comes by another way is only tested. | `keeper.open_link` |
+| Leaving a win clears the level's saved game only if that's still won. | `Progress.forget_win` |
+| Opening a link never calls the function that records a score. That no star comes by another way is only tested. | `keeper.open_link`, `.agree_to_link` |
 
 The proofs cover the rules, and not the page or the browser. These parts are only tested:
 
@@ -209,6 +211,7 @@ These are only tested too:
 - That a held U stops at 0 moves, and that a Restart outlasts a reload and is shared between tabs.
 - The field in Levels: which day is today, the wording of a refusal, the focus, and the keys.
 - Share at the page: its words, "Copied", a browser that won't copy, and a page that's served in a folder.
+- A link's dialog: its words, its focus, and that only "Open the link" is a yes.
 - That a link acts once, that one that's cut short or misspelt can't be read, and which numbers and
   dates are available. Links are among the steps of the long sessions. One of 10,000 moves, and the
   slowest tide scrambles' links, are timed in the built page.
@@ -243,7 +246,7 @@ It's all in site/src, apart from the scripts in test/.
 | Where things are, and how they move | track, approach, scene, figures, ride |
 | Painting | paint/ |
 | State and sound | keeper, playback, saved, shelf, commands, sounds |
-| Views and their words | app, board, checklist, logbook, chips, level_picker, sharing, help, words |
+| Views and their words | app, board, checklist, logbook, chips, level_picker, link_question, sharing, help, words |
 
 It uses Stet's look, icons, dialog, toasts, tooltips and shortcuts. It leaves out these parts:
 

@@ -11,6 +11,7 @@ import ./commands { Action }
 import ./help { Help }
 import ./keeper
 import ./level_picker { LevelPicker }
+import ./link_question { LinkQuestion }
 import ./logbook { Logbook }
 import ./saved
 import ./sharing { CopyByHand }
@@ -65,6 +66,10 @@ task follow_link {
   @overlay = none
   sharing.close()
   keeper.open_link(fragment)
+  show_link_notice()
+}
+
+fn show_link_notice() {
   if keeper.link_notice is not none { Window.scroll_into_view("status") }
 }
 
@@ -94,6 +99,12 @@ view Page() {
     </div>
     if @overlay == :levels { <LevelPicker on.close={@overlay = none}/> }
     if @overlay == :help { <Help on.close={@overlay = none}/> }
+    <LinkQuestion
+      on.agree={
+        keeper.agree_to_link(value)
+        show_link_notice()
+      }
+    />
     <CopyByHand/>
     <toasts.ToastList/>
     <tooltips.Tooltips/>

@@ -97,25 +97,42 @@ pub fn open(chosen: Choice) {
 }
 
 // This changes no level but `chosen`. A tab that's loading may be out of date on any other.
-fn arrive(chosen: Choice, shared: Game) {
-  has_made_way = saved.receive(chosen, shared)
+fn arrive(chosen: Choice, shared: Game, agreed: Progress? = none) {
+  receipt = saved.receive(chosen, shared, agreed)
+  @waiting_link = if receipt == :must_ask { (chosen, shared) } else { none }
+  if receipt == :must_ask { return }
   @choice = chosen
   @watched = none
   show(Game(shared.level, moves: saved.moves_in(chosen)))
-  @link_notice = if has_made_way { :own_game_kept } else { none }
+  @link_notice = if receipt == :replaced { :own_game_kept } else { none }
 }
 
 // Like a hint, it stays until the position changes.
 pub var link_notice: Notice? = none
 
+// A link that would replace the player's game waits here for their answer.
+pub var waiting_link: (Choice, Game)? = none
+
 pub fn open_link(fragment: Str) {
   claim never uses saved.record_win
 
-  @link_notice = :not_a_game
-  sent = Link.parse(fragment) else return
-  shared = sent.game(last_daily_at(Clock.now())) else return
-  arrive(sent.choice, shared)
+  if Link.parse(fragment) is some(sent) and sent.game(last_daily_at(Clock.now())) is some(shared) {
+    arrive(sent.choice, shared)
+  } else {
+    drop_link()
+    @link_notice = :not_a_game
+  }
 }
+
+// `shown` is what the player was told they have there. If that has changed, they're asked again.
+pub fn agree_to_link(take shown: Progress) {
+  claim never uses saved.record_win
+
+  (chosen, shared) = copy @waiting_link else return
+  arrive(chosen, shared, agreed: shown)
+}
+
+pub fn drop_link() { @waiting_link = none }
 
 // Tabs on the same level share one game, so that neither saves over the other's moves. But a win
 // keeps its card until there's something else on its level to show.

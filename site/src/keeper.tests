@@ -100,6 +100,10 @@ fn Session.restart(edit self) {
   @keep(1)
 }
 
+fn Session.would_lose_to(self, history: [Position]) -> Bool {
+  history.size > 1 and not goal.is_won(@now().circuit) and not history.starts_with(@history)
+}
+
 fn Session.receive(edit self, history: [Position]) {
   if goal.is_won(@now().circuit) { @restart() }
   if history.size > 1 {
@@ -237,6 +241,18 @@ fn take_step(tab: BrowserTab, edit session: Session, step: Step, bridge: Int) {
     :open_link => {
       (address, history) = copy session.sent else return
       tab.visit(address)
+      if session.would_lose_to(history) {
+        expect tab.has_text(css("dialog"), "would go at once")
+          == (session.before_restart is not none)
+        if bridge == 0 {
+          tab.click("Keep my game")
+          return
+        }
+
+        tab.click("Open the link")
+      }
+
+      expect tab.count(css("dialog")) == 0
       session.receive(history)
     }
   }

@@ -74,6 +74,7 @@ test "a game that a link takes the place of comes back by Undo, in every tab on 
   first = open_level(12)
   press_keys(first, "CD")
   second = open_tab(grand_tour)
+  second.click("Open the link")
   expect notices(second) == [kept] and position(first) == "Grand Tour: 3 moves, par 7, C up"
 
   // Opening the link again gives nothing up, so the player's own game is still the one that's kept.

@@ -72,46 +72,52 @@ pub fn Progress.take_back_restart(edit self) {
   if @can_take_back_restart() { @game = replace(edit @thrown_away, KeptGame {}) }
 }
 
-// Takes in the game from a link. Returns true if an unfinished game of the player's had to make
-// way, which is then kept as a Restart keeps it.
-pub fn Progress.receive(edit self, shared: Game) -> Bool {
+// The player's unfinished game, if a link's would take its place without carrying it further.
+pub fn Progress.game_replaced_by(self, shared: Game) -> Game? {
+  spec own = Game(shared.level, moves: @game.moves)
+  claim (result is none)
+    == (shared.moves.is_empty() or own.is_won() or shared.moves.starts_with(own.moves))
+  claim result is none or result == some(own)
+
+  game = Game(shared.level, moves: @game.moves)
+  is_safe = shared.moves.is_empty() or game.is_won() or shared.moves.starts_with(game.moves)
+  if is_safe { none } else { game }
+}
+
+// After `replaced`, the player's game is kept as a Restart keeps it.
+pub type Receipt = opened | replaced | must_ask
+
+// Takes in the game from a link. `agreed` is what the player was shown, if they have said yes.
+pub fn Progress.receive(edit self, shared: Game, agreed: Progress?) -> Receipt {
   spec before = Game(shared.level, moves: old @game.moves)
-  claim if shared.moves.is_empty() and not before.is_won() {
-    @game.moves == before.moves
-  } else {
-    @game.moves == shared.moves
-  }
+  spec is_agreed = agreed == some(old self)
 
   // Unasked, a link leaves every move of an unfinished game on the board, and the Restart as it
   // was.
-  claim if not shared.is_won() {
+  claim if not shared.is_won() and not (is_agreed and result == :replaced) {
     (before.is_won() or @game.moves.starts_with(before.moves)) and @thrown_away == old @thrown_away
   }
 
-  // No link costs the player an unfinished game. Its moves are still on the board, or Undo can take
-  // them back. An earlier Restart is forgotten only to make room for that.
-  claim if not shared.is_won() {
-    if result {
-      @thrown_away.moves == before.moves and not @game.moves.starts_with(before.moves)
-    } else {
-      @thrown_away == old @thrown_away
-        and (before.is_won() or @game.moves.starts_with(before.moves))
-    }
+  claim (result == :opened) == (old @game_replaced_by(shared) is none)
+  claim if result == :must_ask {
+    not is_agreed and identical(self, old self)
+  } else if shared.moves.is_empty() and not before.is_won() {
+    @game == KeptGame.of(before)
+  } else {
+    @game == KeptGame.of(shared)
   }
 
-  own = Game(shared.level, moves: @game.moves)
-  if own.is_won() or shared.moves.starts_with(own.moves) {
+  claim if result == :replaced and not shared.is_won() { @thrown_away == KeptGame.of(before) }
+
+  if @game_replaced_by(shared) is some(own) {
+    if agreed != self { return :must_ask }
+    @restart(own)
     @keep(shared)
-    return false
+    return :replaced
   }
 
   // A link that has no moves just opens the level.
-  if shared.moves.is_empty() {
-    @keep(own)
-    return false
-  }
-
-  @restart(own)
-  @keep(shared)
-  true
+  @forget_win(shared.level)
+  @keep(if shared.moves.is_empty() { Game(shared.level, moves: @game.moves) } else { shared })
+  :opened
 }

@@ -5,7 +5,7 @@ import ./choice { Choice }
 import ./circuit { Move }
 import ./game { Game }
 import ./levels { Level }
-import ./progress { KeptGame }
+import ./progress { KeptGame, Progress, Receipt }
 import ./shelf
 
 // The fewest moves that each level has been won in, by its title.
@@ -80,10 +80,10 @@ pub fn take_back_restart(choice: Choice) {
   visit(choice)
 }
 
-// Returns true if a game of the player's had to make way.
-pub fn receive(choice: Choice, shared: Game) -> Bool {
-  visit(choice)
-  shelf.change(choice, it => it.receive(shared))
+pub fn receive(choice: Choice, shared: Game, agreed: Progress?) -> Receipt {
+  receipt = shelf.change(choice, it => it.receive(shared, agreed))
+  if receipt != :must_ask { visit(choice) }
+  receipt
 }
 
 pub fn best(title: Str) -> Int? { @records_slot.value.best.get(title) }
