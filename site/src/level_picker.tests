@@ -59,6 +59,21 @@ test "a damaged bookmark does no harm" {
   }
 }
 
+test "a saved best below par counts as none until the level is won, and the other scores stay" {
+  tab = open_game()
+  tab.store(:local, "bridge-up.records", `{"best": {"First Closure": -4, "Three Abreast": 3}}`)
+  tab.reload()
+  expect tab.texts(css(".brief small")) == ["1 of 12"]
+  tab.click("Levels")
+  expect tab.texts(css(".tile small"))[..2] == ["par 2", "par 3, best 3"]
+  expect tab.count(css(".earned")) == 3 and tab.texts(css(".picker h2 small"))[0] == "3 of 36 stars"
+  tab.click("Close")
+  play(tab, "AC")
+  expect tab.texts(css(".brief small")) == ["1 of 12 · best 2"]
+  tab.click("Levels")
+  expect tab.texts(css(".picker h2 small"))[0] == "6 of 36 stars"
+}
+
 test "wins in two tabs are both kept" {
   first = open_game()
   second = open_level(2)
