@@ -140,7 +140,7 @@ view Masthead() {
 
 view Brief() {
   level = keeper.game.level
-  details = words.about_level(keeper.choice, saved.best(level.title))
+  details = words.about_level(keeper.choice, saved.best(level))
 
   <section class="brief">
     <h2>{level.title}</h2>

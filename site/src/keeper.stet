@@ -64,7 +64,7 @@ pub fn press(at: Int) {
   if not @game.play(move) { return }
   forget_plans()
   save()
-  if @game.is_won() { saved.record_win(@game.level.title, @game.moves.size) }
+  if @game.is_won() { saved.record_win(@game.level, @game.moves.size) }
   sounds.announce_move(@game.circuit.barges_passed() > before.barges_passed())
   playback.forward(Ride(before, move))
 }

@@ -16,9 +16,7 @@ import ./words
 const first_tour = List.filled_by(levels.tour.size, index => Choice.tour(index))
 const tide_tour = List.filled_by(tide_levels.tour.size, index => Choice.tide_tour(index))
 
-fn stars_earned(level: Level) -> Int {
-  saved.best(level.title).map(it => stars(it, level.par)) else 0
-}
+fn stars_earned(level: Level) -> Int { saved.best(level).map(it => stars(it, level.par)) else 0 }
 
 fn today() -> time.Date { locale.local_date(Clock.now()) else time.date(Clock.now()) }
 
@@ -84,7 +82,7 @@ view Tour(title: Str, choices: [Choice], on.open: Choice) {
         >
           <b>"{index + 1}. {level.title}"</b>
           <small>
-            if saved.best(level.title) is some(best) {
+            if saved.best(level) is some(best) {
               "par {level.par}, best {best}"
             } else {
               "par {level.par}"

@@ -1,18 +1,14 @@
 // What the browser remembers between visits.
-import json { Json }
 import storage
 import ./choice { Choice }
 import ./circuit { Move }
 import ./game { Game }
 import ./levels { Level }
 import ./progress { KeptGame, Progress, Receipt }
+import ./records { Records }
 import ./shelf
 
-// The fewest moves that each level has been won in, by its title.
-data Records { best: Map<Text, Int> = Map() }
-Records is Json
-
-live records_slot = storage.slot("bridge-up.records", Records {})
+live records_slot = storage.slot("bridge-up.records", Records())
 
 // The level that was last played or opened, and then the others that have a game, newest first.
 // Tabs may save over each other here, which costs only the order.
@@ -53,7 +49,8 @@ fn is_won(choice: Choice) -> Bool {
 
   // A bookmark marks no wins, so the game is played again. But a scramble takes a while to deal,
   // and one that has no score can't have been won.
-  may_be_won = choice is :tour(_) | :tide_tour(_) or @records_slot.value.best.has(choice.title())
+  may_be_won =
+    choice is :tour(_) | :tide_tour(_) or @records_slot.value.has_score_for(choice.title())
   may_be_won and Game(choice.level(), moves: moves_in(choice)).is_won()
 }
 
@@ -86,8 +83,6 @@ pub fn receive(choice: Choice, shared: Game, agreed: Progress?) -> Receipt {
   receipt
 }
 
-pub fn best(title: Str) -> Int? { @records_slot.value.best.get(title) }
+pub fn best(level: Level) -> Int? { @records_slot.value.best_in(level) }
 
-pub fn record_win(title: Str, moves: Int) {
-  @records_slot.change(it => it.best[title] = min(moves, it.best.get(title) else moves))
-}
+pub fn record_win(level: Level, moves: Int) { @records_slot.change(it => it.add_win(level, moves)) }

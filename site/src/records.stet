@@ -1,0 +1,33 @@
+// The player's best scores.
+import json { Json }
+import ./levels { Level }
+
+// The fewest moves that each level has been won in, by its title.
+pub type Records { best: Map<Text, Int> = Map() }
+pub Records is Json
+
+pub fn Records.new() -> Records { Records {} }
+
+pub fn Records.has_score_for(self, title: Str) -> Bool { @best.has(title) }
+
+pub fn Records.best_in(self, level: Level) -> Int? {
+  // No game is won in fewer moves than par, so only damage could have saved such a score.
+  claim every moves: Int {
+    (result == some(moves)) == (@best.get(level.title) == moves and moves >= level.par)
+  }
+
+  @best.get(level.title)
+}
+
+pub fn Records.add_win(edit self, level: Level, moves: Int) {
+  // Whatever was saved, a real win leaves a best score, and no worse a one.
+  claim if moves >= level.par {
+    @best_in(level) == min(moves, old @best_in(level) else moves)
+  }
+
+  claim every title: Text {
+    title == level.title or @best.get(title) == old @best.get(title)
+  }
+
+  @best[level.title] = min(moves, @best_in(level) else moves)
+}
