@@ -122,7 +122,7 @@ It's written in Stet, whose pages are experimental. It has only been tried in Ch
 - A **barge** with a number takes that many moves to arrive. It passes in any later move that has its
   bridge up. An ordinary one waits as long as it must, so only a tide barge can lose you the game.
 - **Par** is the fewest moves that win, and earns three stars. Up to two moves more earn two, and any
-  other win earns one. Undo and hints cost nothing.
+  other win earns one. Undo and hints cost nothing. A saved best below par is damage, and counts as none.
 - The **daily** scramble changes at the player's own midnight.
 - Each level keeps its own **game**, which every tab on that level shares. If you leave one unfinished,
   Levels has a way back to it. One that's won is never listed, and leaving it keeps only its score.
@@ -161,7 +161,7 @@ These are proved of scrambles and hints:
 | A hint's move begins a shortest win, which takes as many moves as the hint says. That move never loses. On a lost game, the hint is to undo. | `hints.hint_for` |
 | A hint says to undo only if there's no win within five more moves, or within par if that's more. It points back to the last position from which par could be made. That relies on the level's par, which in the tours is only tested. | `hints.hint_for` |
 
-These are proved of saved games and links:
+These are proved of saved games, scores and links:
 
 | Rule | Where |
 |-|-|
@@ -169,6 +169,7 @@ These are proved of saved games and links:
 | Restart keeps the unfinished game that it throws away, in place of any that it kept before. Playing on doesn't forget that game, but a win does. Restart keeps nothing of a won game, and does nothing at 0 moves. | `Progress.restart`, `Progress.keep` |
 | A Restart can be taken back only at 0 moves, and only once. That gives back exactly the game that was thrown away. | `Progress.take_back_restart`, `game.comes_back_from_its_moves` |
 | A saved game is marked "lost" exactly when it's lost, and as won exactly when it's won, also after a Restart is taken back. | `Progress.keep`, `.restart`, `.take_back_restart` |
+| A saved best counts exactly if it's par or more. A win in par or more leaves the fewer of its moves and that best, and changes no other level's. | `Records.best_in`, `.add_win` |
 | An unfinished game, lost or not, comes out of its link as the very same game. A won game's link has no moves. | `Link.to`, `link.reads_back`, `link.arrives_whole` |
 | A well-formed link opens if its level is available, and its moves can all be played and don't win. No other does. The game has exactly that level and those moves. | `Link.game` |
 | Unless the player has agreed, a link leaves every move of their unfinished game on the board, and their Restart as it was. A yes counts only while the level's game and Restart are the ones that it was given for. | `Progress.receive` |
@@ -240,7 +241,7 @@ It's all in site/src, apart from the scripts in test/.
 
 | Part | Files |
 |-|-|
-| The rules, with no vars or views | riders, lanes, bridge, circuit, goal, game, forecast, progress, bookmark, link |
+| The rules, with no vars or views | riders, lanes, bridge, circuit, goal, game, forecast, progress, bookmark, records, link |
 | Levels and hints | layout, levels, tide_levels, scramble, tide_scramble, choice, lookup, solver, hints |
 | Why the solver misses no win, and a tide barge keeps to its wait | proofs/ |
 | Where things are, and how they move | track, approach, scene, figures, ride |

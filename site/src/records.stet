@@ -16,7 +16,8 @@ pub fn Records.best_in(self, level: Level) -> Int? {
     (result == some(moves)) == (@best.get(level.title) == moves and moves >= level.par)
   }
 
-  @best.get(level.title)
+  best = try @best.get(level.title)
+  if best < level.par { none } else { best }
 }
 
 pub fn Records.add_win(edit self, level: Level, moves: Int) {
