@@ -4,6 +4,7 @@
 A page test's clipboard never refuses, and its page is always at the top of its site. So this drives
 the built page in Chromium.
 """
+import base64
 import http.server
 import sys
 
@@ -25,6 +26,20 @@ class InFolder(http.server.SimpleHTTPRequestHandler):
     def translate_path(self, path):
         _, found, rest = path.partition(FOLDER)
         return super().translate_path(rest if found else "missing")
+
+
+class BehindPassword(InFolder):
+    """Asks for a name and password, and serves the site at its top too."""
+
+    def translate_path(self, path):
+        return super().translate_path(path if FOLDER in path else f"/{FOLDER}{path}")
+
+    def do_GET(self):
+        if self.headers["Authorization"] == "Basic " + base64.b64encode(b"me:pw").decode():
+            return super().do_GET()
+        self.send_response(401)
+        self.send_header("WWW-Authenticate", 'Basic realm="preview"')
+        self.end_headers()
 
 
 def open_page(browser, address):
@@ -63,23 +78,33 @@ def copy_by_hand(browser):
     assert browser.becomes_true('document.querySelector("dialog") == null')
 
 
+def open_and_share(browser, page, login=""):
+    link = f"{page}#tour/12/3/BAABCA"
+    open_page(browser, link.replace("//", f"//{login}", 1))
+    assert shows(browser, ".score strong", "3 moves"), (login, page)
+    assert browser.run("location.href").rstrip("#") == page, browser.run("location.href")
+    browser.run("navigator.clipboard.writeText = async text => { window.copied = text }")
+    press(browser, "Share")
+    assert browser.becomes_true('document.body.textContent.includes("Copied")')
+    assert browser.run("copied") == f"Grand Tour: 3 moves in. Can you finish it? {link}"
+
+    press(browser, "Undo")
+    assert shows(browser, ".score strong", "2 moves")
+    browser.run("window.isOld = true; location.reload()")
+    assert browser.becomes_true("!window.isOld") and shows(browser, ".score strong", "2 moves")
+
+
 def share_from_a_folder(browser):
     for path in [FOLDER, f"{FOLDER}index.html", f"{FOLDER}?page=a%26b+c", f"/{FOLDER}"]:
-        page = browser.address + path
-        link = f"{page}#tour/12/3/BAABCA"
-        open_page(browser, link)
-        assert shows(browser, ".score strong", "3 moves"), path
-        assert browser.run("location.href").rstrip("#") == page, browser.run("location.href")
-        browser.run("navigator.clipboard.writeText = async text => { window.copied = text }")
-        press(browser, "Share")
-        assert browser.becomes_true('document.body.textContent.includes("Copied")')
-        assert browser.run("copied") == f"Grand Tour: 3 moves in. Can you finish it? {link}"
+        open_and_share(browser, browser.address + path)
 
-        press(browser, "Undo")
-        assert shows(browser, ".score strong", "2 moves")
-        browser.run("window.isOld = true; location.reload()")
-        assert browser.becomes_true("!window.isOld") and shows(browser, ".score strong", "2 moves")
+
+def open_with_a_password(browser):
+    open_page(browser, browser.address.replace("//", "//me:pw@"))
+    assert shows(browser, ".brief h2", "First Closure"), "the page is blank"
+    open_and_share(browser, browser.address, "me:pw@")
 
 
 with_browser(copy_by_hand)
 with_browser(share_from_a_folder, handler=InFolder)
+with_browser(open_with_a_password, handler=BehindPassword)
