@@ -18,6 +18,10 @@ REFUSALS = [
 ]
 
 FOLDER = "games/bridge%20up/"
+PATHS = [FOLDER, f"{FOLDER}index.html", f"{FOLDER}?page=a%26b+c", f"/{FOLDER}", f"{FOLDER}?to=a@b"]
+
+# Once the browser has the password, the address needn't.
+LOGINS = ["me:pw@", "m%65:p%77@", "me@", ""]
 
 
 class InFolder(http.server.SimpleHTTPRequestHandler):
@@ -95,7 +99,7 @@ def open_and_share(browser, page, login=""):
 
 
 def share_from_a_folder(browser):
-    for path in [FOLDER, f"{FOLDER}index.html", f"{FOLDER}?page=a%26b+c", f"/{FOLDER}"]:
+    for path in PATHS:
         open_and_share(browser, browser.address + path)
 
 
@@ -105,6 +109,17 @@ def open_with_a_password(browser):
     open_and_share(browser, browser.address, "me:pw@")
 
 
+def use_any_address(browser):
+    """Whatever is before the #, links open on loading and after it, and Share names only the page."""
+    for login in LOGINS:
+        for path in PATHS:
+            open_and_share(browser, browser.address + path, login)
+            browser.run("location.hash = 'tour/2/0'")
+            assert shows(browser, ".brief h2", "Three Abreast"), (login, path)
+            assert browser.run("location.hash") == ""
+
+
 with_browser(copy_by_hand)
 with_browser(share_from_a_folder, handler=InFolder)
 with_browser(open_with_a_password, handler=BehindPassword)
+with_browser(use_any_address, handler=BehindPassword)
