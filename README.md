@@ -92,6 +92,7 @@ It's written in Stet, whose pages are experimental. It has only been tried in Ch
   waits for the player's own midnight.
 - A link is the page's own address, in whatever folder, and then a part such as `#tour/12/3/BAABCA`.
   That's the level, the number of moves, and the bridges that each move raised and lowered.
+- The page and its links work at an address that has a name and password in it. Share never copies those.
 
 ## Limits
 
@@ -211,7 +212,8 @@ These are only tested too:
   Long sessions at the page, in one tab and in three, are compared with a plainer account of them.
 - That a held U stops at 0 moves, and that a Restart outlasts a reload and is shared between tabs.
 - The field in Levels: which day is today, the wording of a refusal, the focus, and the keys.
-- Share at the page: its words, "Copied", a browser that won't copy, and a page that's served in a folder.
+- Share at the page: its words, "Copied", a browser that won't copy, and a page that's served in a folder
+  or behind a password.
 - A link's dialog: its words, its focus, and that only "Open the link" is a yes.
 - That a link acts once, that one that's cut short or misspelt can't be read, and which numbers and
   dates are available. Links are among the steps of the long sessions. One of 10,000 moves, and the
@@ -246,7 +248,7 @@ It's all in site/src, apart from the scripts in test/.
 | Why the solver misses no win, and a tide barge keeps to its wait | proofs/ |
 | Where things are, and how they move | track, approach, scene, figures, ride |
 | Painting | paint/ |
-| State and sound | keeper, playback, saved, shelf, commands, sounds |
+| State and sound | keeper, playback, saved, shelf, address, commands, sounds |
 | Views and their words | app, board, checklist, logbook, chips, level_picker, link_question, sharing, help, words |
 
 It uses Stet's look, icons, dialog, toasts, tooltips and shortcuts. It leaves out these parts:
@@ -256,5 +258,6 @@ It uses Stet's look, icons, dialog, toasts, tooltips and shortcuts. It leaves ou
   and go as soon as it does.
 - storage.records for the games, since it reads and saves a moment later. The page would open without
   its game, and a move could miss a quick reload.
+- router, since with it the page doesn't start at an address that has a name and password.
 - extra/zoomable and extra/panes, since the map always fits its window and is needed whole.
 - extra/data_table, since the notes on the bridges are a short list in the circuit's own order.

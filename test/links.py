@@ -20,8 +20,8 @@ REFUSALS = [
 FOLDER = "games/bridge%20up/"
 PATHS = [FOLDER, f"{FOLDER}index.html", f"{FOLDER}?page=a%26b+c", f"/{FOLDER}", f"{FOLDER}?to=a@b"]
 
-# Once the browser has the password, the address needn't.
-LOGINS = ["me:pw@", "m%65:p%77@", "me@", ""]
+# A guest has no password. And once the browser has logged in, the address needn't say how.
+LOGINS = ["me:pw@", "m%65:p%77@", "guest@", ""]
 
 
 class InFolder(http.server.SimpleHTTPRequestHandler):
@@ -39,7 +39,8 @@ class BehindPassword(InFolder):
         return super().translate_path(path if FOLDER in path else f"/{FOLDER}{path}")
 
     def do_GET(self):
-        if self.headers["Authorization"] == "Basic " + base64.b64encode(b"me:pw").decode():
+        login = base64.b64decode(self.headers.get("Authorization", "").removeprefix("Basic "))
+        if login in [b"me:pw", b"guest:"]:
             return super().do_GET()
         self.send_response(401)
         self.send_header("WWW-Authenticate", 'Basic realm="preview"')

@@ -1,10 +1,10 @@
 // The page's frame. The rules start in circuit.stet, and the state is in keeper.stet.
 import icons { Icon }
-import router
 import site
 import widgets/shortcuts
 import widgets/toasts
 import widgets/tooltips
+import ./address
 import ./board { Board }
 import ./checklist { Checklist, LossCard, WinCard }
 import ./commands { Action }
@@ -57,16 +57,17 @@ fn hear_key(event: KeyEvent) {
 }
 
 // A link is taken out of the address as it's opened, so that a reload doesn't open it again.
-task follow_link {
-  restart on router.fragment()
+task follow_links {
+  loop {
+    if address.take_fragment() is some(fragment) {
+      @overlay = none
+      sharing.close()
+      keeper.open_link(fragment)
+      show_link_notice()
+    }
 
-  fragment = router.fragment()
-  if fragment.is_empty() { return }
-  router.replace(Href.on_this_site(router.url.cut('#').0) else "#")
-  @overlay = none
-  sharing.close()
-  keeper.open_link(fragment)
-  show_link_notice()
+    await Window.wait_for(["hashchange"])
+  }
 }
 
 fn show_link_notice() {

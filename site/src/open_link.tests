@@ -22,6 +22,10 @@ test "a link opens its game, which goes on as any other does" {
   expect tab.texts(css(".hint")) == ["Raise C as A comes down. You can win in 5 more moves."]
 }
 
+test "a link still opens if an app has escaped its slashes" {
+  expect position(open_link("/#tour%2F12%2F3%2FBAABCA")) == "Grand Tour: 3 moves, par 7, C up"
+}
+
 test "a link acts once, and neither a reload nor Back opens it again" {
   tab = open_game()
   tab.visit("/?from=chat#tour/12/3/BAABCA")

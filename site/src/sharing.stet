@@ -2,6 +2,7 @@
 import browser
 import widgets/dialog
 import widgets/toasts
+import ./address
 import ./keeper
 import ./link { Link }
 import ./words
@@ -12,9 +13,8 @@ var uncopied: Text? = none
 pub action share() {
   restart if running
 
-  page = window.location.href.cut('#').0
-  message =
-    "{words.invitation(keeper.game)} {page}#{Link.to(keeper.choice, keeper.game).fragment()}"
+  fragment = Link.to(keeper.choice, keeper.game).fragment()
+  message = "{words.invitation(keeper.game)} {address.of_page()}#{fragment}"
   if await Clipboard.write(message) {
     toasts.show("Copied", kind: :success)
   } else {
