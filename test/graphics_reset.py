@@ -69,8 +69,8 @@ class Browser:
                 return reply.get("result", {})
 
     def run(self, script, tab=None):
-        reply = self.call(
-            "Runtime.evaluate", tab or self.tab, expression=script, returnByValue=True)
+        reply = self.call("Runtime.evaluate", tab or self.tab, expression=script,
+                          returnByValue=True, awaitPromise=True)
         return reply.get("result", {}).get("value")
 
     def becomes_true(self, script, tab=None):

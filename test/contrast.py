@@ -1,0 +1,125 @@
+#!/usr/bin/env python3
+"""With the system's forced colors on, light or dark, the page can still be read.
+
+A page test can't force colors, so this takes pictures of the built page in Chromium.
+"""
+import json
+import sys
+
+sys.dont_write_bytecode = True
+from graphics_reset import with_browser
+
+# `shots` has the pictures that were taken, and `pixels` gives those in a box as [r, g, b].
+TOOLS = """{
+  window.shots = [];
+  window.addShot = async data => {
+    const bytes = Uint8Array.from(atob(data), it => it.charCodeAt(0));
+    const bitmap = await createImageBitmap(new Blob([bytes]));
+    const pen = new OffscreenCanvas(bitmap.width, bitmap.height).getContext("2d");
+    pen.drawImage(bitmap, 0, 0);
+    return shots.push(pen) - 1;
+  };
+  window.pixels = (shot, box, margin = 0) => {
+    const {data} = shots[shot].getImageData(
+      box.x - margin, box.y - margin, box.width + 2 * margin, box.height + 2 * margin);
+    return Array.from({length: data.length / 4}, (_, at) => [...data.slice(4 * at, 4 * at + 3)]);
+  };
+
+  // As WCAG defines it.
+  const luminance = color => color
+    .map(it => it / 255).map(it => it <= 0.04045 ? it / 12.92 : ((it + 0.055) / 1.055) ** 2.4)
+    .reduce((sum, it, at) => sum + it * [0.2126, 0.7152, 0.0722][at], 0.05);
+  window.contrast = (a, b) => Math.max(luminance(a) / luminance(b), luminance(b) / luminance(a));
+
+  // The words that show, but don't stand out by 4.5 to 1 from what's behind them.
+  window.faintWords = (shot, selector) => {
+    const faint = [], range = new Range();
+    const texts = document.createTreeWalker(document.querySelector(selector), NodeFilter.SHOW_TEXT);
+    while (texts.nextNode()) {
+      const text = texts.currentNode;
+      range.selectNodeContents(text);
+      const box = [...range.getClientRects()].find(it => it.width > 2);
+      const top = box && document.elementFromPoint(box.x + box.width / 2, box.y + box.height / 2);
+      if (top != text.parentElement || !/[\\w★]/.test(text.data)) continue;
+      const colors = pixels(shot, {x: box.x, y: box.y + 2, width: box.width, height: box.height - 4});
+      const ground = Object.values(Object.groupBy(colors, String))
+        .sort((a, b) => b.length - a.length)[0][0];
+      if (!colors.some(it => contrast(it, ground) >= 4.5)) faint.push(text.data);
+    }
+    return faint;
+  };
+}"""
+
+
+def take_shot(browser):
+    data = browser.call("Page.captureScreenshot", browser.tab, optimizeForSpeed=True)["data"]
+    return browser.run(f'addShot("{data}")')
+
+
+def wait_for(browser, selector):
+    assert browser.becomes_true(f"document.querySelector({json.dumps(selector)}) != null"), selector
+
+
+def go_to(browser, link, selector):
+    browser.run(f'location.hash = "{link}"')
+    assert browser.becomes_true('location.hash == ""')
+    wait_for(browser, selector)
+
+
+def check_words(browser, selector):
+    wait_for(browser, selector)
+    faint = browser.run(f"faintWords({take_shot(browser)}, {json.dumps(selector)})")
+    assert faint == [], f"in {selector}, these can't be read: {faint}"
+
+
+def check_looks(browser, selector, *looks):
+    """Gives an element each of these classes in turn, and so keeps its letter and its arrow.
+
+    Any two have to differ by 3 to 1 in at least 20 pixels. A change of hue alone isn't enough.
+    """
+    wait_for(browser, selector)
+    names = json.dumps(" ".join(looks).split())
+    browser.run(f"window.it = document.querySelector({json.dumps(selector)}); window.was = it.className")
+    shots = []
+    for look in looks:
+        browser.run(f"it.classList.remove(...{names}); it.className += ' {look}'")
+        shots.append(take_shot(browser))
+    browser.run("it.className = was")
+    for at, shot in enumerate(shots):
+        for earlier in range(at):
+            count = browser.run(f"""{{
+              const [a, b] = [{shots[earlier]}, {shot}].map(
+                shot => pixels(shot, it.getBoundingClientRect(), 12));
+              a.filter((color, at) => contrast(color, b[at]) >= 3).length
+            }}""")
+            assert count >= 20, f"{selector} looks alike as '{looks[earlier]}' and '{looks[at]}'"
+
+
+def start(browser, scheme):
+    media = {"forced-colors": "active", "prefers-color-scheme": scheme,
+             "prefers-reduced-motion": "reduce"}
+    browser.call("Emulation.setEmulatedMedia", browser.tab,
+                 features=[{"name": name, "value": value} for name, value in media.items()])
+    browser.run("localStorage.clear(); sessionStorage.clear()")
+    browser.open_game()
+    browser.run(TOOLS)
+    browser.run("""document.head.append(Object.assign(document.createElement("style"),
+      {textContent: "* { transition: none !important; animation: none !important }"}))""")
+
+
+def look_at_grand_tour(browser):
+    for scheme in ["light", "dark"]:
+        start(browser, scheme)
+        browser.press_keys("AC")
+        go_to(browser, "tour/12/0", ".logbook")
+        browser.press_keys("H")
+        arriving = ".logbook li:nth-child(2) dd"
+        check_looks(browser, f"{arriving} .chip", "herons", "canaries", "canaries impatient")
+        check_looks(browser, ".bridge.next", "up next", "")
+        check_looks(browser, ".bridge.suggested", "suggested", "")
+        browser.press_keys("L")
+        check_words(browser, ".tile[aria-current=true]")
+        check_looks(browser, ".tile .earned", "earned", "")
+
+
+with_browser(look_at_grand_tour)
