@@ -122,4 +122,56 @@ def look_at_grand_tour(browser):
         check_looks(browser, ".tile .earned", "earned", "")
 
 
-with_browser(look_at_grand_tour)
+def close_dialog(browser):
+    browser.run('[...document.querySelectorAll("dialog footer button")].pop().click()')
+    assert browser.becomes_true('document.querySelector("dialog") == null')
+
+
+def read_every_screen(browser):
+    for scheme in ["light", "dark"]:
+        start(browser, scheme)
+        check_words(browser, "main")
+        browser.press_keys("ABC")
+        wait_for(browser, ".win")
+        check_words(browser, "main")
+        check_looks(browser, ".win .stars > *", "earned", "")
+
+        # A hint and a warning, then a loss, and then "Copied" and a Restart to take back.
+        go_to(browser, "tide-tour/2/1/CA", ".logbook")
+        browser.press_keys("RBDH")
+        wait_for(browser, ".bridge.losing")
+        check_words(browser, "main")
+        browser.press_keys("B")
+        wait_for(browser, ".loss")
+        check_words(browser, "main")
+        browser.run("navigator.clipboard.writeText = async text => {}")
+        browser.press_keys("RS")
+        check_words(browser, ".toast")
+        check_words(browser, ".controls")
+
+        browser.press_keys("B")
+        go_to(browser, "tide-tour/2/1/CA", "dialog")
+        check_words(browser, "dialog")
+        close_dialog(browser)
+        browser.run("navigator.clipboard.writeText = () => Promise.reject(new DOMException())")
+        for button in ["[aria-label=Levels]", "[aria-label^=How]", ".controls button:last-of-type"]:
+            browser.run(f'document.querySelector("{button}").click()')
+            check_words(browser, "dialog")
+            close_dialog(browser)
+
+
+def tell_every_sign(browser):
+    for scheme in ["light", "dark"]:
+        start(browser, scheme)
+        clubs = ["tulips", "herons", "canaries"]
+        check_looks(browser, ".checklist .chip", *clubs)
+        check_looks(browser, ".logbook .chip", *clubs, *[f"{club} impatient" for club in clubs])
+        check_looks(browser, ".bridge", "", "up next", "suggested", "losing")
+        check_looks(browser, ".bridge", "up", "up next", "up suggested")
+        check_looks(browser, ".logbook li", "up", "up next")
+        browser.press_keys("L")
+        for tile in [".tile[aria-current=true]", ".tile[aria-current=false]"]:
+            check_looks(browser, f"{tile} .stars > *", "earned", "")
+
+
+with_browser(look_at_grand_tour, read_every_screen, tell_every_sign)
