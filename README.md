@@ -94,6 +94,14 @@ It's written in Stet, whose pages are experimental. It has only been tried in Ch
   That's the level, the number of moves, and the bridges that each move raised and lowered.
 - The page and its links work at an address that has a name and password in it. Share never copies those.
 
+## High contrast
+
+- With the system's forced colors on, light or dark, words take the system's colors. The map, the
+  bridges' buttons and the riders in the notes keep their own, so the dark button is still the next to
+  come down.
+- There the hinted bridge has a ring round it, a star that isn't earned is hollow, and the current level
+  has a double border in Levels.
+
 ## Limits
 
 - A browser that's killed may forget its last minute of moves and scores.
@@ -233,6 +241,8 @@ These are only tested too:
 - The buttons turn with the map at any zoom, and the map comes back if the browser wipes its canvases.
 - The buttons are whole and clear of the decks and lanes: on every level of both tours and three tide
   scrambles at the two smallest sizes, and on four levels in a sample of larger windows.
+- In Chromium's light and dark forced colors, the words on each screen stand out from their ground, and
+  clubs, pennants, stars and the states of a bridge differ by more than hue. That's read from pictures.
 - The rest of the page: its words, the stars, saving, and the layout on a phone.
 
 The scenery was only checked by eye. Nobody has listened to the sounds.

@@ -116,3 +116,8 @@ dialog { background: var(--paper); color: var(--ink); }
   .masthead h1 { font-size: 1.0625rem; white-space: normal; }
   .brief, .controls { padding-inline: 0.625rem; }
 }
+
+/* The system has its own color for what's disabled, which is too faint if it's dimmed as well. */
+@media (forced-colors: active) {
+  .controls button:disabled { opacity: 1; }
+}

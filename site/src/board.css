@@ -97,3 +97,18 @@ canvas, .bridge {
     top: calc(50% + var(--right));
   }
 }
+
+/* The buttons keep their colors, as the map does. A ring makes a hint more than a change of hue. */
+@media (forced-colors: active) {
+  .bridge { forced-color-adjust: none; }
+  .bridge:focus-visible { outline: 3px solid var(--ink); }
+
+  .bridge.suggested::after {
+    content: "";
+    position: absolute;
+    inset: -8px;
+    border: 3px solid #fff;
+    border-radius: 50%;
+    outline: 3px solid var(--ink);
+  }
+}

@@ -53,3 +53,9 @@
 @media (prefers-reduced-motion: reduce) {
   .ending { animation: none; }
 }
+
+/* A star that isn't earned is hollow. */
+@media (forced-colors: active) {
+  .stars { forced-color-adjust: none; color: transparent; -webkit-text-stroke: 1px CanvasText; }
+  .stars .earned { color: CanvasText; }
+}

@@ -32,3 +32,10 @@
   background: #ff7a1a;
   clip-path: polygon(0 45%, 100% 0, 100% 100%);
 }
+
+/* A rider keeps the jersey that's on the map, with a larger mark and an edge that shows on any ground. */
+@media (forced-colors: active) {
+  .chip { forced-color-adjust: none; border-color: CanvasText; }
+  .chip::before { width: 10px; height: 10px; }
+  .impatient::after { border-color: CanvasText; background: CanvasText; }
+}

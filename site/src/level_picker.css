@@ -67,3 +67,14 @@ h3 { font-size: 0.875rem; }
   .tiles { grid-template-columns: 1fr 1fr; font-size: 0.8125rem; }
   .tile { gap: 0.1rem; padding: 0.35rem 0.45rem; }
 }
+
+/* The look would give the current tile the colors of a highlight, but its white ground stays. */
+@media (forced-colors: active) {
+  .tile[aria-current="true"] {
+    forced-color-adjust: auto;
+    border-color: Highlight;
+    border-style: double;
+    border-width: 5px;
+    color: ButtonText;
+  }
+}

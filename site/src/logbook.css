@@ -48,3 +48,8 @@ dd {
   margin: 0;
   padding-top: 8px;
 }
+
+/* A letter looks like its bridge's button. */
+@media (forced-colors: active) {
+  .letter { forced-color-adjust: none; border-color: CanvasText; color: var(--ink); }
+}
