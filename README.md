@@ -114,11 +114,14 @@ It's written in Stet, whose pages are experimental. It has only been tried in Ch
 - Opening a tide scramble, or any hint, takes a second at most. The slowest found took under 0.2 s on a
   server. To keep it so, a circuit with five bridges and two up has a par of 6 at most.
 - If two tabs change the same level at the same instant, either change may stand. An instant is a few
-  milliseconds, or for as long as a tab is busy with loading or dealing, which is a fraction of a second.
-  No timing lets a tab change an unfinished game or a Restart on another level.
-- Games and Restarts that earlier builds saved still open. But a tab that's still on such a build doesn't
-  see the games that are saved now, and its own moves on a level don't count once this build has saved one there.
-- If there's no room to save a game, play goes on, and the page says so until it has been saved.
+  milliseconds, or the fraction of a second that a tab is busy with loading or dealing. Leaving a win by
+  Levels or by its card is a change to that level. No timing lets a tab change an unfinished game or a
+  Restart on any other.
+- Games and Restarts that earlier builds saved still open. But a tab that's still on such a build
+  doesn't see the games that are saved now, and its own moves on a level don't count once this build
+  has saved a game there.
+- If there's no room to save a game, play goes on, and the page says so until it has been saved. If
+  another tab saves on that level first, its game stands.
 
 ## Where the brief was silent
 
@@ -131,11 +134,13 @@ It's written in Stet, whose pages are experimental. It has only been tried in Ch
 - A **barge** with a number takes that many moves to arrive. It passes in any later move that has its
   bridge up. An ordinary one waits as long as it must, so only a tide barge can lose you the game.
 - **Par** is the fewest moves that win, and earns three stars. Up to two moves more earn two, and any
-  other win earns one. Undo and hints cost nothing. A saved best below par is damage, and counts as none.
+  other win earns one. Undo and hints cost nothing. A saved best below par is damage, and counts
+  as none.
 - The **daily** scramble changes at the player's own midnight.
 - Each level keeps its own **game**, which every tab on that level shares. If you leave one unfinished,
-  Levels has a way back to it. One that's won is never listed, and leaving it keeps only its score.
-  A tab that's showing the win keeps its card, until it leaves or there's another move on that level.
+  Levels has a way back to it. One that's won is never listed, and leaving it keeps only its score,
+  so its level next opens at 0 moves. Any other tab that's showing the win keeps its card, until it
+  reloads or there's another move on that level.
 - A double click or a held key is one **press** of a bridge. Holding U goes on undoing, down to
   0 moves.
 
