@@ -3,6 +3,7 @@
 
 A page test can't bring that about, so this drives Chromium through its debugging pipe.
 """
+import fcntl
 import functools
 import http.server
 import json
@@ -128,12 +129,14 @@ def restart_graphics(browser):
     assert browser.becomes_true(SHOWS_WATER), "the map is gone after a restart of the graphics"
 
 
-def with_browser(*checks, handler=http.server.SimpleHTTPRequestHandler):
+def with_browser(*checks, handler=http.server.SimpleHTTPRequestHandler, alone=False):
+    """Scripts run side by side. With `alone`, no other script's browser runs meanwhile."""
     program = os.environ.get("CHROME_PATH") or shutil.which("chromium") or skip("no Chromium")
     files = functools.partial(handler, directory=os.environ["SITE"])
     server = http.server.ThreadingHTTPServer(("127.0.0.1", 0), files)
     threading.Thread(target=server.serve_forever, daemon=True).start()
-    with tempfile.TemporaryDirectory(ignore_cleanup_errors=True) as profile:
+    with open(__file__) as turn, tempfile.TemporaryDirectory(ignore_cleanup_errors=True) as profile:
+        fcntl.flock(turn, fcntl.LOCK_EX if alone else fcntl.LOCK_SH)
         browser = Browser(program, profile, f"http://127.0.0.1:{server.server_port}/")
         try:
             for check in checks:

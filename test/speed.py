@@ -66,4 +66,4 @@ def ask_for_slow_hints(browser):
         check_press(browser, "Hint", ".hint", "no quick way")
 
 
-with_browser(open_slow_deals, ask_for_slow_hints, open_slow_links)
+with_browser(open_slow_deals, ask_for_slow_hints, open_slow_links, alone=True)
