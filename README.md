@@ -29,8 +29,9 @@ It's written in Stet, whose pages are experimental. It has only been tried in Ch
 
 ## A lost game
 
-- It takes no more moves, and earns no stars or best score, even if every club is together. So its
-  notes and its map foretell nothing, and no bridge can be picked to come down.
+- It takes no more moves, and earns no stars or best score, even if every club is together. No
+  bridge can be picked to come down. Its notes show no riders, but still give each bridge's lanes, its
+  barge and whether it comes down next.
 - Once the riders stop, a card names each bridge whose barge turned back, and offers Undo and Restart.
 - Otherwise it's an unfinished game. It outlasts a reload and a visit elsewhere, tabs share it, and its
   Restart can be taken back. "Games to go back to" marks it "lost".
@@ -104,6 +105,9 @@ It's written in Stet, whose pages are experimental. It has only been tried in Ch
 
 ## Limits
 
+- A browser without CSS `@property` shows no map.
+- The letter keys do nothing on a Russian or Greek layout, though the buttons work.
+- A tab that has neither made a move nor opened a level may reload onto another tab's level.
 - A browser that's killed may forget its last minute of moves and scores.
 - On every level, in a window of 320x568 or 844x390 or larger, each bridge's button is whole, at least
   38 pixels across, and clear of the decks and lanes. A small map shrinks to make room for them.
