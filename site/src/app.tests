@@ -1,5 +1,5 @@
 import test_tabs { css, wait }
-import ./helpers { checklist, open_game, open_level, play, raised, score }
+import ./helpers { checklist, open_game, open_level, play, raised, score, wait_for_ride }
 
 with test_tabs
 
@@ -62,7 +62,7 @@ test "a win is announced when the riders stop, and Undo takes it back" {
   tab.click("Raise bridge A")
   tab.click("Raise bridge C")
   expect not tab.is_visible("All together now!")
-  wait(4s)
+  wait_for_ride()
   expect tab.is_visible("All together now!") and tab.count(css(".win .earned")) == 3
   expect tab.is_disabled("Raise bridge A")
   tab.click("Undo")
@@ -118,7 +118,7 @@ test "pressing whatever glows wins in par, whichever bridges are picked along th
     }
   }
 
-  wait(4s)
+  wait_for_ride()
   expect tab.texts(css(".win p")) == ["{par} moves. It can't be done in fewer."]
 }
 
@@ -147,7 +147,7 @@ test "a level can be played by keyboard" {
 
   // The last press comes after the win, so it does nothing.
   for key in ["a", "c", "b"] { tab.press(key) }
-  wait(4s)
+  wait_for_ride()
   expect (raised(tab), score(tab)) == ("C", "2 moves, par 2")
   tab.press("enter")
   expect tab.is_visible("Three Abreast")
@@ -169,7 +169,7 @@ test "leaving a level in the middle of a ride leaves nothing of it behind" {
   tab.press("h")
   tab.press("l")
   tab.click(css(".tile", showing: "First Closure"))
-  wait(4s)
+  wait_for_ride()
   expect (raised(tab), score(tab)) == ("B", "0 moves, par 2") and tab.count(css(".hint")) == 0
 }
 

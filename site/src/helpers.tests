@@ -36,10 +36,16 @@ pub fn score(tab: BrowserTab) -> Text { tab.texts(css(".score > *")).join(", ") 
 // The letters of the bridges that are up.
 pub fn raised(tab: BrowserTab) -> Text { tab.texts(css(".bridge.up")).join("") }
 
+// As in "Grand Tour: 3 moves, par 7, C up".
+pub fn position(tab: BrowserTab) -> Text { "{title(tab)}: {score(tab)}, {raised(tab)} up" }
+
+// Waits until any ride has ended, which is when the card of a win or a loss comes up.
+pub fn wait_for_ride() { wait(4s) }
+
 // Raises each bridge in turn, and lets the last ride finish.
 pub fn play(tab: BrowserTab, letters: Str) {
   for letter in letters.chars { tab.click("Raise bridge {letter}") }
-  wait(4s)
+  wait_for_ride()
 }
 
 pub fn press_keys(tab: BrowserTab, letters: Str) {
@@ -75,6 +81,21 @@ pub fn go_to_level(tab: BrowserTab, number: Int) {
   tab.click("Levels")
   (tour, tile) = if number <= 12 { (1, number) } else { (2, number - 12) }
   tab.click(css(".picker section:nth-of-type({tour}) .tile:nth-child({tile})"))
+}
+
+// Opens Levels, and presses one of its buttons.
+pub fn choose(tab: BrowserTab, button: Str) {
+  tab.click("Levels")
+  tab.click(button)
+}
+
+pub const scramble_field = "Scramble number or date"
+
+// Opens Levels, and asks for a scramble by its number or its date.
+pub fn ask_for(tab: BrowserTab, text: Str) {
+  tab.click("Levels")
+  tab.type(scramble_field, text)
+  tab.click("Open")
 }
 
 // The games to go back to.

@@ -1,14 +1,10 @@
 import test_tabs { BoundingBox, BrowserTab, css, open_blank_tab, open_tab, wait }
 import ./helpers {
-  stored, is_within, open_game, go_to_level, open_level, play, press_keys, raised, score, title,
+  ask_for, choose, go_to_level, is_within, open_game, open_level, play, press_keys, raised, score,
+  scramble_field, stored, title, wait_for_ride,
 }
 
 with test_tabs
-
-fn deal(tab: BrowserTab, button: Str) {
-  tab.click("Levels")
-  tab.click(button)
-}
 
 // The lanes, the barges and the riders, as the notes give them.
 fn puzzle(tab: BrowserTab) -> Text {
@@ -95,7 +91,7 @@ test "with two bridges up, the player can pick which comes down" {
 test "today's scramble is the same for everyone, and outlasts a reload" {
   mine = open_game()
   theirs = open_tab("/", browser: "friend")
-  for tab in [mine, theirs] { deal(tab, "Today's scramble") }
+  for tab in [mine, theirs] { choose(tab, "Today's scramble") }
 
   mine.reload()
   expect mine.texts(css(".brief h2"))[0].starts_with("Daily, 20")
@@ -107,7 +103,7 @@ test "the daily scramble changes at the player's own midnight" {
   tab = open_blank_tab()
   tab.set_time_zone("Pacific/Honolulu")
   tab.visit("/")
-  deal(tab, "Today's scramble")
+  choose(tab, "Today's scramble")
   expect title(tab) == "Daily, 2027-02-28"
   yesterday = puzzle(tab)
 
@@ -116,7 +112,7 @@ test "the daily scramble changes at the player's own midnight" {
   tab.show()
   tab.reload()
   expect title(tab) == "Daily, 2027-02-28" and puzzle(tab) == yesterday
-  deal(tab, "Today's scramble")
+  choose(tab, "Today's scramble")
   expect title(tab) == "Daily, 2027-03-01" and puzzle(tab) != yesterday
 }
 
@@ -126,7 +122,7 @@ test "either kind of new scramble is another each time, and a reload keeps it" {
   tab = open_game()
   var titles = Set<Text>(), puzzles = Set<Text>()
   for _ in 0..5 {
-    deal(tab, button)
+    choose(tab, button)
     expect titles.add(title(tab)) and puzzles.add(puzzle(tab))
   }
 
@@ -158,7 +154,7 @@ test "winning a scramble leads on to another of its kind" {
   set_time_limit(120s)
   (button, kind) = each(("New scramble", "Scramble "), ("New tide scramble", "Tide scramble "))
   tab = open_game()
-  deal(tab, button)
+  choose(tab, button)
   expect tab.texts(css(".brief h2"))[0].starts_with(kind) and score(tab).starts_with("0 ")
 
   first = title(tab)
@@ -168,7 +164,7 @@ test "winning a scramble leads on to another of its kind" {
     tab.click(css(".suggested"))
   }
 
-  wait(4s)
+  wait_for_ride()
   expect tab.texts(css(".win p")) == ["{par} moves. It can't be done in fewer."]
   tab.click(button)
   expect title(tab).starts_with(kind) and title(tab) != first
@@ -201,16 +197,16 @@ test "only a win earns stars, and a long one earns fewer" {
 
 test "the best score on today's scramble can be seen again" {
   tab = open_game()
-  deal(tab, "Today's scramble")
+  choose(tab, "Today's scramble")
   expect tab.texts(css(".brief small")).is_empty()
   for _ in 0..6 {
     tab.click("Hint")
     tab.click(css(".suggested"))
   }
 
-  deal(tab, "New scramble")
+  choose(tab, "New scramble")
   tab.reload()
-  deal(tab, "Today's scramble")
+  choose(tab, "Today's scramble")
   expect score(tab) == "0 moves, par 6" and tab.texts(css(".brief small")) == ["best 6"]
 }
 
@@ -228,22 +224,14 @@ test "every kind of level shows the best score that's saved for it" {
   expect title(tab) == name and tab.texts(css(".brief small")).any(it => it.ends_with("best 9"))
 }
 
-const field = "Scramble number or date"
-
 const accepted =
   "Type a number from 1 to 65535, or a date from 2027-01-01 up to today, as YYYY-MM-DD. "
     + "For a tide scramble, put T directly before its number, as in T7."
 
-fn ask_for(tab: BrowserTab, text: Str) {
-  tab.click("Levels")
-  tab.type(field, text)
-  tab.click("Open")
-}
-
 test "a scramble that was won can be opened again by its number" {
   tab = open_game()
   tab.click("Levels")
-  tab.type(field, " 065535 ")
+  tab.type(scramble_field, " 065535 ")
   tab.press("enter")
   expect (title(tab), score(tab)) == ("Scramble 65535", "0 moves, par 5")
   expect tab.texts(css(".brief p"))
@@ -268,7 +256,7 @@ test "a tide scramble opens by T and its number, for everyone, and apart from th
     tab.click(css(".suggested"))
   }
 
-  wait(4s)
+  wait_for_ride()
   expect tab.texts(css(".win p")) == ["6 moves. It can't be done in fewer."]
   ask_for(tab, "7")
   expect (title(tab), score(tab)) == ("Scramble 7", "0 moves, par 6")
@@ -298,7 +286,7 @@ test "a daily can be opened by its date, and today's is the same game as Today's
   play(tab, "BABDCB")
   expect tab.texts(css(".win p")) == ["6 moves. It can't be done in fewer."]
 
-  deal(tab, "Today's scramble")
+  choose(tab, "Today's scramble")
   play(tab, "A")
   before = tab.screen()
   go_to_level(tab, 1)
@@ -313,15 +301,16 @@ test "anything else is refused, and Levels and the game stay as they were" {
   tab.click("Levels")
   others = ["", "0", "65536", "-3", "1.5", "bread", "2027-1-5", "2026-12-31", "2027-02-30"]
   for text in others[..] + ["T", "T0", "T65536", "T 7", "TT7", "T2027-01-01"] {
-    tab.type(field, text)
+    tab.type(scramble_field, text)
     expect not tab.is_visible(accepted)
     tab.click("Open")
-    expect tab.is_visible(accepted) and tab.value(field) == text
+    expect tab.is_visible(accepted) and tab.value(scramble_field) == text
   }
 
-  tab.type(field, "2027-03-02")
+  tab.type(scramble_field, "2027-03-02")
   tab.press("enter")
-  expect tab.is_visible("That daily isn't out yet. {accepted}") and tab.value(field) == "2027-03-02"
+  expect tab.is_visible("That daily isn't out yet. {accepted}")
+    and tab.value(scramble_field) == "2027-03-02"
   tab.click("Close")
   expect (tab.screen(), stored(tab)) == before
 }
@@ -345,9 +334,9 @@ test "typing in the field presses no bridge and works no shortcut" {
   play(tab, "BA")
   before = tab.screen()
   tab.click("Levels")
-  tab.focus(field)
+  tab.focus(scramble_field)
   press_keys(tab, "breadhul?")
-  expect tab.value(field) == "breadhul?"
+  expect tab.value(scramble_field) == "breadhul?"
   tab.click("Close")
   expect tab.screen() == before
 }
@@ -361,12 +350,12 @@ test "on a phone, Levels leaves the keyboard down, and a refusal is in view" {
   // On a scramble there's no current tile to take the focus.
   for _ in 0..2 {
     tab.tap("Levels")
-    expect tab.count(css(".tile:focus")) == 1 and not tab.is_focused(field)
+    expect tab.count(css(".tile:focus")) == 1 and not tab.is_focused(scramble_field)
     tab.tap("New scramble")
   }
 
   tab.tap("Levels")
-  tab.type(field, "2027-03-02")
+  tab.type(scramble_field, "2027-03-02")
 
   // The field is the last thing in view, so the sentence starts out below the edge.
   (picker, input) = (tab.bounding_box(css(".choices")), tab.bounding_box(css(".lookup input")))

@@ -1,8 +1,6 @@
 // A link asks before it takes the place of the player's own game.
 import test_tabs { BrowserTab, css, open_tab }
-import ./helpers {
-  go_to_level, open_level, play, press_keys, raised, score, stored, title, undo_all,
-}
+import ./helpers { go_to_level, open_level, play, position, press_keys, stored, title, undo_all }
 
 with test_tabs
 
@@ -13,8 +11,6 @@ const how_long =
     + "link on this level."
 
 fn question(tab: BrowserTab) -> List<Text> { tab.texts(css("dialog :is(h2, p)")) }
-
-fn position(tab: BrowserTab) -> Text { "{score(tab).cut(',').0}, {raised(tab)} up" }
 
 test "a link asks before it replaces an unfinished game, and only a yes changes anything" {
   set_time_limit(120s)
@@ -34,7 +30,8 @@ test "a link asks before it replaces an unfinished game, and only a yes changes 
       else => tab.reload()
     }
 
-    expect question(tab) == [] and position(tab) == "4 moves, B up" and stored(tab) == before
+    expect question(tab) == [] and stored(tab) == before
+    expect position(tab) == "Grand Tour: 4 moves, par 7, B up"
   }
 
   tab.visit(grand_tour)
@@ -76,7 +73,7 @@ test "a link that repeats the game, carries it further or has no moves asks noth
   press_keys(tab, keys)
   for link in [grand_tour, grand_tour, "/#tour/12/0"] {
     tab.visit(link)
-    expect question(tab) == [] and position(tab) == "3 moves, C up"
+    expect question(tab) == [] and position(tab) == "Grand Tour: 3 moves, par 7, C up"
   }
 
   expect undo_all(tab) == left

@@ -1,7 +1,8 @@
 // Opening a link, at the page. The clock starts at 09:00 UTC on 1 March 2027.
 import test_tabs { BrowserTab, css, open_blank_tab, open_tab, wait }
 import ./helpers {
-  stored, go_to_level, open_game, open_level, open_link, press_keys, raised, score, title,
+  go_to_level, listed, open_game, open_level, open_link, position, press_keys, stored, title,
+  wait_for_ride,
 }
 
 with test_tabs
@@ -9,8 +10,6 @@ with test_tabs
 const grand_tour = "/#tour/12/3/BAABCA"
 const refusal = "That link isn't a game."
 const kept = "To get your own game back, undo to 0 moves and then once more."
-
-fn position(tab: BrowserTab) -> Text { "{title(tab)}: {score(tab)}, {raised(tab)} up" }
 
 fn notices(tab: BrowserTab) -> List<Text> { tab.texts(css(".link-notice")) }
 
@@ -48,13 +47,12 @@ test "a link works in a tab that's already open, each time that it's opened" {
     press_keys(tab, "U")
   }
 
-  tab.click("Levels")
-  expect tab.texts(css(".set-aside button")) == ["First Closure · 1 move"]
+  expect listed(tab) == ["First Closure · 1 move"]
 }
 
 test "a link that isn't a game earns nothing, and the page opens as usual" {
   tab = open_link(each("/#scramble/0/0", "/#tour/12/3/AAABCA", "/#tour/1/2/ABCA", "/#%ff%"))
-  wait(4s)
+  wait_for_ride()
   expect position(tab) == "First Closure: 0 moves, par 2, B up" and notices(tab) == [refusal]
   expect tab.stored_keys(:local) == []
   tab.click("Levels")

@@ -1,6 +1,6 @@
 // What's in view on the smallest phone, with a touch screen.
 import test_tabs { BoundingBox, BrowserTab, css, open_blank_tab, wait }
-import ./helpers { is_within, press_keys }
+import ./helpers { is_within, press_keys, wait_for_ride }
 
 with test_tabs
 
@@ -71,7 +71,7 @@ test "the line about a link that isn't a game is in view" {
 test "a won game's buttons are in view, and so is Copied, which covers none of them" {
   tab = open_phone("/#tour/1/1/AB")
   tab.tap("Raise bridge C")
-  wait(4s)
+  wait_for_ride()
   tab.tap(css(".win button", text: "Share"))
   wait(1s)
   expect is_in_view(tab, ".win button", count: 3) and is_in_view(tab, ".toast")

@@ -1,27 +1,24 @@
 // Taking back a Restart, at the page.
 import test_tabs { BrowserTab, css, wait }
-import ./helpers { go_to_level, open_game, open_level, press_keys, raised, score }
+import ./helpers { go_to_level, listed, open_game, open_level, position, press_keys, wait_for_ride }
 
 with test_tabs
 
 const offer = "Undo brings your game back."
-
-// The number of moves, and the bridges that are up.
-fn position(tab: BrowserTab) -> (Int, Text) {
-  (score(tab).cut(' ').0.to_int() else panic("there's no count of moves"), raised(tab))
-}
 
 test "Undo takes back a Restart, even after a second press of R, and the game goes on" {
   tab = open_level(12)
   press_keys(tab, "BAC")
   before = tab.screen()
   press_keys(tab, "R")
-  expect position(tab) == (0, "A") and tab.is_enabled("Undo") and tab.is_visible(offer)
+  expect position(tab) == "Grand Tour: 0 moves, par 7, A up"
+  expect tab.is_enabled("Undo") and tab.is_visible(offer)
   press_keys(tab, "RU")
-  expect position(tab) == (3, "C") and tab.screen() == before and not tab.is_visible(offer)
+  expect position(tab) == "Grand Tour: 3 moves, par 7, C up"
+  expect tab.screen() == before and not tab.is_visible(offer)
   press_keys(tab, "BCDA")
-  wait(4s)
-  expect position(tab) == (7, "A") and tab.count(css(".win .earned")) == 3
+  wait_for_ride()
+  expect position(tab) == "Grand Tour: 7 moves, par 7, A up" and tab.count(css(".win .earned")) == 3
 }
 
 test "a Restart outlasts a move, another level and a reload, and is taken back only once" {
@@ -30,16 +27,16 @@ test "a Restart outlasts a move, another level and a reload, and is taken back o
   go_to_level(tab, 2)
   expect tab.is_disabled("Undo")
   press_keys(tab, "U")
-  expect position(tab) == (0, "C")
+  expect position(tab) == "Three Abreast: 0 moves, par 3, C up"
   go_to_level(tab, 12)
   tab.reload()
-  expect position(tab) == (1, "D") and not tab.is_visible(offer)
+  expect position(tab) == "Grand Tour: 1 move, par 7, D up" and not tab.is_visible(offer)
   press_keys(tab, "U")
-  expect position(tab) == (0, "A") and tab.is_visible(offer)
+  expect position(tab) == "Grand Tour: 0 moves, par 7, A up" and tab.is_visible(offer)
   press_keys(tab, "U")
-  expect position(tab) == (3, "C")
+  expect position(tab) == "Grand Tour: 3 moves, par 7, C up"
   press_keys(tab, "UUU")
-  expect position(tab) == (0, "A") and tab.is_disabled("Undo")
+  expect position(tab) == "Grand Tour: 0 moves, par 7, A up" and tab.is_disabled("Undo")
 }
 
 test "a held key stops at 0 moves, and a fresh press takes back the latest Restart" {
@@ -51,21 +48,22 @@ test "a held key stops at 0 moves, and a fresh press takes back the latest Resta
   tab.key_down(key)
   for _ in 0..6 { tab.key_repeat(key) }
   tab.key_up(key)
-  expect position(tab) == (0, "A")
+  expect position(tab) == "Grand Tour: 0 moves, par 7, A up"
   tab.press(key)
-  expect position(tab) == (2, "D")
+  expect position(tab) == "Grand Tour: 2 moves, par 7, D up"
   press_keys(tab, "UU")
-  expect position(tab) == (0, "A") and tab.is_disabled("Undo")
+  expect position(tab) == "Grand Tour: 0 moves, par 7, A up" and tab.is_disabled("Undo")
 }
 
 test "one tab can take back another's Restart" {
   tabs = [open_level(11), open_level(11)]
   press_keys(tabs[0], "EDDA")
-  expect position(tabs[0]) == (2, "AC")
+  expect position(tabs[0]) == "Rush Hour: 2 moves, par 5, AC up"
   press_keys(tabs[0], "R")
   press_keys(tabs[1], "U")
   for tab in tabs {
-    expect position(tab) == (2, "AC") and tab.is_visible("Bridge C comes down next")
+    expect position(tab) == "Rush Hour: 2 moves, par 5, AC up"
+    expect tab.is_visible("Bridge C comes down next")
     expect tab.texts(css(".logbook .next p")) == ["Up, comes down next, 2 lanes of 3"]
   }
 }
@@ -73,7 +71,7 @@ test "one tab can take back another's Restart" {
 test "a win forgets the Restart, however the player goes on from it" {
   tab = open_game()
   press_keys(tab, "CRAC")
-  wait(4s)
+  wait_for_ride()
   expect tab.texts(css(".win p")) == ["2 moves. It can't be done in fewer."]
   match each(0..5) {
     0 => tab.click("Play again")
@@ -86,7 +84,8 @@ test "a win forgets the Restart, however the player goes on from it" {
     }
   }
 
-  expect position(tab) == (0, "B") and tab.is_disabled("Undo") and not tab.is_visible(offer)
+  expect position(tab) == "First Closure: 0 moves, par 2, B up"
+  expect tab.is_disabled("Undo") and not tab.is_visible(offer)
 }
 
 test "each level has a Restart of its own, and isn't listed as a game to go back to" {
@@ -97,10 +96,11 @@ test "each level has a Restart of its own, and isn't listed as a game to go back
   go_to_level(tab, 8)
   press_keys(tab, "CARA")
   go_to_level(tab, 1)
-  tab.click("Levels")
-  expect tab.texts(css(".set-aside button")) == ["Market Day · 1 move"]
-  tab.click("Close")
-  for (number, expected) in [(12, (3, "C")), (2, (1, "D"))] {
+  expect listed(tab) == ["Market Day · 1 move"]
+  for (number, expected) in [
+    (12, "Grand Tour: 3 moves, par 7, C up"),
+    (2, "Three Abreast: 1 move, par 3, D up"),
+  ] {
     go_to_level(tab, number)
     tab.click("Undo")
     expect position(tab) == expected
@@ -120,7 +120,7 @@ test "a Restart can be taken back when there's no room to save it" {
   press_keys(tab, "B")
   tab.set_storage_full(true)
   press_keys(tab, "ACRDUU")
-  expect position(tab) == (3, "C")
+  expect position(tab) == "Grand Tour: 3 moves, par 7, C up"
   press_keys(tab, "UUU")
-  expect position(tab) == (0, "A") and tab.is_disabled("Undo")
+  expect position(tab) == "Grand Tour: 0 moves, par 7, A up" and tab.is_disabled("Undo")
 }

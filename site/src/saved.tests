@@ -1,8 +1,8 @@
 // A game that's under way is only ever given up by Undo or Restart.
 import test_tabs { css, open_tab, wait }
 import ./helpers {
-  go_to_level, listed, open_game, open_level, play, press_keys, raised, score, stored, title,
-  undo_all,
+  choose, go_to_level, listed, open_game, open_level, play, press_keys, raised, score, stored,
+  title, undo_all,
 }
 
 with test_tabs
@@ -34,14 +34,12 @@ test "a game is still there after a look at another level" {
 
 test "there's a way back to a scramble that was left unfinished" {
   tab = open_game()
-  tab.click("Levels")
-  tab.click("New scramble")
+  choose(tab, "New scramble")
   play(tab, if raised(tab) == "A" { "B" } else { "A" })
   (title, before) = (tab.texts(css(".brief h2"))[0], tab.screen())
   go_to_level(tab, 2)
   tab.reload()
-  tab.click("Levels")
-  tab.click("{title} · 1 move")
+  choose(tab, "{title} · 1 move")
   expect tab.screen() == before
 }
 
@@ -52,8 +50,7 @@ test "the games to go back to are those that were begun and not won, newest firs
     play(tab, letters)
   }
 
-  tab.click("Levels")
-  expect tab.texts(css(".set-aside button")) == ["Grand Tour · 1 move", "Three Abreast · 2 moves"]
+  expect listed(tab) == ["Grand Tour · 1 move", "Three Abreast · 2 moves"]
 }
 
 test "a game that was won in a tab that has closed isn't one to go back to" {
@@ -92,8 +89,7 @@ test "a bookmark that holds no Restarts is still read, with all of its games" {
   tab.store(:local, "bridge-up.bookmark", bookmark)
   tab.reload()
   expect score(tab) == "0 moves, par 7" and tab.is_disabled("Undo")
-  tab.click("Levels")
-  tab.click("Scramble 65535 · 1 move")
+  choose(tab, "Scramble 65535 · 1 move")
   expect (raised(tab), score(tab)) == ("C", "1 move, par 5")
 }
 
@@ -112,10 +108,9 @@ test "a bookmark's games and Restarts still open, and don't come back once they'
   expect (title(tab), score(tab)) == ("Three Abreast", "1 move, par 3")
   press_keys(tab, "B")
   go_to_level(tab, 1)
-  tab.click("Levels")
-  expect tab.texts(css(".set-aside button"))
+  expect listed(tab)
     == ["Three Abreast · 2 moves", "Two Tides · 3 moves · lost", "Grand Tour · 2 moves"]
-  tab.click("Grand Tour · 2 moves")
+  choose(tab, "Grand Tour · 2 moves")
   expect undo_all(tab) == "2D 1C 0A 3B 2C 1D 0A"
   tab.reload()
   expect title(tab) == "Grand Tour" and undo_all(tab) == "0A"

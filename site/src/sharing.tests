@@ -2,21 +2,11 @@
 // won't copy.
 import test_tabs { BrowserTab, css, wait }
 import ./helpers {
-  stored, checklist, go_to_level, keep_it_up, open_game, open_level, open_link, press_keys, raised,
-  score, title, two_tides,
+  ask_for, checklist, go_to_level, keep_it_up, listed, open_game, open_level, open_link, press_keys,
+  raised, score, scramble_field, stored, title, two_tides, wait_for_ride,
 }
 
 with test_tabs
-
-const field = "Scramble number or date"
-
-fn open_scramble(name: Str) -> BrowserTab {
-  tab = open_game()
-  tab.click("Levels")
-  tab.type(field, name)
-  tab.click("Open")
-  tab
-}
 
 // Checks that a message is `line` and then a link, and opens that in another browser.
 fn follow(message: Text?, line: Str) -> BrowserTab {
@@ -33,7 +23,7 @@ test "an unfinished game is shared with its moves, and a friend can finish it" {
   expect (title(theirs), score(theirs), raised(theirs)) == ("Grand Tour", "3 moves, par 7", "C")
   expect checklist(theirs).has("Herons 2 waiting")
   press_keys(theirs, "BCDA")
-  wait(4s)
+  wait_for_ride()
   expect score(theirs) == "7 moves, par 7" and theirs.count(css(".win .earned")) == 3
   theirs.click("Levels")
   expect theirs.texts(css(".tile small"))[11] == "par 7, best 7"
@@ -57,14 +47,15 @@ test "a lost game is shared as it is, and a friend can undo and win it" {
   theirs = follow(tab.copied(), "Two Tides: 3 moves in. Can you finish it?")
   expect theirs.texts(css(".loss p")) == ["The barge at C turned back. The game is lost."]
   press_keys(theirs, "UCDA")
-  wait(4s)
+  wait_for_ride()
   expect theirs.texts(css(".win p")) == ["5 moves. It can't be done in fewer."]
 }
 
 test "a won game's card shares its score, and gives no moves away" {
-  tab = open_scramble("2027-01-01")
+  tab = open_game()
+  ask_for(tab, "2027-01-01")
   press_keys(tab, "BABDCB")
-  wait(4s)
+  wait_for_ride()
   tab.click(css(".win button", text: "Share"))
   expect tab.is_visible("Copied") and tab.is_visible("All together now!")
   theirs = follow(tab.copied(), "Daily, 2027-01-01: won in 6 moves (par 6). Can you match it?")
@@ -80,7 +71,8 @@ test "a win over par is shared with its own moves, and not the best score" {
 }
 
 test "a reload keeps whatever the friend has done since they opened the link" {
-  tab = open_scramble("T7")
+  tab = open_game()
+  ask_for(tab, "T7")
   press_keys(tab, "AS")
   theirs = follow(tab.copied(), "Tide scramble 7: 1 move in. Can you finish it?")
   press_keys(theirs, "D")
@@ -89,12 +81,12 @@ test "a reload keeps whatever the friend has done since they opened the link" {
   go_to_level(theirs, 1)
   theirs.reload()
   expect title(theirs) == "First Closure"
-  theirs.click("Levels")
-  expect theirs.texts(css(".set-aside button")) == ["Tide scramble 7 · 2 moves"]
+  expect listed(theirs) == ["Tide scramble 7 · 2 moves"]
 }
 
 test "at 0 moves the level is shared, with its par" {
-  tab = open_scramble("7")
+  tab = open_game()
+  ask_for(tab, "7")
   press_keys(tab, "S")
   theirs = follow(tab.copied(), "Scramble 7: par 6. Can you make it?")
   expect (title(theirs), score(theirs)) == ("Scramble 7", "0 moves, par 6")
@@ -103,9 +95,9 @@ test "at 0 moves the level is shared, with its par" {
 test "typing s in the field in Levels shares nothing" {
   tab = open_game()
   tab.click("Levels")
-  tab.focus(field)
+  tab.focus(scramble_field)
   press_keys(tab, "S")
-  expect tab.value(field) == "s" and tab.copied() is none and not tab.is_visible("Copied")
+  expect tab.value(scramble_field) == "s" and tab.copied() is none and not tab.is_visible("Copied")
 }
 
 test "sharing changes no game, and sends neither the hint nor the pick of a bridge" {

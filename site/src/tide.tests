@@ -1,7 +1,8 @@
 // Tide barges, at the page.
 import test_tabs { BrowserTab, css, wait }
 import ./helpers {
-  checklist, go_to_level, keep_it_up, last_chance, open_level, press_keys, raised, score, two_tides,
+  checklist, choose, go_to_level, keep_it_up, last_chance, listed, open_level, play, press_keys,
+  raised, score, two_tides, wait_for_ride,
 }
 
 with test_tabs
@@ -11,18 +12,12 @@ fn barge_notes(tab: BrowserTab) -> List<Text> {
   tab.texts(css(".logbook li > p:first-of-type")).map(note => note.cut_text(" · ").1 else "")
 }
 
-// Presses the keys, and lets the last ride finish.
-fn finish(tab: BrowserTab, letters: Str) {
-  press_keys(tab, letters)
-  wait(4s)
-}
-
 test "a tide barge can pass at its last chance, and the tide tour has stars of its own" {
   tab = open_level(last_chance)
   expect barge_notes(tab) == ["", "", "", "tide barge leaves in 2 moves"]
   press_keys(tab, "A")
   expect barge_notes(tab)[3] == "tide barge, last chance"
-  finish(tab, "DC")
+  play(tab, "DC")
   expect score(tab) == "3 moves, par 3" and tab.count(css(".win .earned")) == 3
   tab.click("Levels")
   expect tab.texts(css(".picker h2")) == ["The tour 0 of 36 stars", "The tide tour 3 of 24 stars"]
@@ -36,7 +31,7 @@ test "a tide barge's wait starts when it has arrived" {
   expect barge_notes(tab)[1..3] == ["", "tide barge 1 move away, will wait 1 move"]
   press_keys(tab, "D")
   expect barge_notes(tab)[2] == "tide barge, last chance"
-  finish(tab, "CDA")
+  play(tab, "CDA")
   expect tab.texts(css(".win p")) == ["5 moves. It can't be done in fewer."]
 }
 
@@ -45,7 +40,8 @@ test "a tide barge passes under a bridge that was raised before it came" {
   expect barge_notes(tab)[..2] == ["tide barge 1 move away, will wait 1 move", "barge 2 moves away"]
   press_keys(tab, "DBBC")
   expect barge_notes(tab)[..2] == ["", "barge waiting"]
-  finish(tab, "RBADDBC")
+  press_keys(tab, "RBADDBC")
+  wait_for_ride()
   expect tab.texts(css(".win p")) == ["5 moves. It can't be done in fewer."]
 }
 
@@ -60,7 +56,7 @@ test "a lost game earns nothing and takes no move, though every club is together
   tab = open_level(last_chance)
   press_keys(tab, "AC")
   expect loss(tab) == ""
-  wait(4s)
+  wait_for_ride()
   expect loss(tab) == "The barge at D turned back. The game is lost."
   expect checklist(tab) == [
     "Tulips together",
@@ -77,57 +73,53 @@ test "a lost game earns nothing and takes no move, though every club is together
   press_keys(tab, "U")
   expect score(tab) == "1 move, par 3" and barge_notes(tab)[3] == "tide barge, last chance"
   expect loss(tab) == "" and checklist(tab)[3] == "Barges 0 of 1 past" and tab.count(css("dt")) > 0
-  finish(tab, "DA")
+  play(tab, "DA")
   expect tab.texts(css(".win p")) == ["3 moves. It can't be done in fewer."]
   expect tab.texts(css(".brief small")) == ["1 of 8 · best 3"]
 }
 
 test "the card names each bridge whose barge turned back, and a hint may go back further" {
   tab = open_level(two_tides)
-  finish(tab, "DAD")
+  play(tab, "DAD")
   expect loss(tab) == "The barges at B and C turned back. The game is lost."
   expect checklist(tab)[3] == "Barges 0 of 2 past, 2 turned back"
   expect hint(tab) == "This game is lost. Undo 3 moves to get back on par."
-  finish(tab, "RBDCDA")
+  press_keys(tab, "RBDCDA")
+  wait_for_ride()
   expect tab.texts(css(".win p")) == ["5 moves. It can't be done in fewer."]
 }
 
 test "the card offers Undo and Restart" {
   (button, moves) = each(("Undo", "2 moves"), ("Restart", "0 moves"))
   tab = open_level(two_tides)
-  finish(tab, "BDB")
+  play(tab, "BDB")
   tab.click(css(".loss button", text: button))
-  wait(4s)
+  wait_for_ride()
   expect score(tab) == "{moves}, par 5" and loss(tab) == ""
 }
 
 test "a bridge that comes down too soon loses the game, and then none can be picked" {
   tab = open_level(keep_it_up)
-  finish(tab, "DBC")
+  press_keys(tab, "DBC")
+  wait_for_ride()
   expect loss(tab) == "The barge at A turned back. The game is lost."
   press_keys(tab, "C")
   expect tab.is_visible("Bridge B comes down next")
-  finish(tab, "UBC")
+  press_keys(tab, "UBC")
+  wait_for_ride()
   expect score(tab) == "2 moves, par 5" and checklist(tab)[3] == "Barges 1 of 2 past"
-}
-
-// Looks at the list from First Closure, and then comes back to Two Tides.
-fn games_to_go_back_to(tab: BrowserTab) -> List<Text> {
-  go_to_level(tab, 1)
-  tab.click("Levels")
-  games = tab.texts(css(".set-aside button"))
-  tab.click(css(".set-aside button", showing: "Two Tides"))
-  games
 }
 
 test "a lost game is kept as an unfinished one is, and its Restart can be taken back" {
   set_time_limit(120s)
   tabs = [open_level(two_tides), open_level(two_tides)]
   tab = tabs[0]
-  finish(tab, "BDB")
+  play(tab, "BDB")
   card = "The barge at C turned back. The game is lost."
   expect loss(tab) == card and checklist(tab)[3] == "Barges 1 of 2 past, 1 turned back"
-  expect games_to_go_back_to(tab) == ["Two Tides · 3 moves · lost"]
+  go_to_level(tab, 1)
+  expect listed(tab) == ["Two Tides · 3 moves · lost"]
+  choose(tab, "Two Tides · 3 moves · lost")
   tab.reload()
   expect tabs.all(it => (score(it), loss(it)) == ("3 moves, par 5", card))
   press_keys(tab, "R")
@@ -138,12 +130,16 @@ test "a lost game is kept as an unfinished one is, and its Restart can be taken 
 
 test "a game is marked as lost for just as long as it is" {
   tab = open_level(two_tides)
-  press_keys(tab, "BDBRB")
-  expect games_to_go_back_to(tab) == ["Two Tides · 1 move"]
-  press_keys(tab, "UU")
-  expect games_to_go_back_to(tab) == ["Two Tides · 3 moves · lost"]
-  press_keys(tab, "U")
-  expect games_to_go_back_to(tab) == ["Two Tides · 2 moves"]
+  for (keys, label) in [
+    ("BDBRB", "Two Tides · 1 move"),
+    ("UU", "Two Tides · 3 moves · lost"),
+    ("U", "Two Tides · 2 moves"),
+  ] {
+    press_keys(tab, keys)
+    go_to_level(tab, 1)
+    expect listed(tab) == [label]
+    choose(tab, label)
+  }
 }
 
 // The letters of the bridges that warn, which each has to do on its button and in its note.
