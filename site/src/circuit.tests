@@ -1,3 +1,4 @@
+import ./helpers { picked_move }
 import ./layout { Leg, set_out }
 import ./lanes
 import ./riders { to_letters }
@@ -78,8 +79,7 @@ test "any game goes as the plain account says" (shapes: [Shape; 4], two_up: Bool
   })
 
   for pick in picks {
-    moves = circuit.moves()
-    move = moves[Int(pick) % moves.size]
+    move = picked_move(circuit, pick)
     circuit = circuit.after(move)
     play_plainly(edit plain, move)
     expect circuit.stretches == plain.map(bridge => bridge.riding)

@@ -1,5 +1,6 @@
 import ./choice { Choice }
 import ./circuit { Move }
+import ./helpers { picked_move }
 import ./layout
 
 fn groups(notes: [Line], labels: [Str]) -> List<List<Rider>> {
@@ -31,8 +32,7 @@ fn compare(before: Circuit, move: Move) {
 test "the notes come true, whichever move is made" (choice: Choice, picks: [u8; 8]) {
   var circuit = layout.set_out(choice.level().legs)
   for pick in picks {
-    moves = circuit.moves()
-    for move in moves { compare(circuit, move) }
-    circuit = circuit.after(moves[Int(pick) % moves.size])
+    for move in circuit.moves() { compare(circuit, move) }
+    circuit = circuit.after(picked_move(circuit, pick))
   }
 }

@@ -1,8 +1,9 @@
 import test_tabs { BoundingBox, BrowserTab, css, open_tab, wait }
 import ./bridge { Barge }
-import ./circuit { Circuit }
+import ./circuit { Circuit, Move }
+import ./game { Game }
 import ./goal
-import ./levels
+import ./levels { Level }
 import ./tide_levels
 
 pub const both_tours = levels.tour + tide_levels.tour
@@ -12,6 +13,20 @@ pub fn can_win(circuit: Circuit, moves_left: Int) -> Bool {
   if circuit.bridges.any(bridge => bridge.barge == :turned_back) { return false }
   goal.is_won(circuit)
     or (moves_left > 0 and circuit.moves().any(it => can_win(circuit.after(it), moves_left - 1)))
+}
+
+// Turns a generated byte into one of the moves that are allowed.
+pub fn picked_move(circuit: Circuit, pick: u8) -> Move {
+  moves = circuit.moves()
+  moves[Int(pick) % moves.size]
+}
+
+// Plays a move for each pick, until the game is over.
+pub fn picked_game(level: Level, picks: [u8]) -> Game {
+  var game = Game(level)
+  for pick in picks { _ = game.play(picked_move(game.circuit, pick)) }
+
+  game
 }
 
 pub fn is_tide(barge: Barge) -> Bool { barge is :tide_coming(_, _) | :tide_waiting(_) }

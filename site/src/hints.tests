@@ -1,5 +1,5 @@
 import ./choice { Choice }
-import ./helpers { can_win }
+import ./helpers { can_win, picked_game }
 import ./levels
 
 test "doing what the hints say wins, from wherever the player has got to" (
@@ -7,12 +7,7 @@ test "doing what the hints say wins, from wherever the player has got to" (
   detour: [u8; 3],
 ) {
   set_time_limit(120s)
-  var game = Game(levels.tour[level])
-  for pick in detour {
-    moves = game.circuit.moves()
-    _ = game.play(moves[Int(pick) % moves.size])
-  }
-
+  var game = picked_game(levels.tour[level], detour)
   var promised: Int? = none
   if hint_for(game) is some(:undo(count)) {
     game = game.rewound(game.moves.size - count)
@@ -29,12 +24,7 @@ test "doing what the hints say wins, from wherever the player has got to" (
 }
 
 test "a hint shows the way to any win within five moves, even past par" (detour: [u8; 3]) {
-  var game = Game(levels.tour[2])
-  for pick in detour {
-    moves = game.circuit.moves()
-    _ = game.play(moves[Int(pick) % moves.size])
-  }
-
+  game = picked_game(levels.tour[2], detour)
   expect (hint_for(game) is some(:undo(_))) == not can_win(game.circuit, 5)
 }
 
@@ -64,12 +54,7 @@ test "following hints never loses, and gets a player out of a game that's lost" 
   length: u8,
 ) {
   set_time_limit(120s)
-  var game = Game(choice.level())
-  for pick in detour[..Int(length) % 6] {
-    moves = game.circuit.moves()
-    _ = game.play(moves[Int(pick) % moves.size])
-  }
-
+  var game = picked_game(choice.level(), detour[..Int(length) % 6])
   if hint_for(game) is some(:undo(count)) { game = game.rewound(game.moves.size - count) }
   while hint_for(game) is some(hint) {
     :play(move, _) = hint else panic("a hint led the player astray")

@@ -1,3 +1,5 @@
+import ./helpers { picked_game }
+
 const last_daily = time.Date { year: 2027, month: 3, day: 1 }
 
 fn opened(fragment: Str) -> Game? { (try Link.parse(fragment)).game(last_daily) }
@@ -22,12 +24,7 @@ test "each kind of level has its own name in a link" {
 test "a game comes back whole from its link, unless it's won" (level: u8, picks: List<u8>) {
   at = level % 20
   choice: Choice = if at < 12 { :tour(at) } else { :tide_tour(at - 12) }
-  var game = Game(choice.level())
-  for pick in picks {
-    moves = game.circuit.moves()
-    _ = game.play(moves[pick % moves.size])
-  }
-
+  game = picked_game(choice.level(), picks)
   expect opened(Link.to(choice, game).fragment())
     == if game.is_won() { game.rewound(0) } else { game }
 }

@@ -1,6 +1,7 @@
 import math { pi }
 import ./approach { half_canal, road_width }
 import ./choice { Choice }
+import ./helpers { picked_move }
 import ./layout { Leg }
 import ./levels
 import ./tide_levels
@@ -44,8 +45,7 @@ test "nobody jumps, collides or rides over open water" (choice: Choice, picks: [
   set_time_limit(120s)
   var circuit = layout.set_out(choice.level().legs)
   for pick in picks {
-    moves = circuit.moves()
-    move = moves[Int(pick) % moves.size]
+    move = picked_move(circuit, pick)
     watch(circuit, move)
     circuit = circuit.after(move)
   }
@@ -94,8 +94,7 @@ test "a barge keeps its count through a ride, and sails off just when it passes"
 ) {
   var circuit = layout.set_out(choice.level().legs)
   for pick in picks {
-    moves = circuit.moves()
-    move = moves[Int(pick) % moves.size]
+    move = picked_move(circuit, pick)
     ride = Ride(circuit, move)
     circuit = circuit.after(move)
     (middle, end) = (ride.scene_at(ride.duration() / 2.0), ride.scene_at(ride.duration()))

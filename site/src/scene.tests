@@ -1,5 +1,6 @@
 import ./choice { Choice }
 import ./circuit { Move }
+import ./helpers { picked_move }
 import ./layout
 import ./levels
 
@@ -47,8 +48,7 @@ test "a preview lines up those who'd go round on the side path, leader first" {
 test "a preview marks the very places that riders then take" (choice: Choice, picks: [u8; 8]) {
   var circuit = layout.set_out(choice.level().legs)
   for pick in picks {
-    moves = circuit.moves()
-    move = moves[Int(pick) % moves.size]
+    move = picked_move(circuit, pick)
     markers = preview(circuit, move.raise)
     circuit = circuit.after(move)
 

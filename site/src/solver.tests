@@ -1,5 +1,5 @@
 import ./bridge { Barge }
-import ./helpers { both_tours, can_win }
+import ./helpers { both_tours, can_win, picked_move }
 import ./layout { set_out }
 import ./levels
 
@@ -16,10 +16,7 @@ test "each level can be won in its par, and no sooner" {
 
 test "the search finds a win just when there is one" (level: u8, detour: [u8; 2]) {
   var circuit = set_out(levels.tour[Int(level) % 7].legs)
-  for pick in detour {
-    moves = circuit.moves()
-    circuit = circuit.after(moves[Int(pick) % moves.size])
-  }
+  for pick in detour { circuit = circuit.after(picked_move(circuit, pick)) }
 
   expect (shortest_win(circuit, 4) is not none) == can_win(circuit, 4)
 }
