@@ -10,6 +10,15 @@ test "raising a bridge lowers the other, and counts as a move" {
   expect (raised(tab), score(tab)) == ("A", "1 move, par 2")
 }
 
+test "with two bridges up, the player can pick which comes down" {
+  tab = open_level(9)
+  expect raised(tab) == "CD" and tab.is_visible("Bridge C comes down next")
+  tab.click("Lower bridge D next")
+  expect score(tab) == "0 moves, par 4"
+  play(tab, "A")
+  expect raised(tab) == "AC" and tab.is_visible("Bridge C comes down next")
+}
+
 test "a double click makes one move" {
   tab = open_game()
   tab.double_click("Raise bridge A")

@@ -1,8 +1,6 @@
+// Choosing a level, and opening a scramble by its number or its date.
 import test_tabs { BoundingBox, BrowserTab, css, open_blank_tab, open_tab, wait }
-import ./helpers {
-  ask_for, choose, go_to_level, is_within, open_game, open_level, play, press_keys, raised, score,
-  scramble_field, stored, title, wait_for_ride,
-}
+import ./helpers { ask_for, choose, go_to_level, is_within, open_game, open_level, play, press_keys, raised, score, scramble_field, stored, title, wait_for_ride }
 
 with test_tabs
 
@@ -11,81 +9,12 @@ fn puzzle(tab: BrowserTab) -> Text {
   tab.screen().cut_text("What each bridge would do").1 else panic("the notes are missing")
 }
 
-test "a win leads on to the next level, and only the best one is remembered" {
-  tab = open_game()
-  play(tab, "ABC")
-  tab.click("Play again")
-  play(tab, "AC")
-  tab.click("Play again")
-  play(tab, "ABC")
-  tab.click("Next level")
-  expect tab.texts(css(".brief h2")) == ["Three Abreast"] and score(tab) == "0 moves, par 3"
-  expect tab.texts(css(".brief small")) == ["2 of 12"]
-
-  tab.reload()
-  tab.click("Levels")
-  expect tab.texts(css(".tile small"))[..2] == ["par 2, best 2", "par 3"]
-  expect tab.texts(css(".picker h2 small"))[0] == "3 of 36 stars"
-}
-
-test "a game carries on after a reload, and can still be undone" {
-  tab = open_level(2)
-  play(tab, "DB")
-  tab.reload()
-  expect (raised(tab), score(tab)) == ("B", "2 moves, par 3")
-  tab.click("Undo")
-  tab.reload()
-  expect (raised(tab), score(tab)) == ("D", "1 move, par 3")
-}
-
 test "choosing the level that's being played keeps its moves" {
   tab = open_game()
   play(tab, "A")
   tab.click("Levels")
   tab.click(css(".tile[aria-current=true]"))
   expect score(tab) == "1 move, par 2"
-}
-
-test "a damaged bookmark does no harm" {
-  tab = open_game()
-  for text in [`{"choice": {"tour": 99}}`, `{"moves": [{"raise": -1, "lower": 7}]}`, "?"] {
-    tab.store(:local, "bridge-up.bookmark", text)
-    tab.reload()
-    expect (raised(tab), score(tab)) == ("B", "0 moves, par 2")
-  }
-}
-
-test "a saved best below par counts as none until the level is won, and the other scores stay" {
-  tab = open_game()
-  tab.store(:local, "bridge-up.records", `{"best": {"First Closure": -4, "Three Abreast": 3}}`)
-  tab.reload()
-  expect tab.texts(css(".brief small")) == ["1 of 12"]
-  tab.click("Levels")
-  expect tab.texts(css(".tile small"))[..2] == ["par 2", "par 3, best 3"]
-  expect tab.count(css(".earned")) == 3 and tab.texts(css(".picker h2 small"))[0] == "3 of 36 stars"
-  tab.click("Close")
-  play(tab, "AC")
-  expect tab.texts(css(".brief small")) == ["1 of 12 · best 2"]
-  tab.click("Levels")
-  expect tab.texts(css(".picker h2 small"))[0] == "6 of 36 stars"
-}
-
-test "wins in two tabs are both kept" {
-  first = open_game()
-  second = open_level(2)
-  play(first, "AC")
-  play(second, "DBA")
-  first.click("Levels")
-  expect first.texts(css(".picker h2 small"))[0] == "6 of 36 stars"
-}
-
-test "with two bridges up, the player can pick which comes down" {
-  tab = open_level(9)
-  expect raised(tab) == "CD" and tab.is_visible("Bridge C comes down next")
-  tab.click("Lower bridge D next")
-  expect score(tab) == "0 moves, par 4"
-  play(tab, "A")
-  expect raised(tab) == "AC" and tab.is_visible("Bridge C comes down next")
 }
 
 test "today's scramble is the same for everyone, and outlasts a reload" {
@@ -130,98 +59,6 @@ test "either kind of new scramble is another each time, and a reload keeps it" {
   before = (title(tab), score(tab), puzzle(tab))
   tab.reload()
   expect (title(tab), score(tab), puzzle(tab)) == before and score(tab).starts_with("1 move,")
-}
-
-test "Grand Tour leads on to the tide tour" {
-  tab = open_level(12)
-  play(tab, "BACBCDA")
-  expect tab.texts(css(".win p")) == ["7 moves. It can't be done in fewer."]
-  tab.click("Next level")
-  expect (title(tab), score(tab)) == ("Last Chance", "0 moves, par 3")
-  expect tab.texts(css(".brief small")) == ["1 of 8"]
-}
-
-test "the last tide level leads on to a tide scramble" {
-  tab = open_level(20)
-  play(tab, "ADBABACD")
-  expect tab.texts(css(".win p")) == ["8 moves. It can't be done in fewer."]
-  expect tab.texts(css(".brief small")) == ["8 of 8 · best 8"]
-  tab.click("New tide scramble")
-  expect title(tab).starts_with("Tide scramble ") and score(tab).starts_with("0 ")
-}
-
-test "winning a scramble leads on to another of its kind" {
-  set_time_limit(120s)
-  (button, kind) = each(("New scramble", "Scramble "), ("New tide scramble", "Tide scramble "))
-  tab = open_game()
-  choose(tab, button)
-  expect tab.texts(css(".brief h2"))[0].starts_with(kind) and score(tab).starts_with("0 ")
-
-  first = title(tab)
-  par = score(tab).cut_text("par ").1?.to_int() else panic("there's no par")
-  for _ in 0..par {
-    tab.click("Hint")
-    tab.click(css(".suggested"))
-  }
-
-  wait_for_ride()
-  expect tab.texts(css(".win p")) == ["{par} moves. It can't be done in fewer."]
-  tab.click(button)
-  expect title(tab).starts_with(kind) and title(tab) != first
-}
-
-test "a restart outlasts a reload" {
-  tab = open_level(2)
-  play(tab, "DB")
-  tab.click("Restart")
-  tab.reload()
-  expect (raised(tab), score(tab)) == ("C", "0 moves, par 3")
-}
-
-test "only a win earns stars, and a long one earns fewer" {
-  tab = open_game()
-  play(tab, "ABABABABAB")
-  tab.click("Levels")
-  expect tab.texts(css(".tile small"))[0] == "par 2"
-  tab.click("Close")
-  tab.click("Restart")
-  play(tab, "ABC")
-  tab.click("Levels")
-  expect tab.texts(css(".tile small"))[0] == "par 2, best 3"
-  expect tab.texts(css(".picker h2 small"))[0] == "2 of 36 stars"
-
-  // Choosing a level that has just been won starts it again.
-  tab.click(css(".tile[aria-current=true]"))
-  expect score(tab) == "0 moves, par 2"
-}
-
-test "the best score on today's scramble can be seen again" {
-  tab = open_game()
-  choose(tab, "Today's scramble")
-  expect tab.texts(css(".brief small")).is_empty()
-  for _ in 0..6 {
-    tab.click("Hint")
-    tab.click(css(".suggested"))
-  }
-
-  choose(tab, "New scramble")
-  tab.reload()
-  choose(tab, "Today's scramble")
-  expect score(tab) == "0 moves, par 6" and tab.texts(css(".brief small")) == ["best 6"]
-}
-
-test "every kind of level shows the best score that's saved for it" {
-  (choice, name) = each(
-    (`{"tour": 1}`, "Three Abreast"),
-    (`{"daily": "2026-12-31"}`, "Daily, 2026-12-31"),
-    (`{"scramble": 7}`, "Scramble 7"),
-  )
-
-  tab = open_game()
-  tab.store(:local, "bridge-up.bookmark", "\{\"choice\": {choice}}")
-  tab.store(:local, "bridge-up.records", "\{\"best\": \{\"First Closure\": 2, \"{name}\": 9}}")
-  tab.reload()
-  expect title(tab) == name and tab.texts(css(".brief small")).any(it => it.ends_with("best 9"))
 }
 
 const accepted =

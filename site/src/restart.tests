@@ -1,6 +1,6 @@
 // Taking back a Restart, at the page.
 import test_tabs { BrowserTab, css, wait }
-import ./helpers { go_to_level, listed, open_game, open_level, position, press_keys, wait_for_ride }
+import ./helpers { go_to_level, listed, open_game, open_level, play, position, press_keys, raised, score, wait_for_ride }
 
 with test_tabs
 
@@ -19,6 +19,14 @@ test "Undo takes back a Restart, even after a second press of R, and the game go
   press_keys(tab, "BCDA")
   wait_for_ride()
   expect position(tab) == "Grand Tour: 7 moves, par 7, A up" and tab.count(css(".win .earned")) == 3
+}
+
+test "a restart outlasts a reload" {
+  tab = open_level(2)
+  play(tab, "DB")
+  tab.click("Restart")
+  tab.reload()
+  expect (raised(tab), score(tab)) == ("C", "0 moves, par 3")
 }
 
 test "a Restart outlasts a move, another level and a reload, and is taken back only once" {

@@ -1,11 +1,18 @@
 // A game that's under way is only ever given up by Undo or Restart.
 import test_tabs { css, open_tab, wait }
-import ./helpers {
-  choose, go_to_level, listed, open_game, open_level, play, press_keys, raised, score, stored,
-  title, undo_all,
-}
+import ./helpers { choose, go_to_level, listed, open_game, open_level, play, press_keys, raised, score, stored, title, undo_all }
 
 with test_tabs
+
+test "a game carries on after a reload, and can still be undone" {
+  tab = open_level(2)
+  play(tab, "DB")
+  tab.reload()
+  expect (raised(tab), score(tab)) == ("B", "2 moves, par 3")
+  tab.click("Undo")
+  tab.reload()
+  expect (raised(tab), score(tab)) == ("D", "1 move, par 3")
+}
 
 test "a game outlasts a reload, though another tab has opened another level" {
   first = open_level(12)
@@ -70,6 +77,15 @@ test "a game that another tab has won isn't listed, and that tab keeps its card"
   play(first, "AC")
   press_keys(second, "D")
   expect listed(second) == [] and first.is_visible("All together now!")
+}
+
+test "a damaged bookmark does no harm" {
+  tab = open_game()
+  for text in [`{"choice": {"tour": 99}}`, `{"moves": [{"raise": -1, "lower": 7}]}`, "?"] {
+    tab.store(:local, "bridge-up.bookmark", text)
+    tab.reload()
+    expect (raised(tab), score(tab)) == ("B", "0 moves, par 2")
+  }
 }
 
 test "a bookmark that holds just one game is still read, and its game is kept" {
