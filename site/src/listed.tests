@@ -1,16 +1,72 @@
-// On every kind of level, a game is one to go back to until the move that wins it, and no longer.
+// The games to go back to, in Levels. A game is one of them until the move that wins it.
 import json
 import test_tabs { BrowserTab, css, open_tab }
 import time
 import ./choice { Choice }
 import ./circuit { Move }
-import ./helpers { go_to_level, listed, open_game, open_level, press_keys }
+import ./helpers {
+  choose, go_to_level, listed, open_game, open_level, play, press_keys, raised, two_tides,
+}
 import ./layout
 import ./link { Link }
 import ./solver
 import ./words { bridge_letter }
 
 with test_tabs
+
+test "there's a way back to a scramble that was left unfinished" {
+  tab = open_game()
+  choose(tab, "New scramble")
+  play(tab, if raised(tab) == "A" { "B" } else { "A" })
+  (title, before) = (tab.texts(css(".brief h2"))[0], tab.screen())
+  go_to_level(tab, 2)
+  tab.reload()
+  choose(tab, "{title} · 1 move")
+  expect tab.screen() == before
+}
+
+test "the games to go back to are those that were begun and not won, newest first" {
+  tab = open_game()
+  for (number, letters) in [(2, "DB"), (3, ""), (1, "AC"), (12, "B"), (8, "C")] {
+    go_to_level(tab, number)
+    play(tab, letters)
+  }
+
+  expect listed(tab) == ["Grand Tour · 1 move", "Three Abreast · 2 moves"]
+}
+
+test "a game that was won in a tab that has closed isn't one to go back to" {
+  first = open_level(12)
+  press_keys(first, "C")
+  second = open_tab("/#tour/1/1/AB")
+  expect listed(first) == ["First Closure · 1 move"]
+  press_keys(second, "C")
+  second.close()
+  expect listed(first) == []
+  first.click("Levels")
+  expect first.count(css(".tile:first-child .earned")) == 3
+}
+
+test "a game that another tab has won isn't listed, and that tab keeps its card" {
+  (first, second) = (open_game(), open_level(2))
+  play(first, "AC")
+  press_keys(second, "D")
+  expect listed(second) == [] and first.is_visible("All together now!")
+}
+
+test "a game is marked as lost for just as long as it is" {
+  tab = open_level(two_tides)
+  for (keys, label) in [
+    ("BDBRB", "Two Tides · 1 move"),
+    ("UU", "Two Tides · 3 moves · lost"),
+    ("U", "Two Tides · 2 moves"),
+  ] {
+    press_keys(tab, keys)
+    go_to_level(tab, 1)
+    expect listed(tab) == [label]
+    choose(tab, label)
+  }
+}
 
 const choices: List<Choice> = [
   :tour(11),

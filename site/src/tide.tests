@@ -1,9 +1,6 @@
 // Tide barges, at the page.
 import test_tabs { BrowserTab, css, wait }
-import ./helpers {
-  checklist, choose, go_to_level, keep_it_up, last_chance, listed, open_level, play, press_keys,
-  raised, score, two_tides, wait_for_ride,
-}
+import ./helpers { checklist, choose, go_to_level, keep_it_up, last_chance, listed, open_level, play, press_keys, raised, score, two_tides, wait_for_ride }
 
 with test_tabs
 
@@ -126,20 +123,6 @@ test "a lost game is kept as an unfinished one is, and its Restart can be taken 
   expect tabs.all(it => (score(it), loss(it)) == ("0 moves, par 5", ""))
   press_keys(tabs[each(0, 1)], "U")
   expect tabs.all(it => (score(it), loss(it)) == ("3 moves, par 5", card))
-}
-
-test "a game is marked as lost for just as long as it is" {
-  tab = open_level(two_tides)
-  for (keys, label) in [
-    ("BDBRB", "Two Tides · 1 move"),
-    ("UU", "Two Tides · 3 moves · lost"),
-    ("U", "Two Tides · 2 moves"),
-  ] {
-    press_keys(tab, keys)
-    go_to_level(tab, 1)
-    expect listed(tab) == [label]
-    choose(tab, label)
-  }
 }
 
 // The letters of the bridges that warn, which each has to do on its button and in its note.
