@@ -7,7 +7,7 @@ import json
 import sys
 
 sys.dont_write_bytecode = True
-from graphics_reset import with_browser
+from browser import with_browser
 
 # `shots` has the pictures that were taken, and `pixels` gives those in a box as [r, g, b].
 TOOLS = """{
@@ -56,18 +56,8 @@ def take_shot(browser):
     return browser.run(f'addShot("{data}")')
 
 
-def wait_for(browser, selector):
-    assert browser.becomes_true(f"document.querySelector({json.dumps(selector)}) != null"), selector
-
-
-def go_to(browser, link, selector):
-    browser.run(f'location.hash = "{link}"')
-    assert browser.becomes_true('location.hash == ""')
-    wait_for(browser, selector)
-
-
 def check_words(browser, selector):
-    wait_for(browser, selector)
+    browser.wait_for(selector)
     faint = browser.run(f"faintWords({take_shot(browser)}, {json.dumps(selector)})")
     assert faint == [], f"in {selector}, these can't be read: {faint}"
 
@@ -77,7 +67,7 @@ def check_looks(browser, selector, *looks):
 
     Any two have to differ by 3 to 1 in at least 20 pixels. A change of hue alone isn't enough.
     """
-    wait_for(browser, selector)
+    browser.wait_for(selector)
     names = json.dumps(" ".join(looks).split())
     browser.run(f"window.it = document.querySelector({json.dumps(selector)}); window.was = it.className")
     shots = []
@@ -100,7 +90,7 @@ def start(browser, scheme):
              "prefers-reduced-motion": "reduce"}
     browser.call("Emulation.setEmulatedMedia", browser.tab,
                  features=[{"name": name, "value": value} for name, value in media.items()])
-    browser.run("localStorage.clear(); sessionStorage.clear()")
+    browser.forget_everything()
     browser.open_game()
     browser.run(TOOLS)
     browser.run("""document.head.append(Object.assign(document.createElement("style"),
@@ -111,7 +101,8 @@ def look_at_grand_tour(browser):
     for scheme in ["light", "dark"]:
         start(browser, scheme)
         browser.press_keys("AC")
-        go_to(browser, "tour/12/0", ".logbook")
+        browser.follow_link("tour/12/0")
+        browser.wait_for(".logbook")
         browser.press_keys("H")
         arriving = ".logbook li:nth-child(2) dd"
         check_looks(browser, f"{arriving} .chip", "herons", "canaries", "canaries impatient")
@@ -122,9 +113,10 @@ def look_at_grand_tour(browser):
         check_looks(browser, ".tile .earned", "earned", "")
 
 
-def close_dialog(browser):
-    browser.run('[...document.querySelectorAll("dialog footer button")].pop().click()')
-    assert browser.becomes_true('document.querySelector("dialog") == null')
+def check_dialog(browser, way_out):
+    check_words(browser, "dialog")
+    browser.click(way_out)
+    browser.wait_until_gone("dialog")
 
 
 def read_every_screen(browser):
@@ -132,17 +124,18 @@ def read_every_screen(browser):
         start(browser, scheme)
         check_words(browser, "main")
         browser.press_keys("ABC")
-        wait_for(browser, ".win")
+        browser.wait_for(".win")
         check_words(browser, "main")
         check_looks(browser, ".win .stars > *", "earned", "")
 
         # A hint and a warning, then a loss, and then "Copied" and a Restart to take back.
-        go_to(browser, "tide-tour/2/1/CA", ".logbook")
+        browser.follow_link("tide-tour/2/1/CA")
+        browser.wait_for(".logbook")
         browser.press_keys("RBDH")
-        wait_for(browser, ".bridge.losing")
+        browser.wait_for(".bridge.losing")
         check_words(browser, "main")
         browser.press_keys("B")
-        wait_for(browser, ".loss")
+        browser.wait_for(".loss")
         check_words(browser, "main")
         browser.run("navigator.clipboard.writeText = async text => {}")
         browser.press_keys("RS")
@@ -150,14 +143,14 @@ def read_every_screen(browser):
         check_words(browser, ".controls")
 
         browser.press_keys("B")
-        go_to(browser, "tide-tour/2/1/CA", "dialog")
-        check_words(browser, "dialog")
-        close_dialog(browser)
+        browser.follow_link("tide-tour/2/1/CA")
+        check_dialog(browser, "Open the link")
         browser.run("navigator.clipboard.writeText = () => Promise.reject(new DOMException())")
-        for button in ["[aria-label=Levels]", "[aria-label^=How]", ".controls button:last-of-type"]:
-            browser.run(f'document.querySelector("{button}").click()')
-            check_words(browser, "dialog")
-            close_dialog(browser)
+        for button, way_out in [
+            ("Levels", "Close"), ("How to play", "Back to the bridges"), ("Share", "Close"),
+        ]:
+            browser.click(button)
+            check_dialog(browser, way_out)
 
 
 def tell_every_sign(browser):

@@ -1,15 +1,15 @@
 #!/usr/bin/env python3
-"""Share works in a browser that won't copy, and wherever the page is served.
+"""Share works in a browser that won't copy, and links work in a folder or behind a password.
 
-A page test's clipboard never refuses, and its page is always at the top of its site. So this drives
-the built page in Chromium.
+A page test's clipboard never refuses, and its page is always at the top of its site, with no name
+or password in the address. So this drives the built page in Chromium.
 """
 import base64
 import http.server
 import sys
 
 sys.dont_write_bytecode = True
-from graphics_reset import with_browser
+from browser import with_browser
 
 # A browser may refuse the page, and over plain http it has no clipboard at all.
 REFUSALS = [
@@ -47,56 +47,42 @@ class BehindPassword(InFolder):
         self.end_headers()
 
 
-def open_page(browser, address):
-    browser.call("Page.navigate", browser.tab, url="about:blank")
-    browser.call("Page.navigate", browser.tab, url=address)
-
-
-def press(browser, label):
-    browser.run(f"""[...document.querySelectorAll("button")]
-      .find(it => it.textContent == "{label}").click()""")
-
-
-def shows(browser, selector, text):
-    return browser.becomes_true(f'document.querySelector("{selector}")?.textContent == "{text}"')
-
-
 def copy_by_hand(browser):
-    link = f"{browser.address}#scramble/7/0"
-    message = f"Scramble 7: par 6. Can you make it? {link}"
+    message = f"Scramble 7: par 6. Can you make it? {browser.address}#scramble/7/0"
     for refusal in REFUSALS:
         browser.open_game()
-        browser.call("Page.navigate", browser.tab, url=link)
-        assert shows(browser, ".brief h2", "Scramble 7")
+        browser.follow_link("scramble/7/0")
+        browser.wait_for(".brief h2", "Scramble 7")
         browser.run(refusal)
-        press(browser, "Share")
-        assert shows(browser, "dialog blockquote", message), refusal
-        assert browser.becomes_true(f'getSelection().toString().trim() == "{message}"')
+        browser.click("Share")
+        browser.wait_for("dialog blockquote", message)
+        browser.wait_until(f'getSelection().toString().trim() == "{message}"')
         assert browser.run('document.body.textContent.includes("Copied")') is False
-        press(browser, "Close")
-        assert browser.becomes_true('document.querySelector("dialog") == null')
+        browser.click("Close")
+        browser.wait_until_gone("dialog")
 
     # A link that's opened in this tab isn't left behind the dialog.
-    press(browser, "Share")
-    assert shows(browser, "dialog blockquote", message)
-    browser.call("Page.navigate", browser.tab, url=f"{browser.address}#tour/2/0")
-    assert browser.becomes_true('document.querySelector("dialog") == null')
+    browser.click("Share")
+    browser.wait_for("dialog blockquote", message)
+    browser.follow_link("tour/2/0")
+    browser.wait_until_gone("dialog")
 
 
 def open_and_share(browser, page, login=""):
+    print(f"trying {page} as {login!r}")
     link = f"{page}#tour/12/3/BAABCA"
-    open_page(browser, link.replace("//", f"//{login}", 1))
-    assert shows(browser, ".score strong", "3 moves"), (login, page)
+    browser.load(link.replace("//", f"//{login}", 1))
+    browser.wait_for(".score strong", "3 moves")
     assert browser.run("location.href").rstrip("#") == page, browser.run("location.href")
     browser.run("navigator.clipboard.writeText = async text => { window.copied = text }")
-    press(browser, "Share")
-    assert browser.becomes_true('document.body.textContent.includes("Copied")')
+    browser.click("Share")
+    browser.wait_for_words("body", "Copied")
     assert browser.run("copied") == f"Grand Tour: 3 moves in. Can you finish it? {link}"
 
-    press(browser, "Undo")
-    assert shows(browser, ".score strong", "2 moves")
-    browser.run("window.isOld = true; location.reload()")
-    assert browser.becomes_true("!window.isOld") and shows(browser, ".score strong", "2 moves")
+    browser.click("Undo")
+    browser.wait_for(".score strong", "2 moves")
+    browser.reload()
+    browser.wait_for(".score strong", "2 moves")
 
 
 def share_from_a_folder(browser):
@@ -105,8 +91,8 @@ def share_from_a_folder(browser):
 
 
 def open_with_a_password(browser):
-    open_page(browser, browser.address.replace("//", "//me:pw@"))
-    assert shows(browser, ".brief h2", "First Closure"), "the page is blank"
+    browser.load(browser.address.replace("//", "//me:pw@"))
+    browser.wait_for(".brief h2", "First Closure")
     open_and_share(browser, browser.address, "me:pw@")
 
 
@@ -115,9 +101,8 @@ def use_any_address(browser):
     for login in LOGINS:
         for path in PATHS:
             open_and_share(browser, browser.address + path, login)
-            browser.run("location.hash = 'tour/2/0'")
-            assert shows(browser, ".brief h2", "Three Abreast"), (login, path)
-            assert browser.run("location.hash") == ""
+            browser.follow_link("tour/2/0")
+            browser.wait_for(".brief h2", "Three Abreast")
 
 
 with_browser(copy_by_hand)

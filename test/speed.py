@@ -4,11 +4,12 @@
 A page test's clock is simulated, so this times the built page in Chromium. The cases were among the
 slowest in a one-off run, which dealt every tide scramble and asked for hints in games on each.
 """
+import contextlib
 import json
 import sys
 
 sys.dont_write_bytecode = True
-from graphics_reset import with_browser
+from browser import with_browser
 
 SLOW_DEALS = [932, 33573, 59221, 34835]
 
@@ -23,36 +24,34 @@ SLOW_HINTS = [
 ]
 
 
-def check_press(browser, label, selector, words):
-    """Presses a button, which has a second to put these words on the page."""
-    browser.run(f"""
-      window.started = performance.now();
-      [...document.querySelectorAll("button")].find(it => it.textContent == "{label}").click();
-    """)
-    assert browser.becomes_true(
-        f'document.querySelector("{selector}")?.textContent.includes("{words}")'), words
+@contextlib.contextmanager
+def within_a_second(browser, name):
+    """Times the steps inside it by the page's own clock."""
+    browser.run("window.started = performance.now()")
+    yield
     took = browser.run("performance.now() - started")
-    assert took <= 1000, f"{label} took {took:.0f} ms to show: {words}"
+    assert took <= 1000, f"{name} took {took:.0f} ms"
 
 
 def open_slow_deals(browser):
     for number in SLOW_DEALS:
         browser.open_game()
-        browser.run('document.querySelector("[aria-label=Levels]").click()')
-        assert browser.becomes_true('document.querySelector(".lookup input") != null')
+        browser.click("Levels")
+        browser.wait_for(".lookup input")
         browser.run('document.querySelector(".lookup input").focus()')
         browser.call("Input.insertText", browser.tab, text=f"T{number}")
-        check_press(browser, "Open", ".brief h2", f"Tide scramble {number}")
+        with within_a_second(browser, f"opening T{number}"):
+            browser.click("Open")
+            browser.wait_for(".brief h2", f"Tide scramble {number}")
 
 
 def open_slow_links(browser):
     links = [(f"tide-scramble/{number}/0", f"Tide scramble {number}") for number in SLOW_DEALS]
     for fragment, words in links + [("tour/12/10000/" + "BAAB" * 5000, "10,000 moves")]:
         browser.open_game()
-        browser.run(f"window.started = performance.now(); location.hash = '{fragment}'")
-        assert browser.becomes_true(f'document.body.textContent.includes("{words}")'), words
-        took = browser.run("performance.now() - started")
-        assert took <= 1000, f"a link took {took:.0f} ms to show: {words}"
+        with within_a_second(browser, f"the link to {words}"):
+            browser.follow_link(fragment)
+            browser.wait_for_words("body", words)
 
 
 def ask_for_slow_hints(browser):
@@ -60,10 +59,12 @@ def ask_for_slow_hints(browser):
         moves = [{"raise": "ABCDE".index(up), "lower": "ABCDE".index(down)}
                  for up, down in game.split()]
         bookmark = json.dumps({"choice": choice, "moves": moves})
-        browser.run("sessionStorage.clear(); localStorage.clear()")
+        browser.forget_everything()
         browser.run(f"localStorage['bridge-up.bookmark'] = '{bookmark}'")
         browser.open_game()
-        check_press(browser, "Hint", ".hint", "no quick way")
+        with within_a_second(browser, f"a hint after {game}"):
+            browser.click("Hint")
+            browser.wait_for_words(".hint", "no quick way")
 
 
 with_browser(open_slow_deals, ask_for_slow_hints, open_slow_links, alone=True)

@@ -10,10 +10,7 @@ import sys
 import time
 
 sys.dont_write_bytecode = True
-from graphics_reset import with_browser
-
-POSITION = """[".brief h2", ".score strong"]
-  .map(it => document.querySelector(it)?.textContent).join(": ")"""
+from browser import with_browser
 
 
 class SlowScript(http.server.SimpleHTTPRequestHandler):
@@ -35,21 +32,20 @@ def fresh_profile(browser):
     browser.call("Target.disposeBrowserContext", browserContextId=profile)
 
 
-def wait_for(browser, tab, position):
-    assert browser.becomes_true(f'!window.isOld && {POSITION} == "{position}"', tab), (
-        f"{browser.run(POSITION, tab)}, and not {position}")
+def check_position(browser, tab, title, moves):
+    browser.wait_for(".brief h2", title, tab)
+    browser.wait_for(".score strong", moves, tab)
 
 
 def check_kept(browser, positions):
     """Each tab comes to its position, stays there, and has it again after a reload."""
     for _ in range(2):
         for tab, position in positions.items():
-            wait_for(browser, tab, position)
+            check_position(browser, tab, *position)
         time.sleep(0.3)
-    for tab in positions:
-        browser.run("window.isOld = true; location.reload()", tab)
+    browser.reload(*positions)
     for tab, position in positions.items():
-        wait_for(browser, tab, position)
+        check_position(browser, tab, *position)
 
 
 def open_two_links(browser):
@@ -58,21 +54,22 @@ def open_two_links(browser):
             first = open_link("tour/12/3/BAABCA", background=True)
             time.sleep(1)
             second = open_link("tide-tour/2/1/BA", background=True)
-            check_kept(browser, {first: "Grand Tour: 3 moves", second: "Two Tides: 1 move"})
+            check_kept(
+                browser, {first: ("Grand Tour", "3 moves"), second: ("Two Tides", "1 move")})
 
 
 def move_while_a_link_loads(browser):
     for delay in [0.06, 0.1, 0.14, 0.18]:
         with fresh_profile(browser) as open_link:
             first = open_link("tour/12/0")
-            wait_for(browser, first, "Grand Tour: 0 moves")
+            check_position(browser, first, "Grand Tour", "0 moves")
             browser.press_keys("CDA", first)
-            wait_for(browser, first, "Grand Tour: 3 moves")
+            check_position(browser, first, "Grand Tour", "3 moves")
             second = open_link("tide-scramble/932/0", background=True)
             time.sleep(delay)
             browser.press_keys("B", first)
-            check_kept(
-                browser, {second: "Tide scramble 932: 0 moves", first: "Grand Tour: 4 moves"})
+            check_kept(browser, {second: ("Tide scramble 932", "0 moves"),
+                                 first: ("Grand Tour", "4 moves")})
 
 
 with_browser(open_two_links, handler=SlowScript)
