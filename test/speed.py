@@ -5,7 +5,6 @@ A page test's clock is simulated, so this times the built page in Chromium. The 
 slowest in a one-off run, which dealt every tide scramble and asked for hints in games on each.
 """
 import contextlib
-import json
 import sys
 
 sys.dont_write_bytecode = True
@@ -16,11 +15,11 @@ SLOW_DEALS = [932, 33573, 59221, 34835]
 # A move is the bridge that's raised and the one that's lowered. None of these games has a quick
 # win, so the hint has to try everything.
 SLOW_HINTS = [
-    ({"tide_scramble": 49401}, "ED CA BC CE AC CB"),
-    ({"tide_scramble": 50619}, "EB AC DE CA EC AE CA"),
-    ({"tide_tour": 5}, "BA AB DA BE EB CD DE EC BE CB"),
-    ({"tide_tour": 6}, "DB CD DC CA BD DB BC CB BD"),
-    ({"tide_tour": 7}, "CD DC AD BA CB DC AD CA"),
+    ("tide-scramble/49401", "ED CA BC CE AC CB"),
+    ("tide-scramble/50619", "EB AC DE CA EC AE CA"),
+    ("tide-tour/6", "BA AB DA BE EB CD DE EC BE CB"),
+    ("tide-tour/7", "DB CD DC CA BD DB BC CB BD"),
+    ("tide-tour/8", "CD DC AD BA CB DC AD CA"),
 ]
 
 
@@ -55,13 +54,12 @@ def open_slow_links(browser):
 
 
 def ask_for_slow_hints(browser):
-    for choice, game in SLOW_HINTS:
-        moves = [{"raise": "ABCDE".index(up), "lower": "ABCDE".index(down)}
-                 for up, down in game.split()]
-        bookmark = json.dumps({"choice": choice, "moves": moves})
+    for level, game in SLOW_HINTS:
+        moves = game.split()
         browser.forget_everything()
-        browser.run(f"localStorage['bridge-up.bookmark'] = '{bookmark}'")
         browser.open_game()
+        browser.follow_link(f"{level}/{len(moves)}/{''.join(moves)}")
+        browser.wait_for(".score strong", f"{len(moves)} moves")
         with within_a_second(browser, f"a hint after {game}"):
             browser.click("Hint")
             browser.wait_for_words(".hint", "no quick way")

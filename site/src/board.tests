@@ -2,7 +2,7 @@
 import math { tau }
 import random
 import test_tabs { BoundingBox, BrowserTab, css, wait }
-import ./helpers { keep_it_up, open_game, open_level, play, press_keys, raised, two_tides }
+import ./helpers { keep_it_up, open_game, open_level, open_link, play, press_keys, raised, two_tides }
 import ./words { bridge_letter }
 
 with test_tabs
@@ -355,9 +355,7 @@ test "every level's buttons are whole and clear, at the smallest sizes" {
 // Each of these has five bridges, and between them they have three lanes at every one.
 test "a tide scramble's buttons are whole and clear, at the smallest sizes" {
   set_time_limit(120s)
-  tab = open_game()
-  tab.store(:local, "bridge-up.bookmark", "\{\"choice\": \{\"tide_scramble\": {each(3, 7, 36)}}}")
-  tab.reload()
+  tab = open_link("/#tide-scramble/{each(3, 7, 36)}/0")
   expect tab.count(css(".bridge")) == 5
   expect button_faults(tab, 320, 568) + button_faults(tab, 844, 390) == []
 }

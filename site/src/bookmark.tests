@@ -6,6 +6,22 @@ import ./helpers {
 
 with test_tabs
 
+// No link names a daily from before 2027, but a bookmark can.
+test "the page opens on a bookmark's level, of any kind" {
+  (choice, name) = each(
+    (`{"tour": 1}`, "Three Abreast"),
+    (`{"daily": "2026-12-31"}`, "Daily, 2026-12-31"),
+    (`{"scramble": 7}`, "Scramble 7"),
+    (`{"tide_tour": 5}`, "Crosscurrents"),
+    (`{"tide_scramble": 3}`, "Tide scramble 3"),
+  )
+
+  tab = open_game()
+  tab.store(:local, "bridge-up.bookmark", "\{\"choice\": {choice}}")
+  tab.reload()
+  expect title(tab) == name
+}
+
 test "a bookmark that holds just one game is still read, and its game is kept" {
   tab = open_game()
   bookmark = `{"choice": {"tour": 11}, "moves": [{"raise": 1, "lower": 0}]}`

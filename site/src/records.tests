@@ -1,6 +1,6 @@
 // Stars and best scores, at the page.
 import test_tabs { css }
-import ./helpers { choose, open_game, open_level, play, score, title }
+import ./helpers { choose, open_game, open_level, open_link, play, score, title }
 
 with test_tabs
 
@@ -78,14 +78,13 @@ test "the best score on today's scramble can be seen again" {
 }
 
 test "every kind of level shows the best score that's saved for it" {
-  (choice, name) = each(
-    (`{"tour": 1}`, "Three Abreast"),
-    (`{"daily": "2026-12-31"}`, "Daily, 2026-12-31"),
-    (`{"scramble": 7}`, "Scramble 7"),
+  (link, name) = each(
+    ("/#tour/2/0", "Three Abreast"),
+    ("/#daily/2027-01-31/0", "Daily, 2027-01-31"),
+    ("/#scramble/7/0", "Scramble 7"),
   )
 
-  tab = open_game()
-  tab.store(:local, "bridge-up.bookmark", "\{\"choice\": {choice}}")
+  tab = open_link(link)
   tab.store(:local, "bridge-up.records", "\{\"best\": \{\"First Closure\": 2, \"{name}\": 9}}")
   tab.reload()
   expect title(tab) == name and tab.texts(css(".brief small")).any(it => it.ends_with("best 9"))
