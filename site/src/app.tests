@@ -194,3 +194,9 @@ test "sound stays off after a reload" {
   play(tab, "AC")
   expect tab.is_visible("Turn sound on") and tab.is_visible("All together now!")
 }
+
+test "sound that's turned off in one tab is off in the others" {
+  (first, second) = (open_game(), open_game())
+  second.click("Turn sound off")
+  expect first.is_visible("Turn sound on")
+}

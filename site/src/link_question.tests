@@ -39,6 +39,16 @@ test "a link asks before it replaces an unfinished game, and only a yes changes 
   expect question(tab) == [] and undo_all(tab) == "3C 2A 1B 0A 4B 3A 2D 1C 0A"
 }
 
+test "a click outside the question is a no" {
+  tab = open_level(12)
+  press_keys(tab, "CD")
+  tab.visit(grand_tour)
+  tab.point_at(css("dialog"), -20.0, -20.0)
+  tab.pointer_down()
+  tab.pointer_up()
+  expect question(tab) == [] and position(tab) == "Grand Tour: 2 moves, par 7, D up"
+}
+
 test "it says when a Restart would go" {
   tab = open_level(12)
   press_keys(tab, "DCBRCD")

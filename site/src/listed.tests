@@ -5,7 +5,7 @@ import time
 import ./choice { Choice }
 import ./circuit { Move }
 import ./helpers {
-  choose, go_to_level, listed, open_game, open_level, play, press_keys, raised, two_tides,
+  choose, go_to_level, listed, open_game, open_level, play, press_keys, raised, score, two_tides,
 }
 import ./layout
 import ./link { Link }
@@ -33,6 +33,20 @@ test "the games to go back to are those that were begun and not won, newest firs
   }
 
   expect listed(tab) == ["Grand Tour · 1 move", "Three Abreast · 2 moves"]
+}
+
+test "to open a game makes it the newest, and damage to that order loses no game" {
+  tab = open_game()
+  for (number, keys) in [(12, "B"), (2, "D"), (8, "C"), (12, ""), (1, "")] {
+    go_to_level(tab, number)
+    press_keys(tab, keys)
+  }
+
+  games: List<Text> = ["Grand Tour · 1 move", "Market Day · 1 move", "Three Abreast · 1 move"]
+  expect listed(tab) == games
+  tab.store(:local, "bridge-up.recent", "?")
+  tab.reload()
+  expect listed(tab).sorted() == games
 }
 
 test "a game that was won in a tab that has closed isn't one to go back to" {
@@ -66,6 +80,20 @@ test "a game is marked as lost for just as long as it is" {
     expect listed(tab) == [label]
     choose(tab, label)
   }
+}
+
+test "a lost game that a link replaced comes back with its mark" {
+  tab = open_level(two_tides)
+  press_keys(tab, "BDB")
+  tab.visit("/#tide-tour/2/1/CA")
+  tab.click("Open the link")
+  go_to_level(tab, 1)
+  expect listed(tab) == ["Two Tides · 1 move"]
+  choose(tab, "Two Tides · 1 move")
+  press_keys(tab, "UU")
+  expect score(tab) == "3 moves, par 5" and tab.is_visible("You missed the tide")
+  go_to_level(tab, 1)
+  expect listed(tab) == ["Two Tides · 3 moves · lost"]
 }
 
 const choices: List<Choice> = [

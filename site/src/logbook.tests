@@ -1,5 +1,5 @@
 import test_tabs { BrowserTab, css }
-import ./helpers { open_level, play }
+import ./helpers { open_level, open_link, play }
 
 with test_tabs
 
@@ -49,6 +49,14 @@ test "a bridge that stays up keeps its riders, until it's picked to come down" {
   expect notes(tab, 1) == ["Stays up, 2 lanes of 3", "Will wait: HHH TTT"]
   tab.click("Lower bridge A next")
   expect notes(tab, 1) == ["Up, comes down next, 2 lanes of 3", "Will cross: HHH TTT"]
+}
+
+test "a lost game's notes show no riders, but still tell of the bridges and their barges" {
+  tab = open_link("/#tide-tour/8/2/ADBA")
+  expect tab.texts(css(".loss p")) == ["The barge at D turned back. The game is lost."]
+  expect tab.count(css(".logbook .chip")) == 0
+  expect notes(tab, 1) == ["2 lanes of 4 · tide barge leaves in 2 moves"]
+  expect notes(tab, 2)[0].starts_with("Up, comes down next")
 }
 
 test "leaders are on the right, as the heading says" {

@@ -72,6 +72,32 @@ test "a link that isn't a game leaves the player's game alone, and its line goes
   expect notices(tab) == []
 }
 
+test "a link that isn't a game closes a dialog, and its line outlasts a hint but not an Undo" {
+  tab = open_game()
+  press_keys(tab, "A?")
+  expect tab.is_visible("Back to the bridges")
+  tab.visit("/#tour/99/0")
+  expect tab.count(css("dialog")) == 0 and notices(tab) == [refusal]
+  expect position(tab) == "First Closure: 1 move, par 2, A up"
+  press_keys(tab, "H")
+  expect tab.texts(css("#status p"))
+    == [refusal, "Raise C as A comes down. You can win in 1 more move."]
+  press_keys(tab, "U")
+  expect tab.texts(css("#status p")) == []
+}
+
+test "a link's line doesn't come back with its position, or stay for another level or link" {
+  tab = open_link("/#tour/99/0")
+  expect notices(tab) == [refusal]
+  match each(0..3) {
+    0 => press_keys(tab, "AU")
+    1 => go_to_level(tab, 2)
+    else => tab.visit("/#tour/1/0")
+  }
+
+  expect notices(tab) == []
+}
+
 test "a game that a link takes the place of comes back by Undo, in every tab on its level" {
   first = open_level(12)
   press_keys(first, "CD")

@@ -1,6 +1,8 @@
 // Stars and best scores, at the page.
 import test_tabs { css }
-import ./helpers { choose, open_game, open_level, open_link, play, score, title }
+import ./helpers {
+  choose, open_game, open_level, open_link, play, press_keys, score, title, wait_for_ride,
+}
 
 with test_tabs
 
@@ -36,6 +38,15 @@ test "only a win earns stars, and a long one earns fewer" {
   // Choosing a level that has just been won starts it again.
   tab.click(css(".tile[aria-current=true]"))
   expect score(tab) == "0 moves, par 2"
+}
+
+test "a win three moves over par has one star, and leaves the best score as it was" {
+  tab = open_game()
+  press_keys(tab, "ACRABABC")
+  wait_for_ride()
+  expect tab.count(css(".win .earned")) == 1
+  expect tab.texts(css(".win p")) == ["5 moves. It can be done in 2."]
+  expect tab.texts(css(".brief small")) == ["1 of 12 · best 2"]
 }
 
 test "a saved best below par counts as none until the level is won, and the other scores stay" {

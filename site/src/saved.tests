@@ -1,7 +1,8 @@
 // A game outlasts a reload, a visit to another level, damage to another's key and a lack of room.
-import test_tabs { css, open_tab, wait }
+import test_tabs { css, open_blank_tab, wait }
 import ./helpers {
-  go_to_level, open_game, open_level, play, press_keys, raised, score, stored, undo_all,
+  go_to_level, open_game, open_level, open_link, play, position, press_keys, raised, score, stored,
+  undo_all,
 }
 
 with test_tabs
@@ -39,6 +40,46 @@ test "a game is still there after a look at another level" {
   go_to_level(tab, 2)
   go_to_level(tab, 12)
   expect (raised(tab), score(tab)) == ("B", "4 moves, par 7")
+}
+
+// Players' browsers hold texts like these, so they're written out in full.
+const saved_texts: List<(Text, Text)> = [
+  (
+    "bridge-up.level/tide-tour/2",
+    `{"game":{"moves":[{"raise":1,"lower":0}],"is_lost":false,"is_won":false},`
+      + `"thrown_away":{"moves":[{"raise":1,"lower":0},{"raise":3,"lower":1},`
+      + `{"raise":1,"lower":3}],"is_lost":true,"is_won":false}}`,
+  ),
+  ("bridge-up.recent", `[{"tide_tour":1},{"tour":0}]`),
+  ("bridge-up.records", `{"best":{"First Closure":2}}`),
+]
+
+test "games and scores are saved just as they always were" {
+  tab = open_game()
+  press_keys(tab, "AC")
+  tab.visit("/#tide-tour/2/0")
+  press_keys(tab, "BDBRB")
+  for (key, text) in saved_texts { expect tab.stored(:local, key) == text }
+}
+
+test "games and scores are read just as they always were" {
+  tab = open_blank_tab()
+  for (key, text) in saved_texts { tab.store(:local, key, text) }
+
+  tab.visit("/")
+  expect position(tab) == "Two Tides: 1 move, par 5, B up"
+  press_keys(tab, "UU")
+  expect score(tab) == "3 moves, par 5"
+  expect tab.texts(css(".loss p")) == ["The barge at C turned back. The game is lost."]
+  tab.click("Levels")
+  expect tab.texts(css(".tile small"))[0] == "par 2, best 2"
+}
+
+test "each kind of level has the key that it always had" {
+  name = each("tour/12", "daily/2027-01-31", "scramble/7", "tide-tour/2", "tide-scramble/7")
+  tab = open_link("/#{name}/0")
+  press_keys(tab, tab.texts(css(".bridge:not(.up)"))[0])
+  expect stored(tab).keys() == ["bridge-up.level/{name}", "bridge-up.recent"]
 }
 
 test "damage to one level's saved game does no harm to another's" {
