@@ -1,5 +1,5 @@
 #!/usr/bin/env python3
-"""A tab that's loading a link takes no moves from another tab.
+"""A tab that opens a level, or is loading a link, takes no moves from another tab.
 
 Tabs in a page test take turns. In Chromium they run at once, and one that's busy hears nothing of
 the others' saves. Two links are opened together three times, or as often as an argument says.
@@ -11,6 +11,18 @@ import time
 
 sys.dont_write_bytecode = True
 from browser import with_browser
+
+# Lists each level's key that the page writes or removes, even if that leaves it as it was.
+WATCH_WRITES = """{
+  window.written = [];
+  for (const name of ["setItem", "removeItem"]) {
+    const write = Storage.prototype[name];
+    Storage.prototype[name] = function (key, ...rest) {
+      if (key.startsWith("bridge-up.level/")) written.push(key);
+      return write.call(this, key, ...rest);
+    };
+  }
+}"""
 
 
 class SlowScript(http.server.SimpleHTTPRequestHandler):
@@ -48,6 +60,26 @@ def check_kept(browser, positions):
         check_position(browser, tab, *position)
 
 
+def open_without_writing(browser):
+    browser.open_game()
+    browser.follow_link("tour/12/0")
+    browser.press_keys("BA")
+    browser.follow_link("tour/2/0")
+    browser.wait_for(".brief h2", "Three Abreast")
+    browser.run(WATCH_WRITES)
+    browser.click("Levels")
+    browser.wait_for(".picker")
+    browser.click("Grand Tour · 2 moves")
+    check_position(browser, browser.tab, "Grand Tour", "2 moves")
+    browser.follow_link("tour/12/0")
+    browser.follow_link("tour/12/2/BAAB")
+    assert browser.run("written") == [], browser.run("written")
+
+    browser.press_keys("C")
+    check_position(browser, browser.tab, "Grand Tour", "3 moves")
+    assert browser.run("written") == ["bridge-up.level/tour/12"], browser.run("written")
+
+
 def open_two_links(browser):
     for _ in range(int(sys.argv[1]) if sys.argv[1:] else 3):
         with fresh_profile(browser) as open_link:
@@ -72,5 +104,6 @@ def move_while_a_link_loads(browser):
                                  first: ("Grand Tour", "4 moves")})
 
 
+with_browser(open_without_writing)
 with_browser(open_two_links, handler=SlowScript)
 with_browser(move_while_a_link_loads)

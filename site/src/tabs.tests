@@ -1,7 +1,9 @@
 // Two tabs that act at once. A tab that's busy or loading hears nothing of another's saves, so it
 // works from what was stored before them, and its own saves then land on top.
 import test_tabs { BrowserTab, open_tab }
-import ./helpers { go_to_level, open_game, open_level, play, press_keys, stored, undo_all }
+import ./helpers {
+  go_to_level, open_game, open_level, play, position, press_keys, stored, undo_all,
+}
 
 with test_tabs
 
@@ -16,8 +18,13 @@ fn run(tab: BrowserTab, errand: Errand) {
   }
 }
 
-// Runs `steps`, and gives each key that they changed, with what it then holds.
+// Runs `steps`, and gives each key that they saved or removed, with what it then holds. Each text
+// first gets a space at its end, which JSON ignores, so that even a save of the same value shows.
 fn saves_of(tab: BrowserTab, steps: fn()) -> Map<Text, Text?> {
+  for key, text in stored(tab) {
+    if text is some(json) { tab.store(:local, key, "{json} ") }
+  }
+
   before = stored(tab)
   steps()
   keys = (before.keys() + tab.stored_keys(:local)).filter(
@@ -26,7 +33,8 @@ fn saves_of(tab: BrowserTab, steps: fn()) -> Map<Text, Text?> {
   Map.of(keys, key => (copy key, tab.stored(:local, key)))
 }
 
-// `player` presses `keys`, and is closed. `other` runs its errand without having heard of that.
+// `player` presses `keys`, and is closed. `other` runs its errand without having heard of that, and
+// where both saved a key, its text stands.
 fn race(player: BrowserTab, keys: Str, other: BrowserTab, errand: Errand) {
   before = stored(other)
   early = saves_of(other, () => press_keys(player, keys))
@@ -37,6 +45,23 @@ fn race(player: BrowserTab, keys: Str, other: BrowserTab, errand: Errand) {
   for key, text in early {
     if not late.has(key) { other.store(:local, key, text) }
   }
+}
+
+fn levels_saved_by(tab: BrowserTab, errand: Errand) -> List<Text> {
+  saves_of(tab, () => run(tab, errand)).keys().filter(key => key.starts_with("bridge-up.level/"))
+}
+
+// test/tabs.py does the same in the built page, where it sees every call that writes.
+test "opening a level saves no level, and a move saves only its own" {
+  tab = open_level(12)
+  press_keys(tab, "BA")
+  go_to_level(tab, 2)
+  for errand in [Errand.open(12), :link_here("/#tour/12/0"), :link_here("/#tour/12/2/BAAB")] {
+    expect levels_saved_by(tab, errand) == []
+      and position(tab) == "Grand Tour: 2 moves, par 7, A up"
+  }
+
+  expect levels_saved_by(tab, :keys("C")) == ["bridge-up.level/tour/12"]
 }
 
 // Every kind of save that a tab on Grand Tour can make, and links in tabs of their own.
