@@ -2,7 +2,9 @@
 import math { tau }
 import random
 import test_tabs { BoundingBox, BrowserTab, css, wait }
-import ./helpers { keep_it_up, open_game, open_level, open_link, play, press_keys, raised, two_tides }
+import ./helpers {
+  keep_it_up, open_game, open_level, open_link, play, press_keys, raised, two_tides,
+}
 import ./words { bridge_letter }
 
 with test_tabs

@@ -1,10 +1,11 @@
 // Which level to play. A choice is all that's needed to make that level again.
 import json { Json }
 import time
-import ./levels { Level, TourIndex }
+import ./level { Level }
 import ./scramble
 import ./tide_levels { TideIndex }
 import ./tide_scramble
+import ./tour_levels { TourIndex }
 
 pub type Choice =
   | tour(TourIndex)
@@ -17,7 +18,7 @@ Choice is Json
 
 pub fn Choice.title(self) -> Text {
   match self {
-    :tour(index) => levels.tour[index].title
+    :tour(index) => tour_levels.tour[index].title
     :daily(date) => "Daily, {date}"
     :scramble(number) => "Scramble {number}"
     :tide_tour(index) => tide_levels.tour[index].title
@@ -30,7 +31,7 @@ pub fn Choice.level(self) -> Level {
   claim self is :tour(_) | :tide_tour(_) or result.has_true_par()
 
   match self {
-    :tour(index) => levels.tour[index]
+    :tour(index) => tour_levels.tour[index]
     :daily(date) => scramble.level(
       date.year * 10_000 + date.month * 100 + date.day,
       @title(),

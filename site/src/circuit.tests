@@ -1,6 +1,6 @@
 import ./helpers { picked_move }
-import ./layout { Leg, set_out }
 import ./lanes
+import ./layout { Leg, set_out }
 import ./riders { to_letters }
 
 fn sample() -> Circuit {

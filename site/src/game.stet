@@ -2,7 +2,7 @@
 import ./circuit { Circuit, Move }
 import ./goal
 import ./layout
-import ./levels { Level }
+import ./level { Level }
 import ./riders { Rider }
 
 pub type Game {

@@ -1,25 +1,30 @@
+import ./tour_levels
+
 const winning_moves: List<Move> = [Move { raise: 0, lower: 1 }, Move { raise: 2, lower: 0 }]
 
 test "a game that's won takes no more moves" {
-  var game = Game(levels.tour[0], moves: winning_moves)
+  var game = Game(tour_levels.tour[0], moves: winning_moves)
   expect game.is_won() and not game.play(Move { raise: 1, lower: 2 })
   expect game.moves == winning_moves
 }
 
 test "a list of moves is followed up to the first that's not allowed" {
-  game =
-    Game(levels.tour[0], moves: [winning_moves[0], Move { raise: 9, lower: 0 }, winning_moves[1]])
+  game = Game(tour_levels.tour[0], moves: [
+    winning_moves[0],
+    Move { raise: 9, lower: 0 },
+    winning_moves[1],
+  ])
   expect game.moves == [winning_moves[0]]
 }
 
 test "rewinding gives the earlier position" {
-  game = Game(levels.tour[0], moves: winning_moves)
-  expect game.rewound(1) == Game(levels.tour[0], moves: winning_moves[..1])
-  expect game.rewound(0) == Game(levels.tour[0])
+  game = Game(tour_levels.tour[0], moves: winning_moves)
+  expect game.rewound(1) == Game(tour_levels.tour[0], moves: winning_moves[..1])
+  expect game.rewound(0) == Game(tour_levels.tour[0])
 }
 
 test "of two raised bridges, the one that went up first is the next to come down" {
-  var game = Game(levels.tour[8])
+  var game = Game(tour_levels.tour[8])
   expect game.longest_up() == 2
   expect game.play(Move { raise: 0, lower: 2 }) and game.longest_up() == 3
   expect game.play(Move { raise: 1, lower: 3 }) and game.longest_up() == 0

@@ -3,10 +3,11 @@ import ./bridge { Barge }
 import ./circuit { Circuit, Move }
 import ./game { Game }
 import ./goal
-import ./levels { Level }
+import ./level { Level }
 import ./tide_levels
+import ./tour_levels
 
-pub const both_tours = levels.tour + tide_levels.tour
+pub const both_tours = tour_levels.tour + tide_levels.tour
 
 // Tries every sequence of moves, and remembers nothing. It owes nothing to the solver.
 pub fn can_win(circuit: Circuit, moves_left: Int) -> Bool {

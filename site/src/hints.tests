@@ -1,13 +1,13 @@
 import ./choice { Choice }
 import ./helpers { can_win, picked_game }
-import ./levels
+import ./tour_levels
 
 test "doing what the hints say wins, from wherever the player has got to" (
-  level: levels.TourIndex,
+  level: tour_levels.TourIndex,
   detour: [u8; 3],
 ) {
   set_time_limit(120s)
-  var game = picked_game(levels.tour[level], detour)
+  var game = picked_game(tour_levels.tour[level], detour)
   var promised: Int? = none
   if hint_for(game) is some(:undo(count)) {
     game = game.rewound(game.moves.size - count)
@@ -24,13 +24,13 @@ test "doing what the hints say wins, from wherever the player has got to" (
 }
 
 test "a hint shows the way to any win within five moves, even past par" (detour: [u8; 3]) {
-  game = picked_game(levels.tour[2], detour)
+  game = picked_game(tour_levels.tour[2], detour)
   expect (hint_for(game) is some(:undo(_))) == not can_win(game.circuit, 5)
 }
 
 // Market Day has two choices a move, so this tries every game of up to seven moves.
 test "a hint undoes the bad moves, and none of the good ones" {
-  level = levels.tour[7]
+  level = tour_levels.tour[7]
   var games: List<Game> = [Game(level)], kept = Set<Int>()
   while games.pop() is some(game) {
     if game.is_won() { continue }

@@ -6,8 +6,9 @@ import ./circuit { Circuit }
 import ./goal
 import ./helpers { both_tours, checklist, go_to_level, keep_it_up, open_level, raised, score }
 import ./layout
-import ./levels
+import ./level { Level }
 import ./riders { Club }
+import ./tour_levels
 import ./words { bridge_letter }
 
 with test_tabs
@@ -25,7 +26,7 @@ data Session {
   sent: (Text, List<Position>)? = none,
 }
 
-fn Session.new(level: levels.Level) -> Session {
+fn Session.new(level: Level) -> Session {
   up = List.filled_by(level.legs.size, at => at).filter(at => level.legs[at].is_up)
   Session { history: [Position { circuit: layout.set_out(level.legs), up }] }
 }
@@ -299,7 +300,7 @@ test "a session with tide barges goes as the plain account says" {
 // starts it again, but other tabs keep their cards until there's a move.
 test "three tabs that wander among three levels never lose a move" {
   set_time_limit(5m)
-  var sessions = levels.tour[..3].map(level => Session(level)), rng = random.new(1)
+  var sessions = tour_levels.tour[..3].map(level => Session(level)), rng = random.new(1)
   var showing = [0, 1, 2], cards: List<Session?> = [none, none, none]
   tabs = showing.map(level => open_level(level + 1))
   for _ in 0..60 {
@@ -325,7 +326,7 @@ test "three tabs that wander among three levels never lose a move" {
         cards[i] = if goal.is_won(session.now().circuit) { session } else { none }
       }
 
-      compare(tab, cards[i] else session, levels.tour[showing[i]].par)
+      compare(tab, cards[i] else session, tour_levels.tour[showing[i]].par)
     }
   }
 }

@@ -7,13 +7,14 @@ import ./checklist { Stars }
 import ./choice { Choice, any_scramble, any_tide_scramble }
 import ./game { stars }
 import ./keeper
-import ./levels { Level }
+import ./level { Level }
 import ./lookup { Refusal, find_scramble }
 import ./saved
 import ./tide_levels
+import ./tour_levels
 import ./words
 
-const first_tour = List.filled_by(levels.tour.size, index => Choice.tour(index))
+const first_tour = List.filled_by(tour_levels.tour.size, index => Choice.tour(index))
 const tide_tour = List.filled_by(tide_levels.tour.size, index => Choice.tide_tour(index))
 
 fn stars_earned(level: Level) -> Int { saved.best(level).map(it => stars(it, level.par)) else 0 }

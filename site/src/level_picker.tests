@@ -1,6 +1,9 @@
 // Choosing a level, and opening a scramble by its number or its date.
 import test_tabs { BoundingBox, BrowserTab, css, open_blank_tab, open_tab, wait }
-import ./helpers { ask_for, choose, go_to_level, is_within, open_game, open_level, play, press_keys, raised, score, scramble_field, stored, title, wait_for_ride }
+import ./helpers {
+  ask_for, choose, go_to_level, is_within, open_game, open_level, play, press_keys, raised, score,
+  scramble_field, stored, title, wait_for_ride,
+}
 
 with test_tabs
 

@@ -6,9 +6,9 @@ import ./circuit { Move }
 import ./game { Game }
 import ./goal { played, wins }
 import ./layout { set_out }
-import ./levels { TourIndex }
 import ./lookup { first_daily }
 import ./tide_levels { TideIndex }
+import ./tour_levels { TourIndex }
 
 pub data Link { choice: Choice, moves: List<Move> = [] }
 

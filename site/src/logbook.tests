@@ -3,7 +3,7 @@ import ./helpers { open_level, open_link, play }
 
 with test_tabs
 
-// One bridge's notes, with each group of riders written leader first, as in levels.stet.
+// One bridge's notes, with each group of riders written leader first, as in tour_levels.stet.
 fn notes(tab: BrowserTab, number: Int) -> List<Text> {
   entry = ".logbook li:nth-child({number})"
   var lines = tab.texts(css("{entry} p"))

@@ -3,7 +3,7 @@
 import json { Json }
 import ./circuit { Move }
 import ./game { Game }
-import ./levels { Level }
+import ./level { Level }
 
 // The marks are only for Levels, which would otherwise have to deal every scramble it might list.
 pub data KeptGame { moves: List<Move> = [], is_lost: Bool = false, is_won: Bool = false }

@@ -1,6 +1,6 @@
 // The player's best scores.
 import json { Json }
-import ./levels { Level }
+import ./level { Level }
 
 // The fewest moves that each level has been won in, by its title.
 pub type Records { best: Map<Text, Int> = Map() }

@@ -1,6 +1,9 @@
 // Taking back a Restart, at the page.
 import test_tabs { BrowserTab, css, wait }
-import ./helpers { go_to_level, listed, open_game, open_level, play, position, press_keys, raised, score, wait_for_ride }
+import ./helpers {
+  go_to_level, listed, open_game, open_level, play, position, press_keys, raised, score,
+  wait_for_ride,
+}
 
 with test_tabs
 

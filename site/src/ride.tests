@@ -3,8 +3,8 @@ import ./approach { half_canal, road_width }
 import ./choice { Choice }
 import ./helpers { picked_move }
 import ./layout { Leg }
-import ./levels
 import ./tide_levels
+import ./tour_levels
 
 // Half the length of a bicycle, and half the length of a barge.
 const half_bicycle = 20.0
@@ -52,7 +52,7 @@ test "nobody jumps, collides or rides over open water" (choice: Choice, picks: [
 }
 
 test "the leader of a crowd stops squarely in a lane that's close by" {
-  var circuit = layout.set_out(levels.tour[9].legs)
+  var circuit = layout.set_out(tour_levels.tour[9].legs)
   for (raise, lower) in [(2, 1), (1, 2), (3, 1), (0, 3), (4, 0), (1, 4), (0, 1)] {
     watch(circuit, Move { raise, lower })
     circuit = circuit.after(Move { raise, lower })
@@ -75,7 +75,7 @@ test "a crowd of any size rides smoothly into lanes of any length, and out again
 }
 
 test "the lanes are seen to leave one after another" {
-  waiting = layout.set_out(levels.tour[0].legs).after(Move { raise: 0, lower: 1 })
+  waiting = layout.set_out(tour_levels.tour[0].legs).after(Move { raise: 0, lower: 1 })
   ride = Ride(waiting, Move { raise: 2, lower: 0 })
   var crossed = List<Int>()
   for frame in 0..300 {

@@ -3,7 +3,7 @@ import storage
 import ./choice { Choice }
 import ./circuit { Move }
 import ./game { Game }
-import ./levels { Level }
+import ./level { Level }
 import ./progress { KeptGame, Progress, Receipt }
 import ./records { Records }
 import ./shelf

@@ -2,10 +2,10 @@ import ./choice { Choice }
 import ./circuit { Move }
 import ./helpers { picked_move }
 import ./layout
-import ./levels
+import ./tour_levels
 
 test "riders are drawn in their lanes, with the first to arrive at the front" {
-  start = layout.set_out(levels.tour[0].legs)
+  start = layout.set_out(tour_levels.tour[0].legs)
   scene = at_rest(start.after(Move { raise: 0, lower: 1 }))
   expect scene.cyclists.map(it => (it.rider.id, it.spot.along, it.spot.out)) == [
     (0, 16.0, 0.0), (3, -28.0, 0.0),
@@ -23,12 +23,12 @@ test "only a whole club gets a ribbon" {
   ])
 
   expect at_rest(circuit).ribbons.is_empty()
-  ribbons = at_rest(layout.set_out(levels.tour[2].legs)).ribbons
+  ribbons = at_rest(layout.set_out(tour_levels.tour[2].legs)).ribbons
   expect ribbons.map(it => (it.club, (it.to - it.from).round())) == [(:herons, 44.0)]
 }
 
 test "a barge shows how many moves away it is" {
-  crossings = at_rest(layout.set_out(levels.tour[11].legs)).crossings
+  crossings = at_rest(layout.set_out(tour_levels.tour[11].legs)).crossings
   expect crossings.filter_map(it => it.boat?.moves_away) == [6, 3, 4, 0]
 }
 

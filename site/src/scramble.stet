@@ -9,7 +9,7 @@ import ./circuit { Circuit, Move }
 import ./goal
 import ./lanes { LaneCount, LaneLength }
 import ./layout { Leg }
-import ./levels { Level }
+import ./level { Level }
 import ./riders { Club, Rider }
 import ./solver
 

@@ -1,6 +1,9 @@
 // Tide barges, at the page.
 import test_tabs { BrowserTab, css, wait }
-import ./helpers { checklist, choose, go_to_level, keep_it_up, last_chance, listed, open_level, play, press_keys, raised, score, two_tides, wait_for_ride }
+import ./helpers {
+  checklist, choose, go_to_level, keep_it_up, last_chance, listed, open_level, play, press_keys,
+  raised, score, two_tides, wait_for_ride,
+}
 
 with test_tabs
 

@@ -1,6 +1,6 @@
 // The eight levels of the tide tour, whose barges won't wait.
 import ./layout { Leg }
-import ./levels { Level }
+import ./level { Level }
 
 pub type TideIndex = Int where 0 <= it < 8
 

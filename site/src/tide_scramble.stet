@@ -5,7 +5,7 @@
 import random { Rng }
 import ./bridge { Barge }
 import ./layout { Leg }
-import ./levels { Level }
+import ./level { Level }
 import ./scramble { Recipe, Walk }
 import ./solver
 

@@ -3,16 +3,16 @@ import ./bridge { Bridge }
 import ./choice { Choice }
 import ./game { Game }
 import ./hints { Hint }
-import ./levels
 import ./link { Notice }
 import ./lookup { Refusal, first_daily }
 import ./tide_levels
+import ./tour_levels
 
 pub fn bridge_letter(at: Int) -> Str { "ABCDE"[at..at + 1] }
 
 pub fn about_level(choice: Choice, best: Int?) -> Text {
   var parts = List<Text>()
-  if choice is :tour(index) { parts.push("{index + 1} of {levels.tour.size}") }
+  if choice is :tour(index) { parts.push("{index + 1} of {tour_levels.tour.size}") }
   if choice is :tide_tour(index) { parts.push("{index + 1} of {tide_levels.tour.size}") }
   if best is some(moves) { parts.push("best {moves}") }
   parts.join(" · ")

@@ -1,13 +1,6 @@
 // The twelve levels of the tour. The early ones each bring in one new idea.
-import ./goal { can_win_in }
-import ./layout { Leg, set_out }
-
-pub data Level { title: Text, advice: Text, par: Int, legs: List<Leg> }
-
-// Par is the fewest moves that win.
-pub spec fn Level.has_true_par(self) -> Bool {
-  can_win_in(set_out(@legs), @par) and not can_win_in(set_out(@legs), @par - 1)
-}
+import ./layout { Leg }
+import ./level { Level }
 
 pub type TourIndex = Int where 0 <= it < 12
 
