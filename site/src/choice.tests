@@ -17,7 +17,8 @@ test "each number deals a scramble of its own" {
   expect Set.of(numbers.map(number => Choice.scramble(number).level().legs)).size == numbers.size
 }
 
-// A bookmark and a best score only name their scramble, so dealing it differently would spoil both.
+// A saved game, a link and a best score only name their scramble, so dealing it differently would
+// spoil them all.
 test "a scramble is dealt just as it always was" {
   daily = Choice.daily(first_of_march()).level()
   expect (daily.title, daily.par) == ("Daily, 2027-03-01", 6)

@@ -1,5 +1,7 @@
 import ./game { Game }
+import ./goal
 import ./helpers { can_win }
+import ./riders { Club }
 
 test "a scramble has three equal clubs, a barge, and a win in its par but no sooner" (seed: u32) {
   set_time_limit(120s)

@@ -1,12 +1,10 @@
-// Makes a level with tide barges from a seed. It's walked as any scramble is, and then the barges
-// are timed so that the walk would have let them through.
-//
-// A saved game only names its seed, so this too draws only by `below` and `sample`.
+// Makes a level with tide barges from a seed. It takes one of dealing.stet's walks, and times the
+// barges so that the walk would have let them through.
 import random { Rng }
 import ./bridge { Barge }
+import ./dealing { Recipe, Walk }
 import ./layout { Leg }
 import ./level { Level }
-import ./scramble { Recipe, Walk }
 import ./solver
 
 const lowest_par = 5
@@ -27,8 +25,8 @@ pub fn level(seed: Int, title: Str, advice: Str) -> Level {
   var rng = random.new(seed)
   recipe = recipes[rng.below(recipes.size)]
   loop {
-    walk = scramble.try_walk(recipe, edit rng) else continue
-    if not scramble.is_well_mixed(layout.set_out(walk.legs)) { continue }
+    walk = dealing.try_walk(recipe, edit rng) else continue
+    if not dealing.is_well_mixed(layout.set_out(walk.legs)) { continue }
     legs = with_barges(walk, edit rng)
 
     // There may be a shorter way than the one that was walked.
@@ -47,10 +45,8 @@ fn with_barges(walk: Walk, edit rng: Rng) -> List<Leg> {
     turn = turns[rng.below(turns.size)]
     legs[at].barge = if order < 2 or rng.below(2) == 0 {
       tide_barge_for(turn, edit rng)
-    } else if turn == 0 {
-      :waiting
     } else {
-      :coming(turn)
+      dealing.barge_for(turn)
     }
   }
 
