@@ -6,8 +6,9 @@ import widgets/toasts
 import widgets/tooltips
 import ./address
 import ./board { Board }
-import ./checklist { Checklist, LossCard, WinCard }
+import ./checklist { Checklist }
 import ./commands { Action }
+import ./endings { LossCard, WinCard }
 import ./help { Help }
 import ./keeper
 import ./level_picker { LevelPicker }

@@ -3,13 +3,13 @@ import icons { Icon }
 import locale
 import time
 import widgets/dialog
-import ./checklist { Stars }
 import ./choice { Choice, any_scramble, any_tide_scramble }
 import ./game { stars }
 import ./keeper
 import ./level { Level }
 import ./lookup { Refusal, find_scramble }
 import ./saved
+import ./star_row { StarRow }
 import ./tide_levels
 import ./tour_levels
 import ./words
@@ -89,7 +89,7 @@ view Tour(title: Str, choices: [Choice], on.open: Choice) {
               "par {level.par}"
             }
           </small>
-          <Stars count={stars_earned(level)}/>
+          <StarRow count={stars_earned(level)}/>
         </button>
       }
     </div>
