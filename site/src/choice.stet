@@ -51,6 +51,34 @@ pub fn Choice.level(self) -> Level {
   }
 }
 
+// A level's kind and its number or date, such as ("tour", "12"). A tour's levels count from 1.
+// Links and the keys of saved games are both made from this, so to change a name would break every
+// link to that level, and lose every game on it.
+pub fn Choice.name(self) -> (Text, Text) {
+  claim Choice.named(result.0, result.1) == some(self)
+  claim not result.0.has('/') and not result.1.has('/')
+
+  match self {
+    :tour(index) => ("tour", "{index + 1}")
+    :daily(date) => ("daily", "{date}")
+    :scramble(number) => ("scramble", "{number}")
+    :tide_tour(index) => ("tide-tour", "{index + 1}")
+    :tide_scramble(number) => ("tide-scramble", "{number}")
+  }
+}
+
+pub fn Choice.named(kind: Str, which: Str) -> Choice? {
+  if kind == "daily" { return :daily(try time.Date.parse(which)) }
+  number = try which.parse_digits(10)
+  match kind {
+    "tour" => :tour(try TourIndex.of(number - 1))
+    "scramble" => :scramble(try u16.of(number))
+    "tide-tour" => :tide_tour(try TideIndex.of(number - 1))
+    "tide-scramble" => :tide_scramble(try u16.of(number))
+    else => none
+  }
+}
+
 // The level that follows this one. The first tour leads into the tide tour.
 pub fn Choice.next(self) -> Choice? {
   match self {

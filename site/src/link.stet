@@ -7,8 +7,6 @@ import ./game { Game }
 import ./goal { played, wins }
 import ./layout { set_out }
 import ./lookup { first_daily }
-import ./tide_levels { TideIndex }
-import ./tour_levels { TourIndex }
 
 pub data Link { choice: Choice, moves: List<Move> = [] }
 
@@ -51,7 +49,7 @@ fn is_dealt(choice: Choice, last_daily: time.Date) -> Bool {
 }
 
 pub fn Link.fragment(self) -> Text {
-  (kind, which) = name_of(@choice)
+  (kind, which) = @choice.name()
   start = "{kind}/{which}/{@moves.size}"
   if @moves.is_empty() { start } else { "{start}/{letters_of(@moves)}" }
 }
@@ -62,7 +60,7 @@ pub fn Link.parse(fragment: Str) -> Link? {
   (count, letters) = after_level.cut('/')
   moves = try moves_from(letters else "")
   if count.parse_digits(10) != moves.size { return none }
-  Link { choice: try choice_named(kind, which), moves }
+  Link { choice: try Choice.named(kind, which), moves }
 }
 
 // A link reads back as it was written.
@@ -70,7 +68,7 @@ pub proof fn reads_back(link: Link) {
   claim if link.fragment() returns fragment { Link.parse(fragment) == some(link) }
 
   if link.fragment() returns fragment {
-    (kind, which) = name_of(link.choice)
+    (kind, which) = link.choice.name()
     (count, letters) = ("{link.moves.size}", letters_of(link.moves))
     tail = if link.moves.is_empty() { count.bytes } else { count.bytes + ['/'] + letters.bytes }
     prove fragment.bytes == kind.bytes + ['/'] + (which.bytes + ['/'] + tail)
@@ -89,32 +87,6 @@ pub proof fn arrives_whole(choice: Choice, game: Game, last_daily: time.Date) {
   }
 
   reads_back(Link.to(choice, game))
-}
-
-// A tour's levels are numbered from 1, as they are on the page.
-pub fn name_of(choice: Choice) -> (Text, Text) {
-  claim choice_named(result.0, result.1) == some(choice)
-  claim not result.0.has('/') and not result.1.has('/')
-
-  match choice {
-    :tour(index) => ("tour", "{index + 1}")
-    :daily(date) => ("daily", "{date}")
-    :scramble(number) => ("scramble", "{number}")
-    :tide_tour(index) => ("tide-tour", "{index + 1}")
-    :tide_scramble(number) => ("tide-scramble", "{number}")
-  }
-}
-
-pub fn choice_named(kind: Str, which: Str) -> Choice? {
-  if kind == "daily" { return :daily(try time.Date.parse(which)) }
-  number = try which.parse_digits(10)
-  match kind {
-    "tour" => :tour(try TourIndex.of(number - 1))
-    "scramble" => :scramble(try u16.of(number))
-    "tide-tour" => :tide_tour(try TideIndex.of(number - 1))
-    "tide-scramble" => :tide_scramble(try u16.of(number))
-    else => none
-  }
 }
 
 spec fn spells(letters: [u8], moves: [Move]) -> Bool {

@@ -5,19 +5,18 @@ import json
 import storage
 import ./bookmark { Bookmark }
 import ./choice { Choice }
-import ./link { choice_named, name_of }
 import ./progress { Progress }
 
 const key_prefix = "bridge-up.level/"
 
 fn key_of(choice: Choice) -> Text {
-  (kind, which) = name_of(choice)
+  (kind, which) = choice.name()
   "{key_prefix}{kind}/{which}"
 }
 
 fn choice_of(key: Str) -> Choice? {
   (kind, which) = (try key.strip_prefix(key_prefix)).cut('/')
-  choice_named(kind, try which)
+  Choice.named(kind, try which)
 }
 
 // So no two levels share a key.
