@@ -46,7 +46,9 @@ pub fn is_well_mixed(circuit: Circuit) -> Bool {
 }
 
 // An ordinary barge that arrives just in time for move `turn`, counting from 0.
-pub fn barge_for(turn: Int) -> Barge { if turn == 0 { :waiting } else { :coming(turn) } }
+pub fn barge_for(turn: Int) -> Barge {
+  if turn == 0 { :waiting } else { :coming(turn) }
+}
 
 // Everyone starts as a Tulip, and about one in six is impatient.
 fn without_clubs(recipe: Recipe, edit rng: Rng) -> List<Leg> {
