@@ -2,15 +2,15 @@
 import json { Json }
 import ./choice { Choice }
 import ./circuit { Move }
-import ./progress { KeptGame, Progress }
+import ./progress { Progress, SavedGame }
 
-pub data SavedGame { choice: Choice, moves: List<Move> = [], is_lost: Bool = false }
-pub SavedGame is Json
+data BookmarkedGame { choice: Choice, moves: List<Move> = [], is_lost: Bool = false }
+BookmarkedGame is Json
 
 // It has no moves if there's none for that level.
-fn game_among(games: [SavedGame], choice: Choice) -> KeptGame {
-  game = games.first_where(it => it.choice == choice) else return KeptGame {}
-  KeptGame { moves: game.moves, is_lost: game.is_lost }
+fn game_among(games: [BookmarkedGame], choice: Choice) -> SavedGame {
+  game = games.first_where(it => it.choice == choice) else return SavedGame {}
+  SavedGame { moves: game.moves, is_lost: game.is_lost }
 }
 
 // `moves` and `is_lost` are the last level's, and `set_aside` has the other games, newest first.
@@ -19,8 +19,8 @@ pub type Bookmark {
   pub readonly choice: Choice = :tour(0),
   moves: List<Move> = [],
   is_lost: Bool = false,
-  set_aside: List<SavedGame> = [],
-  thrown_away: List<SavedGame> = [],
+  set_aside: List<BookmarkedGame> = [],
+  thrown_away: List<BookmarkedGame> = [],
 }
 
 pub Bookmark is Json
@@ -29,12 +29,12 @@ pub fn Bookmark.new() -> Bookmark { Bookmark {} }
 
 pub fn Bookmark.progress_in(self, choice: Choice) -> Progress {
   game = if choice == @choice {
-    KeptGame { moves: @moves, is_lost: @is_lost }
+    SavedGame { moves: @moves, is_lost: @is_lost }
   } else {
     game_among(@set_aside, choice)
   }
 
-  Progress { game, thrown_away: game_among(@thrown_away, choice) }
+  Progress { game, kept: game_among(@thrown_away, choice) }
 }
 
 // The levels that it may have a game in, newest first.

@@ -45,7 +45,7 @@ pub fn Game.new(take level: Level, moves: [Move] = []) -> Game {
   game
 }
 
-// Only its moves are kept when Restart throws a game away, and nothing else of it is lost by that.
+// Only a game's moves are saved, and nothing else of it is lost by that.
 pub proof fn comes_back_from_its_moves(game: Game) {
   claim if Game(game.level, moves: game.moves) returns again { again == game }
 }

@@ -156,4 +156,4 @@ fn forget_plans() {
   @link_notice = none
 }
 
-fn save() { saved.keep(@choice, @game) }
+fn save() { saved.set_game(@choice, @game) }

@@ -8,7 +8,7 @@ import ./shelf
 pub view LinkQuestion(on.agree: Progress) {
   (choice, shared) = keeper.waiting_link else return
   progress = shelf.progress_in(choice)
-  kept = progress.thrown_away.moves
+  kept = progress.kept.moves
 
   <dialog.Dialog
     class="link-question"

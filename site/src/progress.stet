@@ -1,4 +1,4 @@
-// How far the player has got on one level. Only the moves are kept. They're played again through
+// How far the player has got on one level. Only the moves are saved. They're played again through
 // the rules, so no saved text can put the circuit in a position that it couldn't reach.
 import json { Json }
 import ./circuit { Move }
@@ -6,26 +6,31 @@ import ./game { Game }
 import ./level { Level }
 
 // The marks are only for Levels, which would otherwise have to deal every scramble it might list.
-pub data KeptGame { moves: List<Move> = [], is_lost: Bool = false, is_won: Bool = false }
-pub KeptGame is Json
+pub data SavedGame { moves: List<Move> = [], is_lost: Bool = false, is_won: Bool = false }
+pub SavedGame is Json
 
-fn KeptGame.of(game: Game) -> KeptGame {
-  KeptGame { moves: game.moves, is_lost: game.is_lost(), is_won: game.is_won() }
+fn SavedGame.of(game: Game) -> SavedGame {
+  SavedGame { moves: game.moves, is_lost: game.is_lost(), is_won: game.is_won() }
 }
 
-// `thrown_away` is the game that the last Restart gave up. It has no moves if it can't come back.
-pub data Progress { game: KeptGame = KeptGame {}, thrown_away: KeptGame = KeptGame {} }
-pub Progress is Json { is_saved = true }
+// `game` is the one on the board. `kept` is the one that the last Restart or link took off it, for
+// Undo to bring back. It has no moves if there's none.
+pub data Progress { game: SavedGame = SavedGame {}, kept: SavedGame = SavedGame {} }
 
-pub fn Progress.keep(edit self, game: Game) {
+pub Progress is Json {
+  is_saved = true
+  kept as "thrown_away"
+}
+
+pub fn Progress.set_game(edit self, game: Game) {
   claim @game.moves == game.moves
   claim @game.is_lost == game.is_lost() and @game.is_won == game.is_won()
 
-  // Of all that a player can do on the board, only a win forgets a Restart.
-  claim if game.is_won() { @thrown_away.moves.is_empty() } else { @thrown_away == old @thrown_away }
+  // Of all that a player can do on the board, only a win forgets the kept game.
+  claim if game.is_won() { @kept.moves.is_empty() } else { @kept == old @kept }
 
-  @game = KeptGame.of(game)
-  if game.is_won() { @thrown_away = KeptGame {} }
+  @game = SavedGame.of(game)
+  if game.is_won() { @kept = SavedGame {} }
 }
 
 // `game` is the one that's given up.
@@ -33,43 +38,39 @@ pub fn Progress.restart(edit self, game: Game) {
   claim if game.moves.is_empty() {
     identical(self, old self)
   } else {
-    @game == KeptGame {}
-      and if game.is_won() {
-        @thrown_away == KeptGame {}
-      } else {
-        @thrown_away == KeptGame.of(game)
-      }
+    @game == SavedGame {}
+      and if game.is_won() { @kept == SavedGame {} } else { @kept == SavedGame.of(game) }
   }
 
   if game.moves.is_empty() { return }
-  @game = KeptGame {}
-  @thrown_away = if game.is_won() { KeptGame {} } else { KeptGame.of(game) }
+  @game = SavedGame {}
+  @kept = if game.is_won() { SavedGame {} } else { SavedGame.of(game) }
 }
 
 // It goes by what's saved, since another tab may have played on.
 pub fn Progress.forget_win(edit self, level: Level) {
   claim if Game(level, moves: old @game.moves).is_won() {
-    @game == KeptGame {} and @thrown_away == old @thrown_away
+    @game == SavedGame {} and @kept == old @kept
   } else {
     identical(self, old self)
   }
 
-  if Game(level, moves: @game.moves).is_won() { @game = KeptGame {} }
+  if Game(level, moves: @game.moves).is_won() { @game = SavedGame {} }
 }
 
 pub fn Progress.can_take_back_restart(self) -> Bool {
-  @game.moves.is_empty() and not @thrown_away.moves.is_empty()
+  @game.moves.is_empty() and not @kept.moves.is_empty()
 }
 
 pub fn Progress.take_back_restart(edit self) {
   // It never replaces a move that's on the board, and it works only once.
-  claim if old @game.moves.is_empty() and not old @thrown_away.moves.is_empty() {
-    @game == old @thrown_away and @thrown_away.moves.is_empty()
+  claim if old @game.moves.is_empty() and not old @kept.moves.is_empty() {
+    @game == old @kept and @kept.moves.is_empty()
   } else {
     identical(self, old self)
   }
 
-  if @can_take_back_restart() { @game = replace(edit @thrown_away, KeptGame {}) }
+  if @can_take_back_restart() { @game = replace(edit @kept, SavedGame {}) }
 }
 
 // The player's unfinished game, if a link's would take its place without carrying it further.
@@ -92,32 +93,32 @@ pub fn Progress.receive(edit self, shared: Game, agreed: Progress?) -> Receipt {
   spec before = Game(shared.level, moves: old @game.moves)
   spec is_agreed = agreed == some(old self)
 
-  // Unasked, a link leaves every move of an unfinished game on the board, and the Restart as it
+  // Unasked, a link leaves every move of an unfinished game on the board, and the kept game as it
   // was.
   claim if not shared.is_won() and not (is_agreed and result == :replaced) {
-    (before.is_won() or @game.moves.starts_with(before.moves)) and @thrown_away == old @thrown_away
+    (before.is_won() or @game.moves.starts_with(before.moves)) and @kept == old @kept
   }
 
   claim (result == :opened) == (old @game_replaced_by(shared) is none)
   claim if result == :must_ask {
     not is_agreed and identical(self, old self)
   } else if shared.moves.is_empty() and not before.is_won() {
-    @game == KeptGame.of(before)
+    @game == SavedGame.of(before)
   } else {
-    @game == KeptGame.of(shared)
+    @game == SavedGame.of(shared)
   }
 
-  claim if result == :replaced and not shared.is_won() { @thrown_away == KeptGame.of(before) }
+  claim if result == :replaced and not shared.is_won() { @kept == SavedGame.of(before) }
 
   if @game_replaced_by(shared) is some(own) {
     if agreed != self { return :must_ask }
     @restart(own)
-    @keep(shared)
+    @set_game(shared)
     return :replaced
   }
 
   // A link that has no moves just opens the level.
   @forget_win(shared.level)
-  @keep(if shared.moves.is_empty() { Game(shared.level, moves: @game.moves) } else { shared })
+  @set_game(if shared.moves.is_empty() { Game(shared.level, moves: @game.moves) } else { shared })
   :opened
 }

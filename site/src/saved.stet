@@ -4,7 +4,7 @@ import ./choice { Choice }
 import ./circuit { Move }
 import ./game { Game }
 import ./level { Level }
-import ./progress { KeptGame, Progress, Receipt }
+import ./progress { Progress, Receipt, SavedGame }
 import ./records { Records }
 import ./shelf
 
@@ -38,7 +38,7 @@ fn begun_besides(choice: Choice) -> List<Choice> {
 }
 
 // Every unfinished game, apart from the one in `choice`, newest first.
-pub fn games_besides(choice: Choice) -> List<(Choice, KeptGame)> {
+pub fn games_besides(choice: Choice) -> List<(Choice, SavedGame)> {
   begun_besides(choice)
     .filter(other => not is_won(other))
     .map(other => (other, shelf.progress_in(other).game))
@@ -56,8 +56,8 @@ fn is_won(choice: Choice) -> Bool {
 
 pub fn moves_in(choice: Choice) -> List<Move> { shelf.progress_in(choice).game.moves }
 
-pub fn keep(choice: Choice, game: Game) {
-  shelf.change(choice, it => it.keep(game))
+pub fn set_game(choice: Choice, game: Game) {
+  shelf.change(choice, it => it.set_game(game))
   visit(choice)
 }
 
