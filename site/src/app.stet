@@ -16,7 +16,6 @@ import ./link_question { LinkQuestion }
 import ./logbook { Logbook }
 import ./saved
 import ./sharing { CopyByHand }
-import ./shelf
 import ./sounds
 import ./words
 
@@ -77,11 +76,11 @@ fn show_link_notice() {
 
 // It goes by itself once a save has worked.
 task report_unsaved_games {
-  run while shelf.has_failed
+  run while saved.has_failed
 
   warning = "Your changes couldn't be saved on this device."
   while await toasts.show_with_button(warning, "Try again", kind: :error, duration: 0s) {
-    shelf.try_again()
+    saved.try_again()
   }
 }
 

@@ -3,6 +3,7 @@ import json { Json }
 import ./choice { Choice }
 import ./circuit { Move }
 import ./progress { Progress, SavedGame }
+import ./records { Records }
 
 data BookmarkedGame { choice: Choice, moves: List<Move> = [], is_lost: Bool = false }
 BookmarkedGame is Json
@@ -35,6 +36,13 @@ pub fn Bookmark.progress_in(self, choice: Choice) -> Progress {
   }
 
   Progress { game, kept: game_among(@thrown_away, choice) }
+}
+
+// It marks no wins, so the game is played again. But a scramble takes a while to deal, and one that
+// has no score can't have been won.
+pub fn Bookmark.is_won_in(self, choice: Choice, records: Records) -> Bool {
+  may_be_won = choice is :tour(_) | :tide_tour(_) or records.best.has(choice.title())
+  may_be_won and @progress_in(choice).game_on(choice.level()).is_won()
 }
 
 // The levels that it may have a game in, newest first.

@@ -4,18 +4,16 @@ import ./circuit { Move }
 import ./forecast
 import ./game { Game }
 import ./hints { Hint }
+import ./level { Level }
 import ./link { Link, Notice, last_daily_at }
 import ./playback
 import ./progress { Progress }
 import ./ride { Ride }
 import ./saved
-import ./shelf
 import ./sounds
 
 pub var choice = saved.last_choice()
-pub var game = resumed(saved.last_choice())
-
-fn resumed(chosen: Choice) -> Game { Game(chosen.level(), moves: saved.moves_in(chosen)) }
+pub var game = saved.progress_in(@choice).game_on(@choice.level())
 
 // A win or a loss is only announced once the riders have come to a stop.
 pub live is_celebrating = @game.is_won() and not playback.is_playing
@@ -63,47 +61,50 @@ pub fn press(at: Int) {
   move = Move { raise: at, lower: @next_to_lower }
   if not @game.play(move) { return }
   forget_plans()
-  save()
+  save_game()
   if @game.is_won() { saved.record_win(@game.level, @game.moves.size) }
   sounds.announce_move(@game.circuit.barges_passed() > before.barges_passed())
   playback.forward(Ride(before, move))
 }
 
-pub live can_take_back_restart = saved.can_take_back_restart(@choice)
+pub live can_take_back_restart = saved.progress_in(@choice).can_take_back_restart()
 
 pub fn undo() {
   if @can_take_back_restart {
-    saved.take_back_restart(@choice)
-    show(Game(@game.level, moves: saved.moves_in(@choice)))
+    save(it => it.take_back_restart())
+    show_saved(@game.level)
     return
   }
 
   move = @game.moves.last() else return
   show(@game.rewound(@game.moves.size - 1))
-  save()
+  save_game()
   playback.backward(Ride(@game.circuit, move))
 }
 
 pub fn restart() {
   if @game.moves.is_empty() { return }
-  saved.restart(@choice, @game)
+  given_up = @game
+  save(it => it.restart(given_up))
   show(@game.rewound(0))
 }
 
 // The game that's left can be taken up again later, unless it's won.
 pub fn open(chosen: Choice) {
-  if @game.is_won() { saved.forget_win(@choice, @game.level) }
+  left = @game
+  if left.is_won() { saved.change(@choice, it => it.forget_win(left.level)) }
   arrive(chosen, Game(chosen.level()))
 }
 
 // This changes no level but `chosen`. A tab that's loading may be out of date on any other.
 fn arrive(chosen: Choice, shared: Game, agreed: Progress? = none) {
-  receipt = saved.receive(chosen, shared, agreed)
+  receipt = saved.change(chosen, it => it.receive(shared, agreed))
   @waiting_link = if receipt == :must_ask { (chosen, shared) } else { none }
   if receipt == :must_ask { return }
+  saved.visit(chosen)
   @choice = chosen
   @watched = none
-  show(Game(shared.level, moves: saved.moves_in(chosen)))
+  show_saved(shared.level)
   @link_notice = if receipt == :replaced { :own_game_kept } else { none }
 }
 
@@ -137,12 +138,15 @@ pub fn drop_link() { @waiting_link = none }
 // Tabs on the same level share one game, so that neither saves over the other's moves. But a win
 // keeps its card until there's something else on its level to show.
 task follow_other_tabs {
-  restart on shelf.progress_in(@choice)
+  restart on saved.progress_in(@choice)
 
-  progress = shelf.progress_in(@choice)
+  progress = saved.progress_in(@choice)
   if @game.is_won() and progress == Progress {} { return }
-  if progress.game.moves != @game.moves { show(Game(@game.level, moves: progress.game.moves)) }
+  if progress.game.moves != @game.moves { show_saved(@game.level) }
 }
+
+// `level` is the one that's chosen. It's passed in since a scramble takes a while to deal.
+fn show_saved(take level: Level) { show(saved.progress_in(@choice).game_on(level)) }
 
 fn show(take other: Game) {
   @game = other
@@ -156,4 +160,12 @@ fn forget_plans() {
   @link_notice = none
 }
 
-fn save() { saved.set_game(@choice, @game) }
+fn save_game() {
+  on_board = @game
+  save(it => it.set_game(on_board))
+}
+
+fn save(make_change: pure fn(edit Progress)) {
+  saved.change(@choice, make_change)
+  saved.visit(@choice)
+}

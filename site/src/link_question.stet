@@ -2,12 +2,12 @@
 import widgets/dialog
 import ./keeper
 import ./progress { Progress }
-import ./shelf
+import ./saved
 
 // It follows what other tabs do meanwhile, and a yes is for just the games that it shows.
 pub view LinkQuestion(on.agree: Progress) {
   (choice, shared) = keeper.waiting_link else return
-  progress = shelf.progress_in(choice)
+  progress = saved.progress_in(choice)
   kept = progress.kept.moves
 
   <dialog.Dialog

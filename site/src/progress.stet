@@ -22,6 +22,9 @@ pub Progress is Json {
   kept as "thrown_away"
 }
 
+// The game on the board, played again from its moves.
+pub fn Progress.game_on(self, take level: Level) -> Game { Game(level, moves: @game.moves) }
+
 pub fn Progress.set_game(edit self, game: Game) {
   claim @game.moves == game.moves
   claim @game.is_lost == game.is_lost() and @game.is_won == game.is_won()
@@ -55,7 +58,7 @@ pub fn Progress.forget_win(edit self, level: Level) {
     identical(self, old self)
   }
 
-  if Game(level, moves: @game.moves).is_won() { @game = SavedGame {} }
+  if @game_on(level).is_won() { @game = SavedGame {} }
 }
 
 pub fn Progress.can_take_back_restart(self) -> Bool {
@@ -80,7 +83,7 @@ pub fn Progress.game_replaced_by(self, shared: Game) -> Game? {
     == (shared.moves.is_empty() or own.is_won() or shared.moves.starts_with(own.moves))
   claim result is none or result == some(own)
 
-  game = Game(shared.level, moves: @game.moves)
+  game = @game_on(shared.level)
   is_safe = shared.moves.is_empty() or game.is_won() or shared.moves.starts_with(game.moves)
   if is_safe { none } else { game }
 }
@@ -119,6 +122,6 @@ pub fn Progress.receive(edit self, shared: Game, agreed: Progress?) -> Receipt {
 
   // A link that has no moves just opens the level.
   @forget_win(shared.level)
-  @set_game(if shared.moves.is_empty() { Game(shared.level, moves: @game.moves) } else { shared })
+  @set_game(if shared.moves.is_empty() { @game_on(shared.level) } else { shared })
   :opened
 }

@@ -3,12 +3,10 @@ import json { Json }
 import ./level { Level }
 
 // The fewest moves that each level has been won in, by its title.
-pub type Records { best: Map<Text, Int> = Map() }
+pub type Records { pub readonly best: Map<Text, Int> = Map() }
 pub Records is Json
 
 pub fn Records.new() -> Records { Records {} }
-
-pub fn Records.has_score_for(self, title: Str) -> Bool { @best.has(title) }
 
 pub fn Records.best_in(self, level: Level) -> Int? {
   // No game is won in fewer moves than par, so only damage could have saved such a score.

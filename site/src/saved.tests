@@ -162,8 +162,8 @@ test "a level that has been won can be played again when there's no room to save
 test "a tab that slept through another's moves catches up when it's shown" {
   tab = open_level(12)
   tab.hide()
-  bookmark = `{"choice": {"tour": 11}, "moves": [{"raise": 1, "lower": 0}]}`
-  (key, text) = each(("bridge-up.level/tour/12", one_move), ("bridge-up.bookmark", bookmark))
+  in_bookmark = `{"choice": {"tour": 11}, "moves": [{"raise": 1, "lower": 0}]}`
+  (key, text) = each(("bridge-up.level/tour/12", one_move), ("bridge-up.bookmark", in_bookmark))
   tab.store(:local, key, text, is_heard: false)
   tab.show()
   expect (raised(tab), score(tab)) == ("B", "1 move, par 7")
