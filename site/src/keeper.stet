@@ -93,7 +93,18 @@ pub fn restart() {
 pub fn open(chosen: Choice) {
   left = @game
   if left.is_won() { saved.change(@choice, it => it.forget_win(left.level)) }
-  arrive(chosen, Game(chosen.level()))
+  level = chosen.level()
+  saved.change(chosen, it => it.open(level))
+  switch_to(chosen, level)
+}
+
+// Puts up `level`, which is `chosen` as dealt, with whatever game is saved there. This changes no
+// game.
+fn switch_to(chosen: Choice, take level: Level) {
+  saved.visit(chosen)
+  @choice = chosen
+  @watched = none
+  show_saved(level)
 }
 
 // This changes no level but `chosen`. A tab that's loading may be out of date on any other.
@@ -101,10 +112,7 @@ fn arrive(chosen: Choice, shared: Game, agreed: Progress? = none) {
   receipt = saved.change(chosen, it => it.receive(shared, agreed))
   @waiting_link = if receipt == :must_ask { (chosen, shared) } else { none }
   if receipt == :must_ask { return }
-  saved.visit(chosen)
-  @choice = chosen
-  @watched = none
-  show_saved(shared.level)
+  switch_to(chosen, shared.level)
   @link_notice = if receipt == :replaced { :own_game_kept } else { none }
 }
 

@@ -50,6 +50,16 @@ pub fn Progress.restart(edit self, game: Game) {
   @kept = if game.is_won() { SavedGame {} } else { SavedGame.of(game) }
 }
 
+// A level opens with the player's unfinished game. One that's won starts again.
+pub fn Progress.open(edit self, level: Level) {
+  spec before = Game(level, moves: old @game.moves)
+  claim @game == SavedGame.of(if before.is_won() { Game(level) } else { before })
+  claim @kept == old @kept
+
+  game = @game_on(level)
+  @game = SavedGame.of(if game.is_won() { Game(level) } else { game })
+}
+
 // It goes by what's saved, since another tab may have played on.
 pub fn Progress.forget_win(edit self, level: Level) {
   claim if Game(level, moves: old @game.moves).is_won() {
@@ -120,8 +130,6 @@ pub fn Progress.receive(edit self, shared: Game, agreed: Progress?) -> Receipt {
     return :replaced
   }
 
-  // A link that has no moves just opens the level.
-  @forget_win(shared.level)
-  @set_game(if shared.moves.is_empty() { @game_on(shared.level) } else { shared })
+  if shared.moves.is_empty() { @open(shared.level) } else { @set_game(shared) }
   :opened
 }
