@@ -4,16 +4,16 @@ import site
 import widgets/shortcuts
 import widgets/toasts
 import widgets/tooltips
-import ./address
 import ./board { Board }
 import ./checklist { Checklist }
 import ./commands { Action }
 import ./endings { LossCard, WinCard }
 import ./help { Help }
+import ./incoming_link { LinkNotice, LinkQuestion }
 import ./keeper
 import ./level_picker { LevelPicker }
-import ./link_question { LinkQuestion }
 import ./logbook { Logbook }
+import ./overlay
 import ./saved
 import ./sharing { CopyByHand }
 import ./sounds
@@ -22,9 +22,6 @@ import ./words
 // The page, and so its links, work in any folder.
 const config = site.Config { base: "./" }
 
-type Overlay = levels | help
-
-var overlay: Overlay? = none
 var listener = shortcuts.Listener()
 
 fn run(wanted: Action) {
@@ -37,8 +34,8 @@ fn run(wanted: Action) {
       if keeper.hint is not none { Window.scroll_into_view("status") }
     }
     :share => sharing.share()
-    :levels => @overlay = :levels
-    :help => @overlay = :help
+    :levels => overlay.show(:levels)
+    :help => overlay.show(:help)
   }
 }
 
@@ -54,24 +51,6 @@ fn hear_key(event: KeyEvent) {
   // A held U stops at 0 moves, or it would take back a Restart and then undo that game too.
   if event.repeat and wanted == :undo and keeper.game.moves.is_empty() { return }
   run(wanted)
-}
-
-// A link is taken out of the address as it's opened, so that a reload doesn't open it again.
-task follow_links {
-  loop {
-    if address.take_fragment() is some(fragment) {
-      @overlay = none
-      sharing.close()
-      keeper.open_link(fragment)
-      show_link_notice()
-    }
-
-    await Window.wait_for(["hashchange"])
-  }
-}
-
-fn show_link_notice() {
-  if keeper.link_notice is not none { Window.scroll_into_view("status") }
 }
 
 // It goes by itself once a save has worked.
@@ -98,14 +77,9 @@ view Page() {
       <Checklist/>
       if not keeper.game.is_won() { <Logbook/> }
     </div>
-    if @overlay == :levels { <LevelPicker on.close={@overlay = none}/> }
-    if @overlay == :help { <Help on.close={@overlay = none}/> }
-    <LinkQuestion
-      on.agree={
-        keeper.agree_to_link(value)
-        show_link_notice()
-      }
-    />
+    if overlay.shown == :levels { <LevelPicker on.close={overlay.close()}/> }
+    if overlay.shown == :help { <Help on.close={overlay.close()}/> }
+    <LinkQuestion/>
     <CopyByHand/>
     <toasts.ToastList/>
     <tooltips.Tooltips/>
@@ -169,9 +143,7 @@ view Controls() {
     </button>
     <button on.click={sharing.share()}><Icon name={icons.share_2}/>"Share"</button>
     <div id="status" role="status">
-      if keeper.link_notice is some(notice) {
-        <p class="link-notice">{words.about_link(notice)}</p>
-      }
+      <LinkNotice/>
       if keeper.can_take_back_restart { <p class="restarted">"Undo brings your game back."</p> }
       if keeper.hint is some(hint) {
         <p class="hint">{words.about_hint(hint, keeper.game.is_lost())}</p>

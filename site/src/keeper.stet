@@ -5,7 +5,6 @@ import ./forecast
 import ./game { Game }
 import ./hints { Hint }
 import ./level { Level }
-import ./link { Link, Notice, last_daily_at }
 import ./playback
 import ./progress { Progress }
 import ./ride { Ride }
@@ -14,6 +13,9 @@ import ./sounds
 
 pub var choice = saved.last_choice()
 pub var game = saved.progress_in(@choice).game_on(@choice.level())
+
+// It goes up whenever the position changes, even back to an earlier one.
+pub var position_number = 0
 
 // A win or a loss is only announced once the riders have come to a stop.
 pub live is_celebrating = @game.is_won() and not playback.is_playing
@@ -60,7 +62,7 @@ pub fn press(at: Int) {
   before = @game.circuit
   move = Move { raise: at, lower: @next_to_lower }
   if not @game.play(move) { return }
-  forget_plans()
+  begin_position()
   save_game()
   if @game.is_won() { saved.record_win(@game.level, @game.moves.size) }
   sounds.announce_move(@game.circuit.barges_passed() > before.barges_passed())
@@ -98,50 +100,14 @@ pub fn open(chosen: Choice) {
   switch_to(chosen, level)
 }
 
-// Puts up `level`, which is `chosen` as dealt, with whatever game is saved there. This changes no
-// game.
-fn switch_to(chosen: Choice, take level: Level) {
+// Goes to `chosen`, and shows whatever game is saved there. The caller has already dealt its level,
+// which for a scramble takes a while.
+pub fn switch_to(chosen: Choice, take level: Level) {
   saved.visit(chosen)
   @choice = chosen
   @watched = none
   show_saved(level)
 }
-
-// This changes no level but `chosen`. A tab that's loading may be out of date on any other.
-fn arrive(chosen: Choice, shared: Game, agreed: Progress? = none) {
-  receipt = saved.change(chosen, it => it.receive(shared, agreed))
-  @waiting_link = if receipt == :must_ask { (chosen, shared) } else { none }
-  if receipt == :must_ask { return }
-  switch_to(chosen, shared.level)
-  @link_notice = if receipt == :replaced { :own_game_kept } else { none }
-}
-
-// Like a hint, it stays until the position changes.
-pub var link_notice: Notice? = none
-
-// A link that would replace the player's game waits here for their answer.
-pub var waiting_link: (Choice, Game)? = none
-
-pub fn open_link(fragment: Str) {
-  claim never uses saved.record_win
-
-  if Link.parse(fragment) is some(sent) and sent.game(last_daily_at(Clock.now())) is some(shared) {
-    arrive(sent.choice, shared)
-  } else {
-    drop_link()
-    @link_notice = :not_a_game
-  }
-}
-
-// `shown` is what the player was told they have there. If that has changed, they're asked again.
-pub fn agree_to_link(take shown: Progress) {
-  claim never uses saved.record_win
-
-  (chosen, shared) = copy @waiting_link else return
-  arrive(chosen, shared, agreed: shown)
-}
-
-pub fn drop_link() { @waiting_link = none }
 
 // Tabs on the same level share one game, so that neither saves over the other's moves. But a win
 // keeps its card until there's something else on its level to show.
@@ -153,19 +119,18 @@ task follow_other_tabs {
   if progress.game.moves != @game.moves { show_saved(@game.level) }
 }
 
-// `level` is the one that's chosen. It's passed in since a scramble takes a while to deal.
 fn show_saved(take level: Level) { show(saved.progress_in(@choice).game_on(level)) }
 
 fn show(take other: Game) {
   @game = other
-  forget_plans()
+  begin_position()
   playback.stop()
 }
 
-fn forget_plans() {
+fn begin_position() {
+  @position_number += 1
   @hint = none
   @picked_to_lower = none
-  @link_notice = none
 }
 
 fn save_game() {

@@ -10,9 +10,6 @@ import ./lookup { first_daily }
 
 pub data Link { choice: Choice, moves: List<Move> = [] }
 
-// What a player has to be told about a link that they've opened.
-pub type Notice = not_a_game | own_game_kept
-
 // A won game gives no moves away.
 pub fn Link.to(choice: Choice, game: Game) -> Link {
   claim result.choice == choice

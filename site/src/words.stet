@@ -3,7 +3,6 @@ import ./bridge { Bridge }
 import ./choice { Choice }
 import ./game { Game }
 import ./hints { Hint }
-import ./link { Notice }
 import ./lookup { Refusal, first_daily }
 import ./tide_levels
 import ./tour_levels
@@ -73,11 +72,6 @@ pub fn invitation(game: Game) -> Text {
   } else {
     "{title}: {moves} in. Can you finish it?"
   }
-}
-
-pub table about_link(notice: Notice) -> Str {
-  :not_a_game    => "That link isn't a game."
-  :own_game_kept => "To get your own game back, undo to 0 moves and then once more."
 }
 
 pub fn about_hint(hint: Hint, is_lost: Bool) -> Text {
