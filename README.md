@@ -1,282 +1,272 @@
 # Bridge Up, Riders Wait
 
-A puzzle on a canvas. Three cycling clubs have got mixed up on a circuit of canal paths, and you keep
-the drawbridges. Each closure deals the riders into waiting lanes, and they leave in a new order.
-Get every club riding together and every barge through, in as few moves as you can.
+This is a puzzle that runs in a browser. Three cycling clubs have got mixed up on a circuit of canal
+paths, and you keep the drawbridges. A raised bridge deals the riders into waiting lanes, and they
+leave in a new order when it comes down. Your job is to get every club riding together and every
+barge through, in as few moves as you can.
 
-Press a bridge, or its letter, to raise it. The bridge with the dark button comes down, and everybody
-rides one stretch. Where two are up, press one to make it the next to come down. The notes beside the
-map say what each closure would do, and there's Undo (U), Restart (R) and a Hint (H). Levels (L) has a
-tour of twelve, a tide tour of eight, a daily scramble and random ones with or without tides, and opens
-any scramble by its number or date. Share (S) copies a link for a friend. The browser remembers your
-games and your best scores.
+## Running it
 
-    stet run --watch    # serves it at http://127.0.0.1:8080
-    stet test --scripts # the page's tests need Chromium, and the scripts need Python too
-    stet prove
+You need Stet, the language that it's written in, and Node 22.15 or later. In this folder, run:
 
-It's written in Stet, whose pages are experimental. It has only been tried in Chromium.
+    stet run --watch
 
-## Tide barges
+1. Open http://127.0.0.1:8080. The first level, First Closure, has six riders heading for bridge A.
+2. Press A, on the keyboard or on the map. A goes up, B comes down, and each club ends in its own
+   lane.
+3. Press C. A comes down, the riders leave club by club, and the barge passes under C.
 
-- A tide barge arrives as any other does, and then waits only 1, 2 or 3 moves. It passes in the first
-  of those that has its bridge up. A bridge that comes down in a move isn't up for it.
-- If it hasn't passed in the last of them, it turns back and the game is lost. Everybody still rides.
-- It's purple, with a sail. A white disc counts the moves until any barge arrives, and a purple tag
-  with an hourglass counts the moves that a tide barge will wait.
-- If raising a bridge would lose in that very move, given the one that comes down next, its button and
-  its note have a warning sign. The move is still allowed.
+A card then shows three stars, and says "All together now!" and "2 moves. It can't be done in
+fewer."
 
-## A lost game
+`stet prove` checks the proofs. `stet test --scripts` runs the tests, which need Chromium and
+Python.
 
-- It takes no more moves, and earns no stars or best score, even if every club is together. No
-  bridge can be picked to come down. Its notes show no riders, but still give each bridge's lanes, its
-  barge and whether it comes down next.
-- Once the riders stop, a card names each bridge whose barge turned back, and offers Undo and Restart.
-- Otherwise it's an unfinished game. It outlasts a reload and a visit elsewhere, tabs share it, and its
-  Restart can be taken back. "Games to go back to" marks it "lost".
-- Par and hints count only games that aren't lost. On a lost game, Hint says how many moves to undo to
-  get back on par, which may be more than the one that lost.
+## The rules of play
 
-## The tide tour and tide scrambles
+- **A move** raises any one bridge that's down, lowers any one that's up, and leaves the rest alone.
+  Then everyone rides up to the next bridge. Those who get past it end on the stretch beyond, in the
+  order that they went. No rider is ever lost or duplicated.
+- **Nobody crosses a raised bridge.** Riders reach it leader first, and each joins the back of the
+  shortest lane. On a tie they take the nearest to the road. They keep their places while the bridge
+  is up.
+- **Impatient riders** take the side path round a raised bridge instead. They are those with a
+  pennant, and anyone who finds every lane full.
+- **A lowered bridge holds nobody.** Its lanes leave one after another, nearest first, each in the
+  order that its riders entered. They go ahead of anyone who's just arriving.
+- **A barge** with a number takes that many moves to arrive. It then passes in the first move that
+  has its bridge up. A bridge that comes down in a move isn't up for it. An ordinary barge waits as
+  long as it must.
+- **A tide barge** arrives and passes in the same way, but waits only 1, 2 or 3 moves. If it hasn't
+  passed in the last of them, it turns back. Everybody still rides in that move.
+- **A club is together** when none of it is waiting, and all of it is on one stretch with no
+  stranger in between. Clubs may share a stretch.
+- **You win** when every club is together and every barge has passed. **You lose** when a barge
+  turns back, even if every club is together. A game that's won or lost takes no more moves.
 
-- The tide tour has its own 24 stars. Next level leads into it from Grand Tour. Its last level, and any
-  tide scramble, lead on to a new tide scramble.
-- Tide scrambles are numbered 1 to 65535, apart from the others, and are the same for everyone. Each
-  has two or more tide barges and a par of 5 to 7, with four or five bridges, of which one or two are up.
+## Playing at the page
 
-## Taking back a Restart
+### Moves
 
-- At 0 moves, Undo takes back the level's last Restart, and a line under the buttons says so. All the
-  moves return at once, and Undo then goes on a move at a time. Any moves made since have to be undone
-  first. As after a reload, a hint and the pick of a bridge don't come back.
-- Each level keeps only the latest Restart that threw moves away, and it can be taken back once.
-  Restart at 0 moves does nothing.
-- It's kept as a game is: it outlasts a reload and a visit to another level, and tabs on that level
-  share it. "Games to go back to" lists only games that have a move on the board.
-- Only a fresh press takes it back. A held U stops at 0 moves.
-- Winning the level forgets it, and restarting a won game leaves nothing to take back.
+Press a bridge, or its letter, to raise it. The bridge with the dark button comes down, which is the
+one that has been up longest. Where two are up, you can press the other to pick it instead. A double
+click or a held key counts as one press of a bridge. The ? key opens How to play.
 
-## Opening a scramble again
+The notes beside the map say what each closure would do, and pointing at a bridge marks where its
+riders would go. On the map, the nearest lane is the one on the road itself, and the side path has a
+high footbridge of its own. A white disc counts the moves until a barge arrives. A tide barge is
+purple, with a sail, and a tag with an hourglass counts the moves that it will wait. If raising a
+bridge would lose at once, given the one that comes down next, its button and its note have a
+warning sign. The move is still allowed.
 
-- The field in Levels takes a number from 1 to 65535, in digits, or a date written as 2027-01-31, from
-  2027-01-01 up to the player's own today. T or t directly before a number asks for a tide scramble.
-  Spaces around the whole, and zeros before a number, are ignored. The scramble opens with its
-  unfinished game and its best score.
-- Anything else is refused by a sentence that says what's accepted, and no game changes. For a real
-  date after today, it first says that that daily isn't out yet.
-- Typing there works no shortcut. The field doesn't take the focus when Levels opens, so a phone's
-  keyboard stays down.
+When a game is lost, a card comes up once the riders stop. It names each bridge whose barge turned
+back, and offers Undo and Restart. No bridge can be picked to come down, and pointing at one marks
+nothing. The notes show no riders, but still tell of each bridge and its barge, as in "Up, comes
+down next" or "tide barge leaves in 2 moves". In the rules below, a lost game counts as unfinished.
 
-## Sending a link
+### Stars and hints
 
-- Share, or S, copies a line of text, a space and a link, and says "Copied". If the browser won't copy,
-  a dialog shows both. The card of a won game has Share too. It changes no game.
-- An unfinished game's link, lost or not, opens its level with those moves on the board, and play goes
-  on as in any game. A hint or the pick of a bridge isn't sent.
-- A won game's link, and one at 0 moves, has no moves. It opens the level as Levels does, with any
-  unfinished game that the player has there.
-- A link asks first if its moves would replace an unfinished game, lost or not, and don't just repeat
-  it or carry it further. The dialog names the level and both counts of moves, and says how long the
-  player's game would be kept. If a game is already kept there, it says that that one would go at once.
-  Other links ask nothing, and leave any Restart as it was.
-- "Keep my game", Escape, a click outside or a reload leaves everything as it was, and the tab on its
-  own level. The dialog follows what other tabs do meanwhile, and a yes is for just what it shows.
-- After "Open the link", the player's game is kept as a Restart keeps it, and a line says how to get it
-  back: by Undo at 0 moves. A level keeps only one such game, so this one replaces an earlier Restart's,
-  and a later Restart, win or link that takes a game's place forgets it.
-- A link acts once, as it's opened, and then leaves the address. It never earns a star or a best score.
+Par is the fewest moves that win, and earns three stars. Up to two moves more earn two, and any
+other win earns one. Only a win earns stars or a best score. Undo and hints cost nothing.
+
+Hint (H) gives the first move of a shortest win, and says how long that win is. If the game is lost,
+or there's no win within five more moves, or within par if that's more, it says how many moves to
+undo to get back on par. That may go back further than the move that lost. A hint and the pick of a
+bridge last until the position changes, and are never saved or shared.
+
+### Undo, Restart and the kept game
+
+Undo (U) takes back one move, and goes on while U is held. Restart (R) goes back to 0 moves, and
+does nothing if you're there already.
+
+When Restart or a link takes an unfinished game off the board, that game is **kept**. At 0 moves,
+Undo brings all of it back at once, and a line under the buttons says so. That works once, and needs
+a fresh press, so a held U stops at 0 moves. Each level has only one kept game, so the next one
+takes its place. Playing on leaves it alone, but winning the level forgets it. A won game is never
+kept.
+
+### Levels
+
+Levels (L) offers these, and all of them are open from the start.
+
+- The tour has twelve levels, and the tide tour has eight, with 24 stars of its own. Next level
+  leads through the first and into the second.
+- Scrambles and tide scrambles are each numbered from 1 to 65535, and a number gives everyone the
+  same puzzle. A tide scramble has two or more tide barges, a par of 5 to 7, and four or five
+  bridges, of which one or two are up.
+- The daily scramble is the same for everyone on a date, and changes at your own midnight.
+
+Winning a tide scramble, or the tide tour's last level, leads on to a new tide scramble. Winning any
+other scramble leads on to a new ordinary one.
+
+The field in Levels opens a scramble by its number in digits, or a tide scramble by T or t directly
+before its number. It opens a daily by a date such as 2027-01-31, from 2027-01-01 up to your own
+today. It ignores spaces around the whole, and zeros before a number. Anything else changes no game,
+and is refused by a sentence that says what's accepted. For a real date after today, it first says
+that the daily isn't out yet. Typing there works no shortcut, and the field doesn't take the focus
+when Levels opens, so a phone's keyboard stays down.
+
+### Saved games
+
+The browser saves each level's game, kept game and best score. They outlast a reload and a visit to
+another level, and every tab on that level shares them. A saved best below par is damage, and counts
+as none. If there's no room to save a game, play goes on, and the page says so until it has been
+saved. If another tab saves on that level first, its game stands.
+
+A level opens with the unfinished game that you left there. Levels lists those that have a move on
+the board under "Games to go back to", newest first, and marks any that's lost. A won game is never
+listed. Leaving it saves only its score, so its level next opens at 0 moves. Another tab that's
+showing the win keeps its card, until it reloads or there's another move on that level.
+
+### Links
+
+Share (S), which is on a win's card too, copies a line of text, a space and a link, and says
+"Copied". If the browser won't copy, a dialog shows them. Sharing changes no game.
+
+A link is the page's own address, in whatever folder, and then a part such as `#tour/12/3/BAABCA`.
+That gives the level, the number of moves, and the bridges that each move raised and lowered. The
+page and its links work at an address that has a name and password in it, and Share never copies
+those.
+
+- An unfinished game's link opens its level with those moves on the board, and play goes on as
+  usual. A won game's link has no moves, and a link with no moves opens its level just as Levels
+  does.
+- A link acts once, as it's opened, and then leaves the address. It never earns a star or a best
+  score.
 - A link changes nothing if it names no level, has been cut short, or has moves that can't all be
   played or that win. The page then says "That link isn't a game." until the position changes.
-- A link opens a daily once that date has begun anywhere on Earth, since a friend's today may be the
-  player's tomorrow. A later date, or one before 2027-01-01, names no level. The field in Levels still
-  waits for the player's own midnight.
-- A link is the page's own address, in whatever folder, and then a part such as `#tour/12/3/BAABCA`.
-  That's the level, the number of moves, and the bridges that each move raised and lowered.
-- The page and its links work at an address that has a name and password in it. Share never copies those.
+- A link can name a daily from 2027-01-01 on, once its date has begun anywhere on Earth. That's
+  because a friend's today may be your tomorrow.
+- A link asks first if its moves would replace your unfinished game, and don't just repeat it or
+  carry it further. Any other link asks nothing, and leaves the kept game as it was.
+- The question names the level and both counts of moves. It says how long your game would be kept,
+  and whether an earlier kept game would go at once. It follows what other tabs do meanwhile, and a
+  yes is for just what it shows.
+- "Open the link" makes yours the kept game, and a line says how to get it back. "Keep my game",
+  Escape, a click outside or a reload leaves everything as it was, and the tab on its own level.
 
-## High contrast
+### Small screens and high contrast
 
-- With the system's forced colors on, light or dark, words take the system's colors. The map, the
-  bridges' buttons and the riders in the notes keep their own, so the dark button is still the next to
-  come down.
-- There the hinted bridge has a ring round it, a star that isn't earned is hollow, and the current level
-  has a double border in Levels.
+In a window of 320x568 or 844x390 or larger, each bridge's button is whole, at least 38 pixels
+across, and clear of the decks and lanes. A small map shrinks to make room for them. A barge's
+figures are in type of 11 pixels or more, and cover no rider, deck or lane. Today's scramble is in
+view when Levels opens. At 320x568 with a touch screen, the three buttons at the top, Hint and Share
+are whole and in view. A hint's words are scrolled into view when you ask for it.
+
+With the system's forced colors on, light or dark, words take the system's colors. The map, the
+bridges' buttons and the riders in the notes keep their own. The hinted bridge has a ring round it,
+a star that isn't earned is hollow, and the current level has a double border in Levels.
 
 ## Limits
 
-- A browser without CSS `@property` shows no map.
+- Stet's pages are experimental, and this one has only been tried in Chromium. A browser without CSS
+  `@property` shows no map.
 - The letter keys do nothing on a Russian or Greek layout, though the buttons work.
-- A tab that has neither made a move nor opened a level may reload onto another tab's level.
+- Opening a tide scramble, or any hint, takes a second at most. To keep it so, a circuit with five
+  bridges and two up has a par of 6 at most.
 - A browser that's killed may forget its last minute of moves and scores.
-- On every level, in a window of 320x568 or 844x390 or larger, each bridge's button is whole, at least
-  38 pixels across, and clear of the decks and lanes. A small map shrinks to make room for them.
-- In those windows a barge's figures are in type of 11 pixels or more, and cover no rider, deck or
-  lane. Today's scramble is in view when Levels opens.
-- At 320x568 with a touch screen, the three buttons at the top, Hint and Share are whole and in view.
-  A hint's words are scrolled into view when it's asked for.
-- Opening a tide scramble, or any hint, takes a second at most. The slowest found took under 0.2 s on a
-  server. To keep it so, a circuit with five bridges and two up has a par of 6 at most.
-- If two tabs change the same level at the same instant, either change may stand. An instant is a few
-  milliseconds, or the fraction of a second that a tab is busy with loading or dealing. Leaving a win by
-  Levels or by its card is a change to that level. No timing lets a tab change an unfinished game or a
-  Restart on any other.
-- Games and Restarts that earlier builds saved still open. But a tab that's still on such a build
-  doesn't see the games that are saved now, and its own moves on a level don't count once this build
-  has saved a game there.
-- If there's no room to save a game, play goes on, and the page says so until it has been saved. If
-  another tab saves on that level first, its game stands.
+- A tab that has neither made a move nor opened a level may reload onto another tab's level.
+- If two tabs change the same level at the same instant, either change may stand. An instant is a
+  few milliseconds, or the fraction of a second that a tab is busy with loading or dealing. Leaving
+  a win by Levels or by its card is a change to that level. No timing lets a tab change an
+  unfinished or kept game on any other.
+- Games that earlier builds saved or kept still open. Those builds marked no wins, so a scramble
+  that one of them saved is taken for unfinished if it has no score. A tab that's still on such a
+  build doesn't see the games that are saved now, and its own moves on a level don't count once this
+  build has saved a game there.
 
-## Where the brief was silent
+## What's proved
 
-- **Impatient** riders are those with a pennant, and anyone who finds every lane full. The side path
-  has a high footbridge of its own, and brings them to the next stretch in the same move.
-- The **nearest** lane is the one on the road itself. When a bridge comes down its lanes all leave in
-  that move, nearest first, and ahead of anyone who's just arriving.
-- A club is **together** when none of it is waiting, and all of it is on one stretch with no stranger
-  in between. Clubs may share a stretch.
-- A **barge** with a number takes that many moves to arrive. It passes in any later move that has its
-  bridge up. An ordinary one waits as long as it must, so only a tide barge can lose you the game.
-- **Par** is the fewest moves that win, and earns three stars. Up to two moves more earn two, and any
-  other win earns one. Undo and hints cost nothing. A saved best below par is damage, and counts
-  as none.
-- The **daily** scramble changes at the player's own midnight.
-- Each level keeps its own **game**, which every tab on that level shares. If you leave one unfinished,
-  Levels has a way back to it. One that's won is never listed, and leaving it keeps only its score,
-  so its level next opens at 0 moves. Any other tab that's showing the win keeps its card, until it
-  reloads or there's another move on that level.
-- A double click or a held key is one **press** of a bridge. Holding U goes on undoing, down to
-  0 moves.
+The proofs hold for every input. They cover the functions below, and not the page or the browser.
 
-## The rules that it keeps
-
-These rules of play are proved, for every circuit and every move:
-
-| Rule | Where |
+| What's proved | Where |
 |-|-|
-| A rider who joins a lane goes to the back of the shortest, which is the nearest on a tie. | `Lanes.join` |
-| Riders leave lane by lane, each lane in the order that they entered it, and ahead of those who are just arriving. They keep their places while the bridge is up. | `Lanes.release`, `Bridge.meet` |
-| Nobody crosses a raised bridge, and nobody is held at a lowered one. | `Bridge.meet` |
-| Riders reach a raised bridge leader first. Each one with no pennant joins a lane, if any lane has room. | `Bridge.meet` |
-| Only riders with a pennant, and those who find the lanes full, take the side path. They keep their order. | `Bridge.meet` |
-| A move raises any one bridge that's down, and lowers any one that's up. The rest stay as they were. | `Circuit.allows`, `Circuit.after` |
-| In a move, everyone on a stretch rides up to its bridge. Those who get past end on the next stretch, in the order that they went. | `Circuit.after` |
-| No move loses or duplicates a rider. In any game, everyone who set out is there just once. | `Circuit.after`, `Game` |
-| A barge comes nearer with each move. Once it has arrived, it passes in the first move that has its bridge up. | `Barge.after_move` |
-| A tide barge passes if its bridge is up in one of the moves that it waits. If not, it turns back in the last of them. A bridge that comes down in a move isn't up for it. | `bridge.keeps_its_tide`, `Circuit.after` |
-| The game is won exactly when every club is together and every barge has passed. It then takes no more moves. | `goal.is_won`, `Game.play` |
-| The game is lost exactly when a barge has turned back. It then takes no more moves, and is never won. | `goal.is_lost`, `goal.lost_for_good`, `Game.play` |
-| A move gets a warning exactly when it would lose the game at once. | `forecast.would_lose` |
+| Every rule under "The rules of play" holds, for every circuit and every move. | `Lanes`, `Bridge.meet`, `Barge.after_move`, `bridge.keeps_its_tide`, `Circuit.allows`, `Circuit.after`, `goal`, `Game` |
 | Playing a move, and searching for a win, always finish without a crash. | `Game.play`, `solver.shortest_win` |
-| A game's position is always the one that its moves lead to, after Undo too. Playing those moves again gives the same game. | `Game`, `Game.rewound`, `Game.new` |
-
-These are proved of scrambles and hints:
-
-| Rule | Where |
-|-|-|
-| The field in Levels accepts a number from 1 to 65535, with or without a T or t before it, or a date from the first daily up to today, and nothing else. It finds the scramble that was typed. | `lookup.find_scramble` |
-| A scramble of any kind can be won in its par and can't be won in fewer. A tide scramble's par is 5 to 7. | `Choice.level`, `tide_scramble.level`, `solver.shortest_win` |
-| A hint's move begins a shortest win, which takes as many moves as the hint says. That move never loses. On a lost game, the hint is to undo. | `hints.hint_for` |
-| A hint says to undo only if there's no win within five more moves, or within par if that's more. It points back to the last position from which par could be made. That relies on the level's par, which in the tours is only tested. | `hints.hint_for` |
-
-These are proved of saved games, scores and links:
-
-| Rule | Where |
-|-|-|
-| No two levels are saved under the same key. That a tab writes only the key of the level that changed is only tested. | `shelf.key_names_its_level` |
-| Restart keeps the unfinished game that it throws away, in place of any that it kept before. Playing on doesn't forget that game, but a win does. Restart keeps nothing of a won game, and does nothing at 0 moves. | `Progress.restart`, `Progress.keep` |
-| A Restart can be taken back only at 0 moves, and only once. That gives back exactly the game that was thrown away. | `Progress.take_back_restart`, `game.comes_back_from_its_moves` |
-| A saved game is marked "lost" exactly when it's lost, and as won exactly when it's won, also after a Restart is taken back. | `Progress.keep`, `.restart`, `.take_back_restart` |
+| A game's position is always the one that its moves lead to, after Undo too. Its moves alone bring it back whole. | `Game`, `game.comes_back_from_its_moves` |
+| A move is said to lose at once exactly when it would. | `forecast.would_lose` |
+| A scramble of any kind can be won in its par, and not in fewer. A tide scramble's par is 5 to 7. | `Choice.level`, `tide_scramble.level` |
+| A hint's move begins a shortest win of the length that it says, and never loses. It says to undo only when the rule above allows, and always on a lost game. If the level's par is right, it goes back to the last position that could make par. | `hints.hint_for` |
+| Given today's date, the field accepts just the numbers and dates above, and finds the scramble that was typed. | `lookup.find_scramble` |
+| Restart keeps the unfinished game, a win forgets it, and playing on doesn't. It comes back exactly, only once, and only at 0 moves. | `Progress.restart`, `.set_game`, `.take_back_restart` |
+| A game is saved with marks that say truly whether it's lost or won, and they come back with a kept game. | `Progress.set_game`, `.restart`, `.take_back_restart` |
+| Opening a level gives its unfinished game, or 0 moves after a win, and leaves its kept game alone. Leaving a win clears the saved game only if that's still won. | `Progress.open`, `.forget_win` |
+| No two levels are saved under the same key. | `saved.key_names_its_level` |
 | A saved best counts exactly if it's par or more. A win in par or more leaves the fewer of its moves and that best, and changes no other level's. | `Records.best_in`, `.add_win` |
-| An unfinished game, lost or not, comes out of its link as the very same game. A won game's link has no moves. | `Link.to`, `link.reads_back`, `link.arrives_whole` |
-| A well-formed link opens if its level is available, and its moves can all be played and don't win. No other does. The game has exactly that level and those moves. | `Link.game` |
-| Unless the player has agreed, a link leaves every move of their unfinished game on the board, and their Restart as it was. A yes counts only while the level's game and Restart are the ones that it was given for. | `Progress.receive` |
-| A link asks exactly when it has moves, and they don't begin with all those of the player's unfinished game. Until there's a yes, it changes nothing. | `Progress.receive`, `.game_replaced_by` |
-| Once a link opens, its moves become its level's saved game. A link with no moves leaves the player's unfinished game as it was. | `Progress.receive` |
-| If a link replaces the player's unfinished game, that game is kept as the level's one Restart, in place of any earlier one. It isn't kept for good: the next Restart, win or such link on that level forgets it. | `Progress.receive`, `.restart`, `.keep` |
-| Leaving a win clears the level's saved game only if that's still won. | `Progress.forget_win` |
-| Opening a link never calls the function that records a score. That no star comes by another way is only tested. | `keeper.open_link`, `.agree_to_link` |
+| An unfinished game comes out of what follows its link's # as the very same game. A won game's link has no moves. | `Link.to`, `link.arrives_whole` |
+| A well-formed link opens exactly if its level is available, and its moves can all be played and don't win. The game has just that level and those moves. | `Link.game` |
+| A link asks exactly when the rule above says, and changes nothing until there's a yes for the level's games as they then stand. A yes makes your game the kept one. A link that doesn't ask costs no move of an unfinished game, and leaves the kept game alone. Once a link opens, any moves that it has are the level's saved game. | `Progress.receive` |
+| Opening a link never calls the function that records a score. | `incoming_link.open`, `.agree` |
 
-The proofs cover the rules, and not the page or the browser. These parts are only tested:
+Outside a move and the search, the proofs don't rule out a crash, or a wait that never ends.
 
-- The page gives the rules the right game, move and date, and shows what they answer.
-- Games and scores reach the browser's storage, and come back after a reload or in another tab. So do
-  those that earlier builds saved.
-- Tabs that act at once on different levels keep their games and Restarts. Each kind of save is tried
-  on top of one that it hasn't heard of, and links are loaded side by side in the built page.
-- A link gets to the clipboard and back from the address bar. The proofs cover only what follows its #.
+Three things are checked on every call instead, and the page crashes if one fails. A circuit has at
+least two bridges and starts with empty lanes, only an allowed move is made, and Undo only goes back
+to a move that the game has.
 
-Outside a move and the search, the proofs don't rule out a crash, or a wait that never ends. Dealing a
-scramble is where that might happen. One-off runs dealt every numbered scramble, with tides and
-without, and every daily one from 2027 to 2126, and met neither.
+## What's only tested
 
-These are checked on every call, and the page crashes if one fails: a circuit has at least two bridges
-and starts with empty lanes, only an allowed move is made, and Undo only goes back to a move that the
-game has.
-
-These are only tested too:
-
-- The par of each level in both tours is right, by a search of every shorter game. Each tide level has
-  a game that would make par if barges waited, and is lost.
-- A level's letters give its riders their clubs and pennants.
-- Each day and each press of New scramble deals another puzzle, which is well mixed and has a barge.
-  Four deals are written out in full, since a saved game only names its scramble.
-- Tide scrambles have two or more tide barges, and come in every shape and par. The slowest deals and
-  hints that a one-off run found are timed in the built page.
-- A lost game at the page: its card, its notes, its lack of a score, and its mark in Levels. Which
-  bridges warn is compared with the plainer account below.
-- The keys, Undo, Restart, a reload, the checklist, the best scores, and which bridge comes down next.
-  Long sessions at the page, in one tab and in three, are compared with a plainer account of them.
-- That a held U stops at 0 moves, and that a Restart outlasts a reload and is shared between tabs.
-- The field in Levels: which day is today, the wording of a refusal, the focus, and the keys.
-- Share at the page: its words, "Copied", a browser that won't copy, and a page that's served in a folder
-  or behind a password.
-- A link's dialog: its words, its focus, and that only "Open the link" is a yes.
-- That a link acts once, that one that's cut short or misspelt can't be read, and which numbers and
-  dates are available. Links are among the steps of the long sessions. One of 10,000 moves, and the
-  slowest tide scrambles' links, are timed in the built page.
-- At 320x568 with a touch screen, the buttons are in view on every level of both tours and one scramble
-  of each kind. That depends on the fonts, and only the test machine's were tried.
-- The way back to an unfinished game, and that a won one isn't listed, on each kind of level. Earlier
-  builds marked no wins, so a scramble that one of them saved is taken for unfinished if it has no score.
-- That pressing whatever glows follows the hint.
-- The notes and the markers on the map come true, in generated games.
-- The animation keeps the rules too. In sampled frames of generated games, nobody jumps, collides or is
-  on a deck that isn't flat, and no barge is under a deck that isn't fully up.
-- The numeral on a barge counts down, and stays upright when the map is turned. It's read back from
-  the canvas's pixels, as are some of the riders, their jerseys and the decks. So are a tide barge, its
-  turning back and its tag, and the size of the figures on Two Tides at 320x568.
-- By their outlines, no figure covers another, or anywhere that a rider can be, at a sample of scales.
-- The buttons turn with the map at any zoom, and the map comes back if the browser wipes its canvases.
-- The buttons are whole and clear of the decks and lanes: on every level of both tours and three tide
-  scrambles at the two smallest sizes, and on four levels in a sample of larger windows.
-- In Chromium's light and dark forced colors, the words on each screen stand out from their ground, and
-  clubs, pennants, stars and the states of a bridge differ by more than hue. That's read from pictures.
-- The rest of the page: its words, the stars, saving, and the layout on a phone.
+- **The page** gives the rules the right game, move and date, and shows what they answer. That
+  includes its words, keys, focus, cards, dialogs and stars, which bridge comes down next, and that
+  pressing whatever glows follows the hint. Long sessions, in one tab and in three, are compared
+  with a plainer account of them.
+- **The tours'** pars are checked by a search of every shorter game. Each tide level has a game that
+  would make par if barges waited, and is lost. A level's letters give its riders their clubs and
+  pennants.
+- **Scrambles** differ from one another, are well mixed and have their barges, and tide scrambles
+  come in every shape and par. Four deals are written out in full, since a saved game only names its
+  scramble. One-off runs dealt every numbered scramble of both kinds, and every daily from 2027 to
+  2126, with no crash or hang.
+- **Saving** is tested through reloads, other tabs, damage, full storage and what earlier builds
+  wrote, and so is the list of games to go back to. The keys and some saved texts are written out in
+  full. Opening an unfinished game writes no level's key, and a move writes only its own. Each kind
+  of save is tried on top of one that it hasn't heard of, and links are loaded side by side in the
+  built page.
+- **A link** gets to the clipboard and back from the address bar, also in a folder, behind a
+  password, or in a browser that won't copy. It acts once, earns no star by another way, and can't
+  be read if it's cut short or misspelt. Which numbers and dates are available is only tested too.
+- **The notes** and the markers on the map come true in generated games.
+- **The animation** is sampled in generated games. Nobody jumps, collides or is on a deck that isn't
+  flat, and no barge is under a deck that isn't fully up.
+- **The map's** riders, decks, barges and figures are read back from the canvas's pixels. Figures
+  stay upright and buttons stay on their bridges when it's turned, and it comes back if the browser
+  wipes it.
+- **The layout** is checked on every level of both tours and a few scrambles at the smallest sizes,
+  and on a sample of larger windows and scales. It depends on the fonts, and only the test machine's
+  were tried. Forced colors are checked from pictures, in Chromium's emulation.
+- **Speed** is timed in the built page, on the slowest deals and hints that a one-off run found, and
+  on a link of 10,000 moves.
 
 The scenery was only checked by eye. Nobody has listened to the sounds.
 
 ## The code
 
-It's all in site/src, apart from the scripts in test/.
+The page is in site/src. A .tests file is named for its module or its subject, and helpers.tests has
+what they share. The scripts in test/ drive the built page through test/browser.py.
 
 | Part | Files |
 |-|-|
-| The rules, with no vars or views | riders, lanes, bridge, circuit, goal, game, forecast, progress, bookmark, records, link |
-| Levels and hints | layout, levels, tide_levels, scramble, tide_scramble, choice, lookup, solver, hints |
+| The rules of play | riders, lanes, bridge, circuit, goal, game, forecast |
+| Levels | level, layout, tour_levels, tide_levels, choice, lookup |
+| Scrambles and hints | dealing, scramble, tide_scramble, solver, hints |
 | Why the solver misses no win, and a tide barge keeps to its wait | proofs/ |
+| The game in progress | keeper, commands, playback, sounds |
+| Games and scores, which are read and written only by saved | saved, progress, records, bookmark (what earlier builds wrote) |
+| Links | link (their form), sharing, incoming_link, address |
 | Where things are, and how they move | track, approach, scene, figures, ride |
 | Painting | paint/ |
-| State and sound | keeper, playback, saved, shelf, address, commands, sounds |
-| Views and their words | app, board, checklist, logbook, chips, level_picker, link_question, sharing, help, words |
+| The page and its words | app, board, checklist, endings, logbook, chips, star_row, overlay, level_picker, help, words |
 
 It uses Stet's look, icons, dialog, toasts, tooltips and shortcuts. It leaves out these parts:
 
-- extra/undo, since a game is already a list of moves, which is saved so that Undo outlasts a reload.
-- widgets/toasts for a hint or a line about a link, since that has to stay until the position changes,
-  and go as soon as it does.
-- storage.records for the games, since it reads and saves a moment later. The page would open without
+- It doesn't use extra/undo, since a game is already a list of moves, which is saved so that Undo
+  outlasts a reload.
+- A hint or a line about a link isn't a toast, since it has to stay until the position changes, and
+  go as soon as it does.
+- Games aren't in storage.records, which reads and saves a moment later. The page would open without
   its game, and a move could miss a quick reload.
-- router, since with it the page doesn't start at an address that has a name and password.
-- extra/zoomable and extra/panes, since the map always fits its window and is needed whole.
-- extra/data_table, since the notes on the bridges are a short list in the circuit's own order.
+- It has no router, since with one the page doesn't start at an address that has a name and
+  password.
+- It doesn't use extra/zoomable or extra/panes, since the map always fits its window and is needed
+  whole.
+- It doesn't use extra/data_table, since the notes are a short list in the circuit's own order.
